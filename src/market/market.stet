@@ -1,0 +1,32 @@
+// The words that all the layers share: times, prices, and what a tape records.
+pub module
+
+// A time in nanoseconds, since midnight or since 1970.
+pub type Nanos = Int where it >= 0
+
+pub const second = 1_000_000_000
+pub const minute = 60 * second
+
+pub type Price = Decimal(4)
+
+// The best bid and ask. Either may be missing. `line` is where the tape has it.
+pub data Quote { time: Nanos, line: Size, bid: Price?, ask: Price? }
+
+// The prices that trading has to stay between, from `time` until the next band.
+pub data Band { time: Nanos, line: Size, lower: Price, upper: Price }
+
+pub type Record = quote(Quote) | band(Band)
+
+pub fn Record.time(self) -> Nanos {
+  match self {
+    :quote(quote) => quote.time
+    :band(band) => band.time
+  }
+}
+
+pub fn Record.line(self) -> Size {
+  match self {
+    :quote(quote) => quote.line
+    :band(band) => band.line
+  }
+}
