@@ -45,19 +45,75 @@ fn State.is_ended_by(self, record: Record, book: Book) -> Bool {
   }
 }
 
+// The terms below are for the claims. They spell out their own numbers and comparisons, so that a
+// slip in the code above can't change them too.
+
+spec fn touches(book: Book, side: Side) -> Bool {
+  book.band is some(band) and match side {
+    :up => book.quote.bid is some(bid) and not bid < band.upper
+    :down => book.quote.ask is some(ask) and not band.lower < ask
+  }
+}
+
+// Whether trading may be in this phase while this book is in force.
+spec fn fits(phase: Phase, book: Book) -> Bool {
+  match phase {
+    :normal => not touches(book, :up) and not touches(book, :down)
+    :limit(side) => touches(book, side)
+    :halted => true
+  }
+}
+
+spec fn may_follow(earlier: State, later: State) -> Bool {
+  lasted = later.start - earlier.start
+  lasted >= 0 and match earlier.phase {
+    :normal => later.phase is :limit(_)
+    :limit(side) => if later.phase is :halted {
+      lasted == 15_000_000_000 and later.cause == earlier.cause
+    } else {
+      lasted < 15_000_000_000 and not touches(later.cause, side)
+    }
+    :halted => later.phase != :halted and lasted >= 300_000_000_000
+  }
+}
+
+// The book just after a record, and the position of the state that the record left in force.
+data Sighting { time: Nanos, book: Book, state: Size }
+
 // The states begin at the instrument's first quote. `now` is how far the replay has come.
 pub type Timeline {
   pub readonly states: List<State> = [],
   pub readonly now: Nanos = 0,
   quote: Quote? = none,
   band: Band? = none,
+  seen: ProofOnly<List<Sighting>> = proof_only([]),
 }
+  // The states are in order. Each halt comes straight after a limit state that lasted exactly
+  // fifteen seconds, and no limit state lasts that long without one.
+  claim every i in 1..@states.size { may_follow(@states[i - 1], @states[i]) }
+  claim if @states.first() is some(first) { first.phase != :halted }
+  claim if @states.last() is some(last) and last.phase is :limit(_) {
+    @now - last.start < 15_000_000_000
+  }
+  claim every state in @states { state.start <= @now and fits(state.phase, state.cause) }
+
+  // Every record fits the state that it falls in. So a limit state was unresolved throughout, and
+  // normal trading hides no limit.
+  claim every sighting in @seen {
+    sighting.state < @states.size
+      and fits(@states[sighting.state].phase, sighting.book)
+      and @states[sighting.state].start <= sighting.time <= @now
+      and (sighting.state + 1 == @states.size or sighting.time <= @states[sighting.state + 1].start)
+  }
 
 pub fn Timeline.new() -> Timeline { Timeline {} }
 
 // Lets time pass with no new record, which turns a limit state into a halt once it's due.
 pub fn Timeline.advance(edit self, time: Nanos) {
   require time >= @now
+  claim @now == time and @quote == old @quote and @band == old @band and @seen == old @seen
+  claim @states == old @states
+    or (@states.last() is some(last) and last.phase is :halted and @states == old @states + [last])
 
   if @states.last() is some(last) and last.phase is :limit(_) and time - last.start >= limit_time {
     @states.push(State { phase: :halted, start: last.start + limit_time, cause: last.cause })
@@ -68,6 +124,26 @@ pub fn Timeline.advance(edit self, time: Nanos) {
 
 pub fn Timeline.apply(edit self, record: Record) {
   require record.time() >= @now
+  claim match record {
+    :quote(quote) => @now == quote.time and @quote == quote and @band == old @band
+    :band(band) => @now == band.time and @band == band and @quote == old @quote
+  }
+
+  // From the first quote on, the claims on Timeline cover every record.
+  claim if @quote is some(quote) {
+    @states.size > 0
+      and @seen
+        == old @seen
+          + [Sighting { time: @now, book: Book { quote, band: @band }, state: @states.size - 1 }]
+  }
+
+  // The past is never rewritten, and a state that this record begins has it as its cause.
+  claim @states.size >= old @states.size and @states[..old @states.size] == old @states
+  claim every i in old @states.size..@states.size {
+    state = @states[i]
+    state.phase is :halted
+      or (state.start == @now and @quote == state.cause.quote and @band == state.cause.band)
+  }
 
   // This comes first, so a record at exactly fifteen seconds is too late to prevent the halt.
   @advance(record.time())
@@ -78,9 +154,24 @@ pub fn Timeline.apply(edit self, record: Record) {
 
   quote = @quote else return
   book = Book { quote, band: @band }
-  if @states.last() is some(last) and not last.is_ended_by(record, book) { return }
-  @states.push(State { phase: book.phase(), start: @now, cause: book })
+  goes_on = @states.last() is some(last) and not last.is_ended_by(record, book)
+  if not goes_on {
+    @states.push(State { phase: book.phase(), start: @now, cause: book })
+  }
+
+  @seen = proof_only(@seen + [Sighting { time: @now, book, state: @states.size - 1 }])
 }
 
 // Returns none for the last state, which is still going on where the tape ends.
-pub fn Timeline.end_of(self, index: Size) -> Nanos? { @states.get(index + 1)?.start }
+pub fn Timeline.end_of(self, index: Size) -> Nanos? {
+  require index < @states.size
+  claim (result is none) == (index == @states.size - 1)
+
+  // No state ends before it starts, or after a later one has started.
+  claim if result is some(end) {
+    @states[index].start <= end
+      and every later in index + 1..@states.size { end <= @states[later].start }
+  }
+
+  @states.get(index + 1)?.start
+}
