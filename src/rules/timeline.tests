@@ -105,3 +105,81 @@ test "the latest possible time doesn't overflow" {
   expect after_opening([at_upper(last - 1)], last) == [(:limit(:up), last - 1)]
   expect after_opening([at_upper(last - 15 * second), inside(last)], last).last() == (:halted, last)
 }
+
+// Generated tapes use few prices and gaps, so that records often tie or land on a deadline.
+type Level = Int where 1 <= it <= 5
+
+table Gap | seconds: Int {
+  tie     | 0
+  short   | 1
+  medium  | 7
+  exact   | 15
+  long    | 299
+}
+
+type Step = quote(Gap, bid: Level?, ask: Level?) | band(Gap, lower: Level, width: Level)
+
+// A plain version of the rules, which ticks through every second with a countdown. It returns each
+// state's name, its first second and the line of its quote.
+fn model(ticks: [(Int, Step)], last_second: Int) -> List<(Text, Int, Int)> {
+  var states = List<(Text, Int, Int)>(), name = "", countdown = 0, state_line = 0
+  var bid = -99, ask = 99, lower = 0, upper = 98, quote_line = 0, next = 0
+  for now in 0..=last_second {
+    countdown -= 1
+    if (name == "up" or name == "down") and countdown == 0 {
+      (name, countdown) = ("halted", 300)
+      states.push((name, now, state_line))
+    }
+
+    while next < ticks.size and ticks[next].0 == now {
+      step = ticks[next].1
+      next += 1
+      match step {
+        :quote(_, b, a) => (bid, ask, quote_line) = (b else -99, a else 99, next)
+        :band(_, low, width) => (lower, upper) = (low, low + width)
+      }
+
+      if quote_line == 0 or (name == "halted" and (countdown > 0 or step is :band(_, _, _))) {
+        continue
+      }
+
+      if name == "down" and ask <= lower { continue }
+      wanted = if bid >= upper { "up" } else if ask <= lower { "down" } else { "normal" }
+      if wanted != name {
+        (name, countdown, state_line) = (wanted, 15, quote_line)
+        states.push((name, now, state_line))
+      }
+    }
+  }
+
+  states
+}
+
+table model_name(phase: Phase) -> Text {
+  :normal       => "normal"
+  :limit(:up)   => "up"
+  :limit(:down) => "down"
+  :halted       => "halted"
+}
+
+fn price(level: Int) -> Price { Price.units(level * 10_000) }
+
+test "the timeline agrees with a plain version" (steps: List<Step>, last_gap: Gap) {
+  var now = 0, ticks = List<(Int, Step)>(), records = List<Record>()
+  for step in steps {
+    now += match step {
+      :quote(gap, _, _) | :band(gap, _, _) => gap.seconds
+    }
+
+    ticks.push((now, step))
+    records.push(match step {
+      :quote(_, bid, ask) => quote(now * second, bid.map(n => price(n)), ask.map(n => price(n)))
+      :band(_, lower, width) => band(now * second, price(lower), price(lower + width))
+    })
+  }
+
+  end = now + last_gap.seconds
+  rebuilt = replay(records, end * second).states
+    .map(state => (model_name(state.phase), Int(state.start), Int(state.cause.quote.line)))
+  expect rebuilt == model(ticks, end).map(((name, start, line)) => (name, start * second, line))
+}
