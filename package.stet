@@ -2,6 +2,7 @@ stet 55 sha384:26ddffcae810c9e652173bd82c143449b901fbec22662ef3d37be99e9c436ea6b
 
 // The layers. Those that are restricted can only compute, so no clock or file can sway a rebuild.
 folder src/market restricted
+folder src/tape restricted
 folder src/rules restricted
 
 // All that this program may access.

@@ -30,3 +30,5 @@ pub fn Record.line(self) -> Size {
     :band(band) => band.line
   }
 }
+
+pub data Instrument { symbol: Text, name: Text }

@@ -1,0 +1,60 @@
+// Splits an input file's lines into cells, and says what can be wrong with one.
+pub module
+
+import csv
+import market { Nanos }
+
+pub table Problem | message: Str {
+  not_utf8        | "the line isn't UTF-8"
+  too_long        | "the line is longer than 1 MiB"
+  not_csv         | "the line has a stray quotation mark or carriage return"
+  unknown_kind    | "expected a line that begins with instrument, band, quote or end"
+  bad_instrument  | "expected instrument,SYMBOL,NAME"
+  bad_band        | "expected band,TIME,SYMBOL,LOWER,UPPER"
+  bad_quote       | "expected quote,TIME,SYMBOL,BID,ASK"
+  bad_end         | "expected end,TIME"
+  bad_time        | "a time has to be a whole number of nanoseconds, from 0 to 2^63 - 1"
+  bad_price       | "a price has to be a number with at most four decimals, and not negative"
+  zero_price      | "a bid or an ask can't be 0, so leave a missing one empty"
+  empty_band      | "the lower band has to be below the upper band"
+  bad_symbol      | "a symbol can't be empty, or begin or end with a space"
+  repeated_symbol | "an earlier instrument line has this symbol"
+  unknown_symbol  | "no earlier instrument line has this symbol"
+  out_of_order    | "the time is before that of this instrument's previous record"
+  early_end       | "the end is before one of the tape's records"
+  after_end       | "nothing may follow the end line"
+}
+
+pub data Damage { line: Size, problem: Problem }
+
+// CSV with one row on each line. `line` is the number of the last line that was added.
+internal type Rows { reader: csv.LineReader, internal line: Size = 0 }
+
+internal fn Rows.new() -> Rows {
+  Rows { reader: csv.line_reader_with(csv.Options { comment: '#' }) }
+}
+
+// Returns false for a blank line or a comment.
+internal fn Rows.add_line(edit self, bytes: [u8]) -> Bool {
+  @line += 1
+  match @reader.add_line(bytes) {
+    :row => true
+    :need_input => if @reader.is_mid_row() { fail @damage(:not_csv) } else { false }
+    :invalid(:invalid_utf8) => fail @damage(:not_utf8)
+    :invalid(:row_too_long) => fail @damage(:too_long)
+    :invalid(_) => fail @damage(:not_csv)
+  }
+}
+
+internal fn Rows.cells(self) -> [Text] { @reader.row }
+
+internal fn Rows.damage(self, problem: Problem) -> Damage { Damage { line: @line, problem } }
+
+internal fn parse_time(cell: Str) -> Nanos {
+  Nanos.of(cell.parse_digits(10) else fail Problem.bad_time) else fail Problem.bad_time
+}
+
+internal fn parse_symbol(cell: Str) -> Text {
+  if cell.is_empty() or cell.trim() != cell { fail Problem.bad_symbol }
+  cell
+}
