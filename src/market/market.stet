@@ -32,3 +32,11 @@ pub fn Record.line(self) -> Size {
 }
 
 pub data Instrument { symbol: Text, name: Text }
+
+// A halt as the exchange published it. `end` is none if trading hadn't resumed.
+pub data PublishedHalt { symbol: Text, start: Nanos, end: Nanos?, reason: Text }
+
+// An exchange also halts for news and other reasons, which no tape of bands and quotes can show.
+pub fn PublishedHalt.is_for_limit(self) -> Bool {
+  @reason.equals_no_case_ascii("LULD") or @reason.equals_no_case_ascii("LUDP")
+}

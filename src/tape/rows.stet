@@ -23,6 +23,10 @@ pub table Problem | message: Str {
   out_of_order    | "the time is before that of this instrument's previous record"
   early_end       | "the end is before one of the tape's records"
   after_end       | "nothing may follow the end line"
+  no_header       | "expected the header symbol,start,end,reason"
+  bad_halt        | "expected SYMBOL,START,END,REASON"
+  bad_reason      | "a reason can't be empty, or begin or end with a space"
+  empty_halt      | "a halt has to end after it starts"
 }
 
 pub data Damage { line: Size, problem: Problem }
@@ -54,7 +58,10 @@ internal fn parse_time(cell: Str) -> Nanos {
   Nanos.of(cell.parse_digits(10) else fail Problem.bad_time) else fail Problem.bad_time
 }
 
+// Symbols and reasons are compared by their spelling, so a stray space would quietly make another.
+internal fn is_code(cell: Str) -> Bool { not cell.is_empty() and cell.trim() == cell }
+
 internal fn parse_symbol(cell: Str) -> Text {
-  if cell.is_empty() or cell.trim() != cell { fail Problem.bad_symbol }
+  if not is_code(cell) { fail Problem.bad_symbol }
   cell
 }

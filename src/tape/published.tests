@@ -1,0 +1,35 @@
+const header = "symbol,start,end,reason\n"
+
+fn read_all(text: Str) -> List<PublishedHalt> {
+  var reader = Reader.new()
+  for line in text.lines() { reader.add_line(line) }
+  reader.finish()
+}
+
+test "halts are read, with or without an end" {
+  expect read_all("{header}A,5,9,LULD\n\nB,7,,T1\n") == [
+    PublishedHalt { symbol: "A", start: 5, end: 9, reason: "LULD" },
+    PublishedHalt { symbol: "B", start: 7, end: none, reason: "T1" },
+  ]
+  expect read_all(header) == []
+}
+
+test "only LULD and LUDP are halts for a limit" {
+  halts = read_all("{header}A,1,,LULD\nA,1,,ludp\nA,1,,T1\nA,1,,news")
+  expect halts.map(halt => halt.is_for_limit()) == [true, true, false, false]
+}
+
+test "the header is required" {
+  expect read_all(each("", "A,5,9,LULD", "instrument,A,Acme")) fails Damage {
+    line: 1,
+    problem: :no_header,
+  }
+}
+
+test "a damaged halt is refused, with its line" {
+  expect read_all("{header}A,5,9") fails Damage { line: 2, problem: :bad_halt }
+  expect read_all("{header}A,09:30,9,LULD") fails Damage { line: 2, problem: :bad_time }
+  expect read_all("{header}A,5,5,LULD") fails Damage { line: 2, problem: :empty_halt }
+  expect read_all("{header}A,5,9, LULD") fails Damage { line: 2, problem: :bad_reason }
+  expect read_all("{header},5,9,LULD") fails Damage { line: 2, problem: :bad_symbol }
+}
