@@ -1,0 +1,170 @@
+// Sets one instrument's rebuilt halts beside those that the exchange published.
+pub module
+
+import market { Nanos, PublishedHalt }
+import ./timeline { Timeline }
+
+// `state` is the halt's position in its timeline. `end` is none if the tape ends first.
+pub data RebuiltHalt { state: Size, start: Nanos, end: Nanos? }
+
+pub fn rebuilt_halts(timeline: Timeline) -> List<RebuiltHalt> {
+  claim every index, state in timeline.states {
+    if state.phase is :halted {
+      any halt in result { halt.state == index }
+    }
+  }
+
+  claim every halt in result {
+    halt.state < timeline.states.size
+      and timeline.states[halt.state].phase is :halted
+      and halt.start == timeline.states[halt.state].start
+      and halt.end == timeline.states.get(halt.state + 1)?.start
+  }
+
+  var halts = List<RebuiltHalt>()
+  for index, state in timeline.states {
+    if state.phase is :halted {
+      halts.push(RebuiltHalt { state: index, start: state.start, end: timeline.end_of(index) })
+    }
+  }
+
+  halts
+}
+
+pub type Row =
+  | both(RebuiltHalt, PublishedHalt)
+  | only_rebuilt(RebuiltHalt)
+  | only_published(PublishedHalt)
+
+pub fn Row.rebuilt(self) -> RebuiltHalt? {
+  match self {
+    :both(halt, _) | :only_rebuilt(halt) => halt
+    :only_published(_) => none
+  }
+}
+
+pub fn Row.published(self) -> PublishedHalt? {
+  match self {
+    :both(_, halt) | :only_published(halt) => halt
+    :only_rebuilt(_) => none
+  }
+}
+
+pub fn Row.start(self) -> Nanos {
+  match self {
+    :both(halt, _) | :only_rebuilt(halt) => halt.start
+    :only_published(halt) => halt.start
+  }
+}
+
+pub table Verdict | is_discrepancy: Bool {
+  matches         | false
+  matches_so_far  | false
+  start_differs   | true
+  end_differs     | true
+  not_published   | true
+  not_rebuilt     | true
+  other_kind      | false
+  after_tape      | false
+}
+
+pub fn Row.verdict(self, tape_end: Nanos) -> Verdict {
+  claim (result is :matches)
+    == (self is :both(ours, theirs) and ours.start == theirs.start and ours.end == theirs.end)
+
+  // A rebuilt halt is flagged unless the exchange agrees with all that the tape shows of it.
+  claim if @rebuilt() is some(ours) and not result.is_discrepancy {
+    @published() is some(theirs)
+      and theirs.start == ours.start
+      and (theirs.end == ours.end
+        or (ours.end is none and theirs.end is some(end) and end > tape_end))
+  }
+
+  match self {
+    :both(ours, theirs) if ours.start != theirs.start => :start_differs
+    :both(ours, theirs) if ours.end == theirs.end => :matches
+    :both(ours, theirs) if ours.end is none and not has_ended(theirs.end, tape_end) =>
+      :matches_so_far
+    :both(_, _) => :end_differs
+    :only_rebuilt(_) => :not_published
+    :only_published(theirs) if not theirs.is_for_limit() => :other_kind
+    :only_published(theirs) if theirs.start > tape_end => :after_tape
+    :only_published(_) => :not_rebuilt
+  }
+}
+
+// Returns a row for each halt, or pair of halts, in order of start.
+pub fn compare(rebuilt: [RebuiltHalt], published: [PublishedHalt], tape_end: Nanos) -> List<Row> {
+  // No halt is left out, and none is made up.
+  claim every halt in rebuilt {
+    any row in result { row.rebuilt() == halt }
+  }
+
+  claim every halt in published {
+    any row in result { row.published() == halt }
+  }
+
+  claim every row in result {
+    (row.rebuilt() is not some(ours) or rebuilt.has(ours))
+      and (row.published() is not some(theirs) or published.has(theirs))
+  }
+
+  var rows = List<Row>(), paired = Set<Int>()
+  for at, ours in rebuilt {
+    invariant every halt in rebuilt[..at] {
+      any row in rows { row.rebuilt() == halt }
+    }
+
+    invariant every index in 0..published.size {
+      if paired.has(index) {
+        any row in rows { row.published() == published[index] }
+      }
+    }
+
+    if partner_of(ours, rebuilt, published, tape_end) is some(index) {
+      rows.push(:both(ours, published[index]))
+      paired.add(index)
+    } else {
+      rows.push(:only_rebuilt(ours))
+    }
+  }
+
+  for index, theirs in published {
+    invariant every other in 0..published.size {
+      if other < index or paired.has(other) {
+        any row in rows { row.published() == published[other] }
+      }
+    }
+
+    if not paired.has(index) { rows.push(:only_published(theirs)) }
+  }
+
+  rows.sort_by(row => row.start())
+  rows
+}
+
+// Two halts pair up if each is the other's nearest, so a halt that's published twice, or with no
+// end, can't take the place of an exact match or account for two rebuilt halts.
+fn partner_of(
+  ours: RebuiltHalt,
+  rebuilt: [RebuiltHalt],
+  published: [PublishedHalt],
+  tape_end: Nanos,
+) -> Int? {
+  index = try published.find_min_by(theirs => distance(ours, theirs, tape_end))
+  theirs = published[index]
+  if not may_pair(ours, theirs, tape_end) { return none }
+  if rebuilt.min_by(other => distance(other, theirs, tape_end)) == ours { index } else { none }
+}
+
+// A key that sorts the nearest start first, and the halts that can't pair last.
+fn distance(ours: RebuiltHalt, theirs: PublishedHalt, tape_end: Nanos) -> (Bool, Int, Bool) {
+  (not may_pair(ours, theirs, tape_end), (ours.start - theirs.start).abs(), ours.end != theirs.end)
+}
+
+fn may_pair(ours: RebuiltHalt, theirs: PublishedHalt, tape_end: Nanos) -> Bool {
+  overlaps = not has_ended(ours.end, theirs.start) and not has_ended(theirs.end, ours.start)
+  overlaps and theirs.start <= tape_end and theirs.is_for_limit()
+}
+
+fn has_ended(end: Nanos?, now: Nanos) -> Bool { end is some(time) and time <= now }

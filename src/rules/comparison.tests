@@ -1,0 +1,90 @@
+import market { Band, Quote, second }
+
+const last_time = 1000
+
+fn rebuilt_at(start: Nanos, end: Nanos?) -> RebuiltHalt { RebuiltHalt { state: 0, start, end } }
+
+fn published_at(start: Nanos, end: Nanos?, reason: Str = "LULD") -> PublishedHalt {
+  PublishedHalt { symbol: "A", start, end, reason }
+}
+
+fn verdicts(rebuilt: [RebuiltHalt], published: [PublishedHalt]) -> List<Verdict> {
+  compare(rebuilt, published, last_time).map(row => row.verdict(last_time))
+}
+
+test "a timeline's halts are listed with their positions" {
+  var replayed = Timeline.new()
+  replayed.apply(:band(Band { time: 0, line: 1, lower: 1, upper: 2 }))
+  replayed.apply(:quote(Quote { time: 0, line: 2, bid: 2, ask: 3 }))
+  replayed.apply(:quote(Quote { time: 400 * second, line: 3, bid: 2, ask: 3 }))
+  replayed.advance(500 * second)
+  expect rebuilt_halts(replayed) == [
+    RebuiltHalt { state: 1, start: 15 * second, end: 400 * second },
+    RebuiltHalt { state: 3, start: 415 * second, end: none },
+  ]
+}
+
+test "halts match only to the nanosecond" {
+  ours = [rebuilt_at(100, 200)]
+  expect verdicts(ours, [published_at(100, 200)]) == [:matches]
+  expect verdicts(ours, [published_at(each(99, 101), 200)]) == [:start_differs]
+  expect verdicts(ours, [published_at(100, each(199, 201))]) == [:end_differs]
+  expect verdicts(ours, [published_at(100, none)]) == [:end_differs]
+}
+
+test "halts that only touch don't pair, and the rows are in order" {
+  expect verdicts([rebuilt_at(100, 200)], [published_at(200, 300), published_at(50, 100)])
+    == [:not_rebuilt, :not_published, :not_rebuilt]
+}
+
+test "a halt for news doesn't account for a rebuilt one" {
+  expect verdicts([rebuilt_at(100, 200)], [published_at(100, 200, "T1")])
+    == [:not_published, :other_kind]
+}
+
+test "what happened after the tape ends isn't held against the exchange" {
+  ours = [rebuilt_at(900, none)]
+  expect verdicts(ours, [published_at(900, none)]) == [:matches]
+  expect verdicts(ours, [published_at(900, 1001)]) == [:matches_so_far]
+  expect verdicts(ours, [published_at(900, 1000)]) == [:end_differs]
+  expect verdicts(ours, [published_at(1001, none)]) == [:not_published, :after_tape]
+  expect verdicts([], [published_at(1000, none)]) == [:not_rebuilt]
+}
+
+test "an exact match wins over a halt that only overlaps" {
+  published = [published_at(90, none), published_at(100, 150), published_at(100, 200)]
+  expect verdicts([rebuilt_at(100, 200)], published) == [:not_rebuilt, :matches, :not_rebuilt]
+}
+
+test "one published halt accounts for only one rebuilt halt" {
+  expect verdicts([rebuilt_at(100, 200), rebuilt_at(210, 300)], [published_at(190, 300)])
+    == [:not_published, :start_differs]
+}
+
+type Few = Int where 1 <= it <= 12
+
+test "each halt is in exactly one row, and an exact copy matches" (
+  spans: List<(Few, Few)>,
+  others: List<(Few, Few, Bool)>,
+) {
+  var now = 0, rebuilt = List<RebuiltHalt>()
+  for (gap, length) in spans {
+    rebuilt.push(rebuilt_at(now + gap, now + gap + length))
+    now += gap + length
+  }
+
+  published = others.map(((start, length, is_news)) => {
+    published_at(start, start + length, if is_news { "T1" } else { "LULD" })
+  })
+
+  rows = compare(rebuilt, published, last_time)
+  expect rows.filter_map(row => row.rebuilt()) == rebuilt
+  expect rows.count(row => row.published() is not none) == published.size
+  expect rows.map(row => row.start()).is_sorted()
+  for row in rows {
+    if row.rebuilt() is some(ours) {
+      expect (row.verdict(last_time) is :matches)
+        == published.has(published_at(ours.start, ours.end))
+    }
+  }
+}
