@@ -1,0 +1,92 @@
+import market { second }
+import system { FakeDisk }
+
+with Fs, Disk = FakeDisk.new()
+
+fn session_of(tape_text: Str, halts_text: Str? = none) -> Session {
+  Fs.files["tape.csv"] = copy tape_text.bytes
+  text = halts_text else return read_session("tape.csv", none)
+  Fs.files["halts.csv"] = copy text.bytes
+  read_session("tape.csv", "halts.csv")
+}
+
+fn refusal(tape_text: Str, halts_text: Str? = none) -> Text {
+  _ = session_of(tape_text, halts_text) catch failure { return failure.message.unquoted() }
+  "it was accepted"
+}
+
+const quiet_after_limit = """
+  instrument,A,Acme
+  instrument,B,Bolt
+  band,0,A,95,105
+  quote,1,A,105,106
+  quote,20000000000,B,1,2
+  """
+
+test "another instrument's record shows that the fifteen seconds have passed" {
+  [acme, bolt] = session_of(quiet_after_limit).reviews else panic("there are two")
+  expect acme.limit_count == 1 and acme.halts.map(halt => halt.start) == [15 * second + 1]
+  expect bolt.limit_count == 0 and bolt.halts.is_empty()
+  expect acme.comparison is none and acme.discrepancy_count == 0
+}
+
+test "published halts go to their own instruments, and unknown symbols are listed" {
+  loaded = session_of(quiet_after_limit, """
+    symbol,start,end,reason
+    Z,5,9,LULD
+    B,5,9,LULD
+    A,15000000001,,LULD
+    Y,5,9,T1
+    """)
+  expect loaded.reviews.map(review => review.discrepancy_count) == [0, 1]
+  expect loaded.unknown_symbols == ["Y", "Z"]
+}
+
+test "a list with no halts makes a rebuilt one a discrepancy" {
+  expect session_of(quiet_after_limit, "symbol,start,end,reason").reviews[0].discrepancy_count == 1
+}
+
+test "a file from a spreadsheet is read, with its byte-order mark and CR LF" {
+  expect session_of(
+    "\u{feff}instrument,A,Acme\r\nquote,1,A,1,2\r\n"
+  ).reviews[0].timeline.states.size == 1
+}
+
+test "a refusal names the file and the line" {
+  expect refusal("instrument,A,Acme\n\nquote,1,B,1,2")
+    == `"tape.csv", line 3: no earlier instrument line has this symbol`
+  expect refusal(quiet_after_limit, "")
+    == `"halts.csv", line 1: expected the header symbol,start,end,reason`
+  expect refusal("") == `"tape.csv": the tape has no instruments`
+  expect read_session("missing.csv", none) fails Failure { .. }
+}
+
+type Name = a | b | c
+type Gap = Int where 0 <= it <= 20
+type Bid = Int where 1 <= it <= 5
+
+test "an instrument's timeline doesn't depend on the others, or on how they're interleaved" (
+  steps: List<(Name, Gap, Bid)>,
+) {
+  var now = 0, lines = List<(Name, Text)>()
+  for name in Name.all {
+    lines.push((name, "instrument,{name},\nband,0,{name},2,5\n"))
+  }
+
+  for (name, gap, bid) in steps {
+    now += gap * gap * second
+    lines.push((name, "quote,{now},{name},{bid},{bid + 1}\n"))
+  }
+
+  mixed = session_of(lines.map(line => line.1).join(""))
+  for position, name in Name.all {
+    alone =
+      session_of(lines.filter(line => line.0 == name).map(line => line.1).join("") + "end,{now}")
+    expect outline(alone.reviews[0]) == outline(mixed.reviews[position])
+  }
+}
+
+// A review's states, without the line numbers of their quotes.
+fn outline(review: session.Review) -> List<Text> {
+  review.timeline.states.map(state => "{state.phase} {state.start} {state.cause.quote.time}")
+}
