@@ -4,7 +4,8 @@ stet 55 sha384:26ddffcae810c9e652173bd82c143449b901fbec22662ef3d37be99e9c436ea6b
 folder src/market restricted
 folder src/tape restricted
 folder src/rules restricted
+folder src/screen trusted
 
 // All that this program may access.
 limits src/main.stet
-  may run nothing
+  may read args

@@ -1,0 +1,130 @@
+// The list of instruments, ranked by what the user has typed.
+import unicode
+import extra/fuzzy
+import extra/term_ui as ui
+import extra/tui { Run, Style }
+import rules/session { Review, Session }
+
+// `labels` has each instrument's symbol and name. It's frozen since each key copies the state.
+// `ranked` has the positions of those that match, best first, and `selected` is a row of that.
+pub type Picker {
+  labels: Frozen<List<Text>>,
+  typed: Text = "",
+  ranked: List<Size> = [],
+  selected: Size = 0,
+}
+
+pub fn Picker.new(session: Session) -> Picker {
+  var picker = Picker { labels: Frozen.of(session.reviews.map(review => label_of(review))) }
+  picker.rank(session)
+  picker
+}
+
+fn label_of(review: Review) -> Text { "{review.instrument.symbol} {review.instrument.name}" }
+
+// A capital would make the search match case, and people type symbols in capitals.
+fn Picker.query(self) -> fuzzy.Query { fuzzy.query(unicode.lower(@typed)) }
+
+fn Picker.rank(edit self, session: Session) {
+  @ranked = @query().best_match_indexes(@labels.value, @labels.size)
+  @selected = 0
+
+  // A whole symbol comes first, however well other names match. Symbols may differ only in case.
+  word = @typed.trim()
+  @ranked.sort_by(position => {
+    symbol = session.reviews[position].instrument.symbol[..]
+    (not symbol.equals_no_case_ascii(word), symbol != word)
+  })
+}
+
+// Returns an instrument's position when the user picks it.
+pub fn Picker.show(edit self, session: Session) -> Size? {
+  var is_picked = false
+  ui.panel("Find an instrument", height: :fill, padding: (1, 0), () => {
+    ui.row(gap: 1, () => {
+      ui.label(">", style: ui.theme().focus)
+      is_picked =
+        ui.text_input("search", edit @typed, placeholder: "Type part of a symbol or a name")
+      if ui.is_pressed(:escape, help: "clear") { @typed.clear() }
+      if ui.has_changed("typed", @typed) { @rank(session) }
+      ui.label(
+        "{@ranked.size.with_commas()} of {@labels.size.with_commas()}",
+        style: ui.theme().muted,
+      )
+    })
+
+    ui.separator()
+    if @ranked.is_empty() { ui.label("No instrument matches.") } else { @show_matches(session) }
+  })
+
+  if not session.unknown_symbols.is_empty() {
+    count = session.unknown_symbols.size.with_noun("symbol", "symbols")
+    examples = session.unknown_symbols.join(", ")
+    ui.label("Published halts name {count} that the tape lacks: {examples}", style: Style {
+      color: :yellow,
+    })
+  }
+
+  if is_picked { @ranked.get(@selected) } else { none }
+}
+
+const columns = [
+  ui.TableColumn { title: "Symbol", width: :at_most(24) },
+  ui.TableColumn { title: "Name" },
+  ui.TableColumn { title: "Limits", width: :fit, align: :right },
+  ui.TableColumn { title: "Halts", width: :fit, align: :right },
+  ui.TableColumn { title: "Discrepancies", width: :fit, align: :right },
+]
+
+fn Picker.show_matches(edit self, session: Session) {
+  query = @query()
+
+  // The last column needs published halts.
+  shown = if session.reviews[@ranked[0]].comparison is none {
+    columns.size - 1
+  } else {
+    columns.size
+  }
+
+  @selected = ui.table_list(
+    "instruments",
+    columns[..shown],
+    @ranked.size,
+    @selected,
+    takes_focus: false,
+    (row, column) => {
+      review = session.reviews[@ranked[row]]
+      label = @labels[@ranked[row]]
+      symbol_end = review.instrument.symbol.size
+      match column {
+        0 => show_marked(label, 0, symbol_end, query)
+        1 => show_marked(label, symbol_end + 1, label.size, query)
+        2 => show_count(review.limit_count, Style {})
+        3 => show_count(review.halts.size, Style {})
+        else => show_count(review.discrepancy_count, Style { color: :red, bold: true })
+      }
+    },
+  )
+}
+
+// Shows the bytes of `label` from `start` to `end`, and marks the letters that were typed.
+fn show_marked(label: Str, start: Int, end: Int, query: fuzzy.Query) {
+  marked = query.match_offsets(label)
+  var runs = List<Run>(), offset = start
+  for letter in label[start..end].chars {
+    style = if marked.has(offset) { Style { bold: true, underline: true } } else { Style {} }
+    if edit runs.last() is some(last) and last.style == style {
+      last.text.push_char(letter)
+    } else {
+      runs.push(Run { text: "{letter}", style })
+    }
+
+    offset += letter.utf8_size()
+  }
+
+  ui.styled_text(runs, wraps: false)
+}
+
+fn show_count(count: Size, style: Style) {
+  ui.label(if count == 0 { "" } else { count.with_commas() }, style: style, align: :right)
+}

@@ -1,0 +1,54 @@
+import ./fixtures { small_session }
+
+// Returns the screen after these keys, and the symbol that they picked.
+fn after_typing(keys: Str, session: Session = small_session()) -> (Text, Text?) {
+  var picker = Picker.new(session), terminal = ui.Session.new((70, 10)), picked: Text? = none
+  terminal.send_keys(keys)
+  frame = terminal.render((edit provider) => with ui.View = edit provider {
+    if picker.show(session) is some(position) {
+      picked = session.reviews[position].instrument.symbol
+    }
+  })
+
+  (frame.text(), picked)
+}
+
+test "with nothing typed, every instrument is listed with its counts" {
+  expect after_typing("").0 == """
+    ╭ Find an instrument ────────────────────────────────────────────────╮
+    │ > Type part of a symbol or a name                           4 of 4 │
+    │ ────────────────────────────────────────────────────────────────── │
+    │ Symbol Name                            Limits Halts Discrepancies  │
+    │ ACME   Acme Industries                      3     2             1  │
+    │ BOLT   Bolt Motors                                                 │
+    │ NES    Nestlé                                                      │
+    │ A      Agile Technologies Worldwide                                │
+    ╰────────────────────────────────────────────────────────────────────╯
+    Published halts name 1 symbol that the tape lacks: ZED
+    """
+}
+
+test "part of a symbol or a name picks an instrument, in any case" {
+  expect after_typing(each("bol\r", "MOTOR\r", "motors bolt\r", "bltm\r")).1 == "BOLT"
+  expect after_typing(each("nestle\r", "NESTLÉ\r")).1 == "NES"
+}
+
+test "a whole symbol comes before a better match" {
+  expect after_typing("a\r").1 == "A"
+  expect after_typing("a\x1b[B\r").1 == "ACME"
+}
+
+test "typing goes back to the best match" {
+  expect after_typing("\x1b[B\x1b[Bo\r").1 == after_typing("o\r").1
+}
+
+test "Enter does nothing if nothing matches" {
+  (text, picked) = after_typing("zzz\r")
+  expect text.contains("No instrument matches.") and picked is none
+}
+
+test "Esc clears the search" { expect after_typing("zzz\x1b").0.contains("4 of 4") }
+
+test "discrepancies aren't counted without published halts" {
+  expect not after_typing("", small_session(false)).0.contains("Discrepancies")
+}
