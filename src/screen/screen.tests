@@ -77,10 +77,44 @@ test "Esc goes back to the list as it was, and / to a new search" {
   expect screen_after("a{down}\r/") == screen_after("")
 }
 
+test "c compares the rebuilt halts with the published ones" {
+  text = screen_after("acme\rc{right}{right}{right}")
+  expect text.contains("3 limit states, 2 halts  1 discrepancy")
+  expect text.contains("""
+    Verdict          Rebuilt start      Published start    Published reason
+    Matches          09:40:15.000000000 09:40:15.000000000 LULD
+    Other kind       -                  09:55:00.000000000 T1
+    Start differs    10:10:15.000000000 10:10:17.000000000 LULD
+    """)
+  expect text.contains("""
+    ╭ Start differs, halt 3 of 3 ──────────────────────────────────────────────────╮
+    │ The halts overlap, but they start at different times.                        │
+    │ Rebuilt    10:10:15.000000000 to 10:15:15.000000000                          │
+    │ Published  10:10:17.000000000 to 10:15:15.000000000                          │
+    │ Start      published 2s later than rebuilt                                   │
+    │ End        the same                                                          │
+    """)
+}
+
+test "the comparison opens at the selected halt, and c goes back" {
+  expect screen_after("acme\rhhc").contains("halt 3 of 3")
+  expect screen_after("acme\rhhc{left}c") == screen_after("acme\rhh")
+}
+
+test "Enter goes to a halt's state, or to what the tape showed when it was published" {
+  expect screen_after("acme\rc\r").contains("Halted, state 5 of 9")
+  expect screen_after("acme\rc{down}\r").contains("Normal, state 6 of 9")
+}
+
+test "the comparison says why it's empty" {
+  expect screen_after("bolt\rc\r").contains("No halts were rebuilt or published")
+  expect screen_after("acme\rc", small_session(false)).contains("No published halts were given.")
+}
+
 type Symbol = acme | bolt | nes | a
 
 test "what was reviewed before doesn't change a timeline" (earlier: List<Symbol>, last: Symbol) {
-  keys = earlier.first_items(5).map(symbol => "{symbol}\rh{right}/").join("")
+  keys = earlier.first_items(5).map(symbol => "{symbol}\rh{right}c/").join("")
   expect screen_after("{keys}{last}\r") == screen_after("{last}\r")
 }
 

@@ -1,20 +1,62 @@
 // The page for one instrument.
 import extra/term_ui as ui
 import extra/tui { Style }
+import rules/comparison { Row }
 import rules/session { Review }
+import rules/timeline { Timeline }
+import ./halts
 import ./states
 
-// `state` is the selected row of the timeline.
-pub type Viewer { state: Size = 0 }
+// `state` is the selected row of the timeline, and `halt` that of the comparison.
+pub type Viewer { is_comparing: Bool = false, state: Size = 0, halt: Size = 0 }
 
 pub fn Viewer.new() -> Viewer { Viewer {} }
 
 pub fn Viewer.show(edit self, review: Review) {
   show_heading(review)
+  if @is_comparing { @show_comparison(review) } else { @show_timeline(review) }
+}
+
+fn Viewer.show_timeline(edit self, review: Review) {
   states.show(review.timeline, edit @state)
   if not review.halts.is_empty() and ui.is_pressed(:char('h'), help: "next halt") {
     @state = (review.halts.first_where(halt => halt.state > @state) else review.halts[0]).state
   }
+
+  if ui.is_pressed(:char('c'), help: "compare") {
+    @is_comparing = true
+    if review.comparison is some(rows)
+        and rows.find_where(row => row.rebuilt()?.state == @state) is some(index) {
+      @halt = index
+    }
+  }
+}
+
+fn Viewer.show_comparison(edit self, review: Review) {
+  if review.comparison is some(rows) and not rows.is_empty() {
+    halts.show(rows, review.timeline.now, edit @halt)
+    if ui.is_pressed(:enter, help: "go to") {
+      (@is_comparing, @state) = (false, state_of(rows[@halt], review.timeline))
+    }
+  } else {
+    ui.text(
+      if review.comparison is none {
+        "No published halts were given. Name their file after the tape on the command line."
+      } else {
+        "No halts were rebuilt or published for this instrument."
+      }
+    )
+    ui.spacer()
+  }
+
+  if ui.is_pressed(:char('c'), help: "timeline") { @is_comparing = false }
+}
+
+// The rebuilt halt, or else the state that was in force when the published one began. That's the
+// first state if it began before them all.
+fn state_of(row: Row, timeline: Timeline) -> Size {
+  if row.rebuilt() is some(halt) { return halt.state }
+  max(timeline.states.partition_point(state => state.start <= row.start()) - 1, 0)
 }
 
 fn show_heading(review: Review) {
@@ -23,5 +65,9 @@ fn show_heading(review: Review) {
     ui.label(review.instrument.symbol, style: ui.theme().focus)
     ui.label(review.instrument.name, style: Style { bold: true }, width: :fill)
     ui.label("{limits}, {review.halts.size.with_noun("halt", "halts")}")
+    if review.discrepancy_count > 0 {
+      discrepancies = review.discrepancy_count.with_noun("discrepancy", "discrepancies")
+      ui.label(discrepancies, style: Style { color: :red, bold: true })
+    }
   })
 }

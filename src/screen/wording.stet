@@ -24,6 +24,8 @@ pub fn instant(at: Nanos) -> Text {
   "{time.date(Moment.from_seconds(at / second))} {clock(at)} UTC"
 }
 
+pub fn is_same_day(a: Nanos, b: Nanos) -> Bool { a / day == b / day }
+
 pub fn exact_length(length: Nanos) -> Text {
   var fraction = ".{(length % second).zero_pad(9)}"
   while fraction.ends_with("0") { _ = fraction.pop() }

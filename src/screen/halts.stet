@@ -1,0 +1,104 @@
+// The table that compares rebuilt and published halts, and the story of the row that's selected.
+import market { Nanos }
+import extra/term_ui as ui
+import extra/tui { Style }
+import rules/comparison { Row, Verdict }
+import ./wording { clock, clock_width, instant }
+
+const columns = [
+  ui.TableColumn { title: "Verdict", width: :fixed(16) },
+  ui.TableColumn { title: "Rebuilt start", width: :fixed(clock_width) },
+  ui.TableColumn { title: "Published start", width: :fixed(clock_width) },
+  ui.TableColumn { title: "Published reason" },
+]
+
+table verdict_name(verdict: Verdict) -> Str {
+  :matches        => "Matches"
+  :matches_so_far => "Matches so far"
+  :start_differs  => "Start differs"
+  :end_differs    => "End differs"
+  :not_published  => "Not published"
+  :not_rebuilt    => "Not rebuilt"
+  :other_kind     => "Other kind"
+  :after_tape     => "After the tape"
+}
+
+table explanation(verdict: Verdict) -> Str {
+  :matches        => "The rebuilt and published halts agree to the nanosecond."
+  :matches_so_far => "The starts agree, and the tape ends before the published end."
+  :start_differs  => "The halts overlap, but they start at different times."
+  :end_differs    => "The starts agree, but the ends don't."
+  :not_published  => "The tape shows this halt, but no published limit halt pairs with it."
+  :not_rebuilt    => "The exchange published this halt, but no rebuilt halt pairs with it."
+  :other_kind     => "This halt wasn't for a limit, so bands and quotes can't show it."
+  :after_tape     => "This halt starts after the tape ends."
+}
+
+fn style_of(verdict: Verdict) -> Style {
+  if verdict.is_discrepancy { return Style { color: :red, bold: true } }
+  Style { color: if verdict is :matches | :matches_so_far { :green } else { :usual } }
+}
+
+pub fn show(rows: [Row], tape_end: Nanos, edit selected: Size) {
+  selected = ui.table_list("halts", columns, rows.size, selected, (index, column) => {
+    row = rows[index]
+    verdict = row.verdict(tape_end)
+    text: Text = match column {
+      0 => verdict_name(verdict)
+      1 => if row.rebuilt() is some(halt) { clock(halt.start) } else { "-" }
+      2 => if row.published() is some(halt) { clock(halt.start) } else { "-" }
+      else => if row.published() is some(halt) { halt.reason } else { "-" }
+    }
+
+    ui.label(text, style: style_of(verdict))
+  })
+
+  if ui.is_pressed(:left, help: "previous") and selected > 0 { selected -= 1 }
+  if ui.is_pressed(:right, help: "next") and selected + 1 < rows.size { selected += 1 }
+
+  row = rows[selected]
+  verdict = row.verdict(tape_end)
+  title =
+    "{verdict_name(verdict)}, halt {(selected + 1).with_commas()} of {rows.size.with_commas()}"
+  ui.panel(title, padding: (1, 0), () => {
+    ui.label(explanation(verdict))
+    ui.label(
+      "Rebuilt    " + if row.rebuilt() is some(halt) { span(halt.start, halt.end) } else { "-" }
+    )
+    ui.label(
+      "Published  " + if row.published() is some(halt) { span(halt.start, halt.end) } else { "-" }
+    )
+    (start, end) = if row is :both(ours, theirs) {
+      (difference(ours.start, theirs.start), difference(ours.end, theirs.end))
+    } else {
+      (Text("-"), Text("-"))
+    }
+
+    ui.label("Start      {start}")
+    ui.label("End        {end}")
+  })
+}
+
+// The end has a date only if that differs from the start's.
+fn span(start: Nanos, end: Nanos?) -> Text {
+  at = end else return "{instant(start)}, with no end"
+  "{instant(start)} to {if wording.is_same_day(start, at) { clock(at) } else { instant(at) }}"
+}
+
+fn difference(rebuilt: Nanos?, published: Nanos?) -> Text {
+  match (rebuilt, published) {
+    (some(ours), some(theirs)) if ours == theirs => "the same"
+    (some(ours), some(theirs)) => {
+      length = wording.exact_length((theirs - ours).abs())
+      "published {length} {if theirs > ours { "later" } else { "earlier" }} than rebuilt"
+    }
+    (some(_), none) => "none was published"
+    (none, _) => "the rebuilt halt is still open when the tape ends"
+  }
+}
+
+expect difference(5, 4) == "published 0.000000001s earlier than rebuilt"
+expect difference(5, none) == "none was published"
+expect difference(none, 5) == "the rebuilt halt is still open when the tape ends"
+expect span(1, none) == "00:00:00.000000001, with no end"
+expect span(1, 86_400_000_000_000) == "00:00:00.000000001 to 1970-01-02 00:00:00.000000000 UTC"
