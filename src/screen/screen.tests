@@ -133,3 +133,8 @@ test "no keys or clicks cause a panic, at any size" (
     _ = render(edit terminal, edit app, session)
   }
 }
+
+test "the strip marks the selected state or halt" {
+  expect screen_after("acme\rh").contains(" 09:30:00 {" ".repeat(11)}^")
+  expect screen_after("acme\rc{down}").contains(" 09:30:00 {" ".repeat(29)}^")
+}

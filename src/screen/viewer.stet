@@ -1,4 +1,5 @@
 // The page for one instrument.
+import market { Nanos }
 import extra/term_ui as ui
 import extra/tui { Style }
 import rules/comparison { Row }
@@ -6,6 +7,10 @@ import rules/session { Review }
 import rules/timeline { Timeline }
 import ./halts
 import ./states
+import ./strip
+
+// With fewer rows than this, the table needs the room that the strip would take.
+const rows_for_strip = 18
 
 // `state` is the selected row of the timeline, and `halt` that of the comparison.
 pub type Viewer { is_comparing: Bool = false, state: Size = 0, halt: Size = 0 }
@@ -13,8 +18,17 @@ pub type Viewer { is_comparing: Bool = false, state: Size = 0, halt: Size = 0 }
 pub fn Viewer.new() -> Viewer { Viewer {} }
 
 pub fn Viewer.show(edit self, review: Review) {
-  show_heading(review)
-  if @is_comparing { @show_comparison(review) } else { @show_timeline(review) }
+  ui.with_size((_, rows) => {
+    show_heading(review)
+    if rows >= rows_for_strip { strip.show(review, @selected_time(review)) }
+    if @is_comparing { @show_comparison(review) } else { @show_timeline(review) }
+  })
+}
+
+fn Viewer.selected_time(self, review: Review) -> Nanos? {
+  if not @is_comparing { return review.timeline.states.get(@state)?.start }
+  rows = try review.comparison
+  rows.get(@halt)?.start()
 }
 
 fn Viewer.show_timeline(edit self, review: Review) {

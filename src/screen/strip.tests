@@ -1,0 +1,45 @@
+import market { Band, Instrument, PublishedHalt, Quote, second }
+import rules/session { Replay }
+import ./fixtures { small_session }
+
+fn drawn(review: Review, marked: Nanos?, columns: Int) -> Text {
+  var terminal = ui.Session.new((columns, 4))
+  terminal.render((edit provider) => with ui.View = edit provider { show(review, marked) }).text()
+}
+
+// The scale includes its last nanosecond, so a whole minute falls at the end of a column.
+test "an hour is drawn at a minute to a column" {
+  review = small_session().reviews[0]
+  expect drawn(review, review.halts[0].start, 70) == """
+    Limits    ····▲▲···▼▼····························▲▲···················
+    Halts     ··········██████························██████··············
+    Published ··········██████········░░░░░░··········██████··············
+     09:30:00           ^                                         10:30:00
+    """
+}
+
+test "there's no lane for published halts that weren't given" {
+  expect not drawn(small_session(false).reviews[0], none, 70).contains("Published")
+}
+
+// An instrument that's at its limit from `start` until the tape ends.
+fn stuck(start: Nanos, end: Nanos, halts: List<PublishedHalt>) -> Review {
+  var replay = Replay.new()
+  replay.add_instrument(Instrument { symbol: "A", name: "" })
+  replay.apply(0, :band(Band { time: start, line: 2, lower: 1, upper: 2 }))
+  replay.apply(0, :quote(Quote { time: start, line: 3, bid: 2, ask: none }))
+  replay.finish(end, halts).reviews[0]
+}
+
+test "published halts are cut to the tape" {
+  halts = [(0, 9), (0, 12), (19, 99), (30, 99)].map(((start, end)) => {
+    PublishedHalt { symbol: "A", start, end, reason: "LULD" }
+  })
+
+  expect drawn(stuck(10, 19, halts), 30, 20).contains("Published ██·······█")
+}
+
+test "the shortest and the longest tapes can be drawn at any width" {
+  end = each(0, 15 * second, Int.max_value())
+  expect drawn(stuck(0, end, []), end, each(11, 80, 500)).contains("▲")
+}
