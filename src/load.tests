@@ -90,3 +90,24 @@ test "an instrument's timeline doesn't depend on the others, or on how they're i
 fn outline(review: session.Review) -> List<Text> {
   review.timeline.states.map(state => "{state.phase} {state.start} {state.cause.quote.time}")
 }
+
+const sample_tape: [u8] = embed "../sample/tape.csv"
+const sample_halts: [u8] = embed "../sample/halts.csv"
+
+test "the sample session has the outcomes that it was written to show" {
+  loaded = session_of(sample_tape.utf8_lossy(), some(sample_halts.utf8_lossy()[..]))
+  outcomes = loaded.reviews.flat_map(review => {
+    (review.comparison else []).map(row => "{review.instrument.symbol} {row.verdict(loaded.end)}")
+  })
+
+  expect outcomes == [
+    "ACME matches",
+    "ACME start_differs",
+    "BOLT not_published",
+    "CRYO matches",
+    "CRYO matches",
+    "DUNE not_rebuilt",
+    "ECHO matches",
+    "FERN other_kind",
+  ]
+}
