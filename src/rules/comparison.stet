@@ -80,6 +80,11 @@ pub fn Row.verdict(self, tape_end: Nanos) -> Verdict {
         or (ours.end is none and theirs.end is some(end) and end > tape_end))
   }
 
+  // A published limit halt that the tape should have shown is flagged if it has no partner.
+  claim if self is :only_published(theirs) and theirs.is_for_limit() and theirs.start <= tape_end {
+    result.is_discrepancy
+  }
+
   match self {
     :both(ours, theirs) if ours.start != theirs.start => :start_differs
     :both(ours, theirs) if ours.end == theirs.end => :matches
