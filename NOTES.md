@@ -15,3 +15,18 @@ SPEC.md leaves these open. Each has the answer that the program uses today.
 5. The same tape always gives the same timeline, whatever order I review instruments in.
 6. The comparison hides no halt, rebuilt or published, and never calls two different halts a match.
 7. A damaged file is refused, with its line. I'm never shown a timeline that skipped a record.
+
+## Other rules
+- An instrument's first state starts at its first quote. Until it has a band, it trades normally.
+- Records with the same time apply in the tape's order. So a state can last no time at all, and leaving a limit for no time still restarts the fifteen seconds.
+- A jump from one limit to the other starts a new limit state.
+- A crossed quote that's at both limits continues a limit state on either side, and otherwise begins limit up.
+- A limit state halts with no further record of its own, if the tape runs that far. The last state is shown as open.
+- Bands that arrive during a halt count at the reopening, which can go straight into a limit state.
+- A halt's cause is the quote that began its limit state. When a band causes a transition, the quote shown is the one that was standing.
+- A rebuilt and a published limit halt are paired if they overlap, and each has the nearest start to the other. Any that's left over is a discrepancy, even one that was published twice, or that's from before the tape begins.
+- A published halt that starts after the tape ends isn't a discrepancy, and nor is a published end after it, if the rebuilt halt is still open.
+- Symbols in the two files have to match exactly. Published symbols that the tape lacks are named below the list of instruments.
+- The search ignores case and accents, and a whole symbol ranks first.
+- Tables show the time of day, and round lengths down. The panel below them is exact, and adds the UTC date to a time of 24 hours or more.
+- A tape with no instruments is refused, and so is a line over 1 MiB, which is the CSV library's limit.
