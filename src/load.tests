@@ -15,6 +15,13 @@ fn refusal(tape_text: Str, halts_text: Str? = none) -> Text {
   "it was accepted"
 }
 
+// The symbol and the verdict of each row in each comparison.
+fn outcomes(loaded: Session) -> List<Text> {
+  loaded.reviews.flat_map(review => {
+    (review.comparison else []).map(row => "{review.instrument.symbol} {row.verdict(loaded.end)}")
+  })
+}
+
 const quiet_after_limit = """
   instrument,A,Acme
   instrument,B,Bolt
@@ -44,6 +51,16 @@ test "published halts go to their own instruments, and unknown symbols are liste
 
 test "a list with no halts makes a rebuilt one a discrepancy" {
   expect session_of(quiet_after_limit, "symbol,start,end,reason").reviews[0].discrepancy_count == 1
+}
+
+test "what the exchange published about times after the tape is shown, and isn't a discrepancy" {
+  loaded = session_of(quiet_after_limit, """
+    symbol,start,end,reason
+    A,15000000001,20000000001,LULD
+    B,20000000001,,LULD
+    """)
+  expect outcomes(loaded) == ["A matches_so_far", "B after_tape"]
+  expect loaded.reviews.map(review => review.discrepancy_count) == [0, 0]
 }
 
 test "a file from a spreadsheet is read, with its byte-order mark and CR LF" {
@@ -96,11 +113,7 @@ const sample_halts: [u8] = embed "../sample/halts.csv"
 
 test "the sample session has the outcomes that it was written to show" {
   loaded = session_of(sample_tape.utf8_lossy(), some(sample_halts.utf8_lossy()[..]))
-  outcomes = loaded.reviews.flat_map(review => {
-    (review.comparison else []).map(row => "{review.instrument.symbol} {row.verdict(loaded.end)}")
-  })
-
-  expect outcomes == [
+  expect outcomes(loaded) == [
     "ACME matches",
     "ACME start_differs",
     "BOLT not_published",

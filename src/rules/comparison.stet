@@ -68,21 +68,25 @@ pub table Verdict | is_discrepancy: Bool {
   after_tape      | false
 }
 
+// Whether the published times agree with all that the tape shows of a halt.
+spec fn agrees(ours: RebuiltHalt, theirs: PublishedHalt, tape_end: Nanos) -> Bool {
+  theirs.start == ours.start
+    and (theirs.end == ours.end
+      or (ours.end is none and theirs.end is some(end) and end > tape_end))
+}
+
 pub fn Row.verdict(self, tape_end: Nanos) -> Verdict {
   claim (result is :matches)
     == (self is :both(ours, theirs) and ours.start == theirs.start and ours.end == theirs.end)
 
   // A rebuilt halt is flagged unless the exchange agrees with all that the tape shows of it.
-  claim if @rebuilt() is some(ours) and not result.is_discrepancy {
-    @published() is some(theirs)
-      and theirs.start == ours.start
-      and (theirs.end == ours.end
-        or (ours.end is none and theirs.end is some(end) and end > tape_end))
+  claim if @rebuilt() is some(ours) {
+    result.is_discrepancy == not (@published() is some(theirs) and agrees(ours, theirs, tape_end))
   }
 
-  // A published limit halt that the tape should have shown is flagged if it has no partner.
-  claim if self is :only_published(theirs) and theirs.is_for_limit() and theirs.start <= tape_end {
-    result.is_discrepancy
+  // A published halt with no partner is flagged just if the tape should have shown it.
+  claim if self is :only_published(theirs) {
+    result.is_discrepancy == (theirs.is_for_limit() and theirs.start <= tape_end)
   }
 
   match self {
