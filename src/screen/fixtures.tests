@@ -4,11 +4,11 @@ import rules/session { Replay, Session }
 
 const opening = 570 * minute
 
-fn quote(seconds: Int, line: Size, bid: Price?, ask: Price?) -> Record {
+pub fn quote(seconds: Int, line: Size, bid: Price?, ask: Price?) -> Record {
   :quote(Quote { time: opening + seconds * second, line, bid, ask })
 }
 
-fn band(seconds: Int, line: Size, lower: Price, upper: Price) -> Record {
+pub fn band(seconds: Int, line: Size, lower: Price, upper: Price) -> Record {
   :band(Band { time: opening + seconds * second, line, lower, upper })
 }
 
@@ -50,4 +50,12 @@ pub fn small_session(has_published: Bool = true) -> Session {
     halt("ZED", 1, 2, "T1"),
   ]
   replay.finish(opening + 60 * minute, if has_published { some(copy published[..]) } else { none })
+}
+
+// The same hour, with only ACME.
+pub fn acme_session(records: [Record], take published: List<PublishedHalt>? = none) -> Session {
+  var replay = Replay.new()
+  replay.add_instrument(Instrument { symbol: "ACME", name: "Acme Industries" })
+  for record in records { replay.apply(0, record) }
+  replay.finish(opening + 60 * minute, published)
 }

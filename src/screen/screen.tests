@@ -1,5 +1,5 @@
 import extra/tui { Frame }
-import ./fixtures { small_session }
+import ./fixtures { acme_session, band, quote, small_session }
 
 const left = "\x1b[D"
 const right = "\x1b[C"
@@ -64,6 +64,26 @@ test "each transition says what caused it" {
     (8, "still open when the tape ends, after 14m 45s"),
   ])
   expect screen_after("acme\r" + right.repeat(steps)).contains(sentence)
+}
+
+test "when a band and a quote have the same time, the later line is named as the cause" {
+  band_last = acme_session([quote(0, 2, 99, 101), quote(9, 3, 100, 101), band(9, 4, 90, 100)])
+  expect screen_after("\r{right}", band_last)
+    .contains("A new band left the bid at or above the upper band.")
+
+  quote_last = acme_session([quote(0, 2, 99, 101), band(9, 3, 90, 100), quote(9, 4, 100, 101)])
+  expect screen_after("\r{right}", quote_last)
+    .contains("A new quote left the bid at or above the upper band.")
+}
+
+test "when a band causes a transition, the panel has the quote that was standing" {
+  session = acme_session([quote(0, 2, 99, 101), quote(4, 3, 100, 101), band(9, 4, 90, 100)])
+  expect screen_after("\r{right}", session).contains("""
+    │ Start  09:30:09.000000000 (34209000000000 ns)                                │
+    │ End    09:30:24.000000000, after 15s                                         │
+    │ Quote  09:30:04.000000000  bid 100.00, ask 101.00  (line 3)                  │
+    │ Band   09:30:09.000000000  90.00 to 100.00  (line 4)                         │
+    """)
 }
 
 test "an instrument may have no band, or no quotes" {
