@@ -73,7 +73,8 @@ spec fn may_follow(earlier: State, later: State) -> Bool {
     } else {
       lasted < 15_000_000_000 and not touches(later.cause, side)
     }
-    :halted => later.phase != :halted and lasted >= 300_000_000_000
+    :halted =>
+      later.phase != :halted and lasted >= 300_000_000_000 and later.start == later.cause.quote.time
   }
 }
 
@@ -105,6 +106,17 @@ pub type Timeline {
       and @states[sighting.state].start <= sighting.time <= @now
       and (sighting.state + 1 == @states.size or sighting.time <= @states[sighting.state + 1].start)
   }
+
+  // No quote falls in a halt that's five minutes old. So the first such quote ends it.
+  claim every sighting in @seen {
+    if @states.get(sighting.state) is some(state) and state.phase is :halted {
+      sighting.book.quote.time - state.start < 300_000_000_000
+    }
+  }
+  claim if @quote is some(quote) and @states.last() is some(last) and last.phase is :halted {
+    quote.time - last.start < 300_000_000_000
+  }
+  claim if @quote is some(quote) { quote.time <= @now }
 
 pub fn Timeline.new() -> Timeline { Timeline {} }
 
