@@ -102,8 +102,31 @@ pub fn Row.verdict(self, tape_end: Nanos) -> Verdict {
   }
 }
 
+// Whether each halt is in exactly one row. One that was published twice is in two.
+pub spec fn has_each_once(rows: [Row], rebuilt: [RebuiltHalt], published: [PublishedHalt]) -> Bool {
+  accounts_for(rows, [], rebuilt, published)
+}
+
+// The same, but for the published halts that are still waiting for their rows.
+spec fn accounts_for(
+  rows: [Row],
+  waiting: [PublishedHalt?],
+  rebuilt: [RebuiltHalt],
+  published: [PublishedHalt],
+) -> Bool {
+  (every halt: RebuiltHalt {
+    rows.count(row => row.rebuilt() == halt) == rebuilt.count(each => each == halt)
+  })
+    and (every halt: PublishedHalt {
+      rows.count(row => row.published() == halt) + waiting.count(each => each == halt)
+        == published.count(each => each == halt)
+    })
+}
+
 // Returns a row for each halt, or pair of halts, in order of start.
 pub fn compare(rebuilt: [RebuiltHalt], published: [PublishedHalt], tape_end: Nanos) -> List<Row> {
+  claim has_each_once(result, rebuilt, published)
+
   // No halt is left out, and none is made up.
   claim every halt in rebuilt {
     any row in result { row.rebuilt() == halt }
@@ -119,33 +142,46 @@ pub fn compare(rebuilt: [RebuiltHalt], published: [PublishedHalt], tape_end: Nan
   }
 
   var rows = List<Row>(), paired = Set<Int>()
-  for at, ours in rebuilt {
-    invariant every halt in rebuilt[..at] {
-      any row in rows { row.rebuilt() == halt }
-    }
 
+  // The published halts, with none in place of each that has its row.
+  spec var waiting = published.map(halt => some(halt))
+  for at, ours in rebuilt {
+    invariant accounts_for(rows, waiting, rebuilt[..at], published)
+    invariant waiting.size == published.size
     invariant every index in 0..published.size {
       if paired.has(index) {
-        any row in rows { row.published() == published[index] }
+        waiting[index] is none
+          and nearest_rebuilt(published[index], rebuilt, tape_end) is some(earlier)
+          and earlier < at
+      } else {
+        waiting[index] == published[index]
       }
     }
 
-    if partner_of(ours, rebuilt, published, tape_end) is some(index) {
+    if partner_of(at, rebuilt, published, tape_end) is some(index) {
       rows.push(:both(ours, published[index]))
       paired.add(index)
+      spec waiting = waiting.with_item_at(index, none)
     } else {
       rows.push(:only_rebuilt(ours))
     }
   }
 
   for index, theirs in published {
+    invariant accounts_for(rows, waiting, rebuilt, published)
+    invariant waiting.size == published.size
     invariant every other in 0..published.size {
       if other < index or paired.has(other) {
-        any row in rows { row.published() == published[other] }
+        waiting[other] is none
+      } else {
+        waiting[other] == published[other]
       }
     }
 
-    if not paired.has(index) { rows.push(:only_published(theirs)) }
+    if not paired.has(index) {
+      rows.push(:only_published(theirs))
+      spec waiting = waiting.with_item_at(index, none)
+    }
   }
 
   rows.sort_by(row => row.start())
@@ -155,15 +191,20 @@ pub fn compare(rebuilt: [RebuiltHalt], published: [PublishedHalt], tape_end: Nan
 // Two halts pair up if each is the other's nearest, so a halt that's published twice, or with no
 // end, can't take the place of an exact match or account for two rebuilt halts.
 fn partner_of(
-  ours: RebuiltHalt,
+  at: Size,
   rebuilt: [RebuiltHalt],
   published: [PublishedHalt],
   tape_end: Nanos,
 ) -> Int? {
+  ours = rebuilt[at]
   index = try published.find_min_by(theirs => distance(ours, theirs, tape_end))
   theirs = published[index]
   if not may_pair(ours, theirs, tape_end) { return none }
-  if rebuilt.min_by(other => distance(other, theirs, tape_end)) == ours { index } else { none }
+  if nearest_rebuilt(theirs, rebuilt, tape_end) == at { index } else { none }
+}
+
+fn nearest_rebuilt(theirs: PublishedHalt, rebuilt: [RebuiltHalt], tape_end: Nanos) -> Int? {
+  rebuilt.find_min_by(ours => distance(ours, theirs, tape_end))
 }
 
 // A key that sorts the nearest start first, and the halts that can't pair last.
