@@ -197,7 +197,7 @@ fn partner_of(
   tape_end: Nanos,
 ) -> Int? {
   ours = rebuilt[at]
-  index = try published.find_min_by(theirs => distance(ours, theirs, tape_end))
+  index = try published.find_min_by(theirs => (distance(ours, theirs, tape_end), tie_break(theirs)))
   theirs = published[index]
   if not may_pair(ours, theirs, tape_end) { return none }
   if nearest_rebuilt(theirs, rebuilt, tape_end) == at { index } else { none }
@@ -210,6 +210,12 @@ fn nearest_rebuilt(theirs: PublishedHalt, rebuilt: [RebuiltHalt], tape_end: Nano
 // A key that sorts the nearest start first, and the halts that can't pair last.
 fn distance(ours: RebuiltHalt, theirs: PublishedHalt, tape_end: Nanos) -> (Bool, Int, Bool) {
   (not may_pair(ours, theirs, tape_end), (ours.start - theirs.start).abs(), ours.end != theirs.end)
+}
+
+// The file's order mustn't decide. The latest end comes first, since it may be after the tape's,
+// and so agree with a halt that's still open.
+fn tie_break(theirs: PublishedHalt) -> (Int, Int) {
+  (if theirs.end is some(end) { -end } else { Int.min_value() }, theirs.start)
 }
 
 fn may_pair(ours: RebuiltHalt, theirs: PublishedHalt, tape_end: Nanos) -> Bool {

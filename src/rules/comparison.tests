@@ -56,9 +56,22 @@ test "an exact match wins over a halt that only overlaps" {
   expect verdicts([rebuilt_at(100, 200)], published) == [:not_rebuilt, :matches, :not_rebuilt]
 }
 
+test "a halt that matches so far wins over one that ended too soon, in either order" {
+  (too_soon, so_far) = (published_at(900, 950), published_at(900, 1001))
+  published = each([too_soon, so_far], [so_far, too_soon])
+  expect verdicts([rebuilt_at(900, none)], published) == [:matches_so_far, :not_rebuilt]
+}
+
 test "one published halt accounts for only one rebuilt halt" {
   expect verdicts([rebuilt_at(100, 200), rebuilt_at(210, 300)], [published_at(190, 300)])
     == [:not_published, :start_differs]
+}
+
+test "of two halts that start as near, the same one is paired in either order" {
+  (early, late) = (published_at(40, 150), published_at(160, 300))
+  published = each([early, late], [late, early])
+  expect verdicts([rebuilt_at(100, 200)], published) == [:not_rebuilt, :start_differs]
+  expect compare([rebuilt_at(100, 200)], published, last_time)[1].published() == late
 }
 
 type Few = Int where 1 <= it <= 12
@@ -85,6 +98,22 @@ test "each halt is in exactly one row, and an exact copy matches" (
     if row.rebuilt() is some(ours) {
       expect (row.verdict(last_time) is :matches)
         == published.has(published_at(ours.start, ours.end))
+    }
+  }
+}
+
+test "the order of the published halts changes no pair" {
+  rebuilt = [rebuilt_at(3, 6), rebuilt_at(7, each(some(9), none))]
+  var halts = List<PublishedHalt>()
+  for start in 0..=10 {
+    halts.push(published_at(start, none))
+    for end in start + 1..=11 { halts.push(published_at(start, end)) }
+  }
+
+  for a in halts {
+    for b in halts {
+      expect compare(rebuilt, [a, b], 9).filter(row => row is :both(_, _))
+        == compare(rebuilt, [b, a], 9).filter(row => row is :both(_, _))
     }
   }
 }
