@@ -21,6 +21,8 @@ pub fn rebuilt_halts(timeline: Timeline) -> List<RebuiltHalt> {
       and halt.end == timeline.states.get(halt.state + 1)?.start
   }
 
+  claim starts_rise(result)
+
   var halts = List<RebuiltHalt>()
   for index, state in timeline.states {
     if state.phase is :halted {
@@ -123,9 +125,38 @@ spec fn accounts_for(
     })
 }
 
+// Whether two halts could be the same one: both are for a limit, and they overlap.
+spec fn could_be_same(ours: RebuiltHalt, theirs: PublishedHalt, tape_end: Nanos) -> Bool {
+  theirs.is_for_limit()
+    and theirs.start <= tape_end
+    and (ours.end is not some(our_end) or theirs.start < our_end)
+    and (theirs.end is not some(their_end) or ours.start < their_end)
+}
+
+// Whether a row's pair could be the same halt, and no published halt that agrees was passed over.
+pub spec fn is_fair(row: Row, published: [PublishedHalt], tape_end: Nanos) -> Bool {
+  (row is not :both(ours, theirs) or could_be_same(ours, theirs, tape_end))
+    and (row.rebuilt() is not some(halt) or every other in published {
+      if could_be_same(halt, other, tape_end) and agrees(halt, other, tape_end) {
+        row.published() is some(partner) and agrees(halt, partner, tape_end)
+      }
+    })
+}
+
+pub spec fn starts_rise(halts: [RebuiltHalt]) -> Bool {
+  every j in 0..halts.size {
+    every i in 0..j { halts[i].start < halts[j].start }
+  }
+}
+
 // Returns a row for each halt, or pair of halts, in order of start.
 pub fn compare(rebuilt: [RebuiltHalt], published: [PublishedHalt], tape_end: Nanos) -> List<Row> {
   claim has_each_once(result, rebuilt, published)
+  claim if starts_rise(rebuilt) {
+    every row in result { is_fair(row, published, tape_end) }
+  }
+
+  claim every i in 1..result.size { result[i - 1].start() <= result[i].start() }
 
   // No halt is left out, and none is made up.
   claim every halt in rebuilt {
@@ -146,6 +177,10 @@ pub fn compare(rebuilt: [RebuiltHalt], published: [PublishedHalt], tape_end: Nan
   // The published halts, with none in place of each that has its row.
   spec var waiting = published.map(halt => some(halt))
   for at, ours in rebuilt {
+    invariant if starts_rise(rebuilt) {
+      every row in rows { is_fair(row, published, tape_end) }
+    }
+
     invariant accounts_for(rows, waiting, rebuilt[..at], published)
     invariant waiting.size == published.size
     invariant every index in 0..published.size {
@@ -168,6 +203,10 @@ pub fn compare(rebuilt: [RebuiltHalt], published: [PublishedHalt], tape_end: Nan
   }
 
   for index, theirs in published {
+    invariant if starts_rise(rebuilt) {
+      every row in rows { is_fair(row, published, tape_end) }
+    }
+
     invariant accounts_for(rows, waiting, rebuilt, published)
     invariant waiting.size == published.size
     invariant every other in 0..published.size {
