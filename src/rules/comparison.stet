@@ -7,21 +7,30 @@ import ./timeline { Timeline }
 // `state` is the halt's position in its timeline. `end` is none if the tape ends first.
 pub data RebuiltHalt { state: Size, start: Nanos, end: Nanos? }
 
+// Whether these are all of a timeline's halts, each once, and with its own start and end.
+pub spec fn are_halts_of(halts: [RebuiltHalt], timeline: Timeline) -> Bool {
+  starts_rise(halts)
+    and (every index, state in timeline.states {
+      if state.phase is :halted {
+        any halt in halts { halt.state == index }
+      }
+    })
+    and (every halt in halts {
+      halt.state < timeline.states.size
+        and timeline.states[halt.state].phase is :halted
+        and halt.start == timeline.states[halt.state].start
+        and halt.end == timeline.states.get(halt.state + 1)?.start
+    })
+}
+
+pub spec fn starts_rise(halts: [RebuiltHalt]) -> Bool {
+  every j in 0..halts.size {
+    every i in 0..j { halts[i].start < halts[j].start }
+  }
+}
+
 pub fn rebuilt_halts(timeline: Timeline) -> List<RebuiltHalt> {
-  claim every index, state in timeline.states {
-    if state.phase is :halted {
-      any halt in result { halt.state == index }
-    }
-  }
-
-  claim every halt in result {
-    halt.state < timeline.states.size
-      and timeline.states[halt.state].phase is :halted
-      and halt.start == timeline.states[halt.state].start
-      and halt.end == timeline.states.get(halt.state + 1)?.start
-  }
-
-  claim starts_rise(result)
+  claim are_halts_of(result, timeline)
 
   var halts = List<RebuiltHalt>()
   for index, state in timeline.states {
@@ -141,12 +150,6 @@ pub spec fn is_fair(row: Row, published: [PublishedHalt], tape_end: Nanos) -> Bo
         row.published() is some(partner) and agrees(halt, partner, tape_end)
       }
     })
-}
-
-pub spec fn starts_rise(halts: [RebuiltHalt]) -> Bool {
-  every j in 0..halts.size {
-    every i in 0..j { halts[i].start < halts[j].start }
-  }
 }
 
 // Returns a row for each halt, or pair of halts, in order of start.

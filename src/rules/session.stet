@@ -19,6 +19,41 @@ pub data Review {
 // `unknown_symbols` have published halts, but aren't on the tape.
 pub data Session { reviews: List<Review>, end: Nanos, unknown_symbols: List<Text> }
 
+// The terms below are for the claims.
+
+// Whether a review has the timeline that was replayed, run on to the tape's end, and its counts.
+spec fn is_finished(review: Review, replayed: Timeline, end: Nanos) -> Bool {
+  review.timeline.now == end
+    and review.timeline.records == replayed.records
+    and replayed.states.is_prefix_of(review.timeline.states)
+    and comparison.are_halts_of(review.halts, review.timeline)
+    and review.limit_count == review.timeline.states.count(state => state.phase is :limit(_))
+}
+
+// Whether a review compares its halts with just these published ones, and counts what's flagged.
+spec fn is_compared(review: Review, published: [PublishedHalt], end: Nanos) -> Bool {
+  review.comparison is some(rows)
+    and comparison.has_each_once(rows, review.halts, published)
+    and (every row in rows { comparison.is_fair(row, published, end) })
+    and review.discrepancy_count == rows.count(row => row.verdict(end).is_discrepancy)
+}
+
+spec fn has_own_halts(review: Review, published: List<PublishedHalt>?, end: Nanos) -> Bool {
+  halts = published else return review.comparison is none and review.discrepancy_count == 0
+  is_compared(review, halts.filter(halt => halt.symbol == review.instrument.symbol), end)
+}
+
+// Whether each published halt is in its own instrument's comparison and no other's, or else has its
+// symbol named as unknown.
+pub spec fn Session.compares_with(self, published: List<PublishedHalt>?) -> Bool {
+  (every review in @reviews { has_own_halts(review, published, @end) }) and every symbol: Text {
+    @unknown_symbols.has(symbol)
+      == (published is some(halts)
+        and (any halt in halts { halt.symbol == symbol })
+        and every review in @reviews { review.instrument.symbol != symbol })
+  }
+}
+
 pub type Replay { instruments: List<Instrument> = [], timelines: List<Timeline> = [] }
   claim @instruments.size == @timelines.size
 
@@ -44,26 +79,77 @@ pub fn Replay.apply(edit self, position: Size, record: Record) {
 
 // `end` is where the tape ends, which can't be before any of its records.
 pub fn Replay.finish(take self, end: Nanos, take published: List<PublishedHalt>?) -> Session {
-  var by_symbol = Map<Text, List<PublishedHalt>>(), reviews = List<Review>()
-  if published is some(halts) {
-    for halt in halts { by_symbol.get_or_insert(halt.symbol, []).push(halt) }
+  claim result.end == end and result.reviews.size == (old self).instruments.size
+  claim every position, review in result.reviews {
+    review.instrument == (old self).instruments[position]
+      and is_finished(review, (old self).timelines[position], end)
   }
 
+  claim result.compares_with(old published)
+
+  by_symbol = (published else []).group_by(halt => halt.symbol)
+  var reviews = List<Review>()
   for position, instrument in @instruments {
-    own_halts = by_symbol.swap_remove(instrument.symbol) else []
+    invariant reviews.size == position
+    invariant every at, review in reviews {
+      review.instrument == @instruments[at] and is_finished(review, @timelines[at], end)
+    }
+
+    invariant every review in reviews { has_own_halts(review, published, end) }
+
+    own_halts = by_symbol.get(instrument.symbol) else []
+    prove if published is some(halts) {
+      own_halts == halts.filter(halt => halt.symbol == instrument.symbol)
+    }
+
     given = if published is none { none } else { some(own_halts) }
-    reviews.push(review(instrument, @timelines[position], end, given))
+    reviews.push(review_of(instrument, @timelines[position], end, given))
   }
 
-  Session { reviews, end, unknown_symbols: by_symbol.keys().sorted() }
+  Session { reviews, end, unknown_symbols: unknown_symbols(published else [], @instruments) }
 }
 
-fn review(
+fn unknown_symbols(published: [PublishedHalt], instruments: [Instrument]) -> List<Text> {
+  claim every symbol: Text {
+    result.has(symbol)
+      == ((any halt in published { halt.symbol == symbol })
+        and every instrument in instruments { instrument.symbol != symbol })
+  }
+
+  known = Set.of(instruments.map(instrument => instrument.symbol))
+  prove every symbol: Text {
+    known.has(symbol) == any instrument in instruments { instrument.symbol == symbol }
+  }
+
+  var unknown = Set<Text>()
+  for at, halt in published {
+    invariant every symbol: Text {
+      unknown.has(symbol)
+        == (not known.has(symbol) and any earlier in published[..at] { earlier.symbol == symbol })
+    }
+
+    if not known.has(halt.symbol) { unknown.add(halt.symbol) }
+  }
+
+  prove every symbol: Text { unknown.keys().has(symbol) == unknown.has(symbol) }
+  symbols = unknown.keys().sorted()
+  prove every symbol: Text { symbols.has(symbol) == unknown.has(symbol) }
+  symbols
+}
+
+fn review_of(
   take instrument: Instrument,
   take timeline: Timeline,
   end: Nanos,
   published: List<PublishedHalt>?,
 ) -> Review {
+  claim result.instrument == old instrument and is_finished(result, old timeline, end)
+  claim if published is some(theirs) {
+    is_compared(result, theirs, end)
+  } else {
+    result.comparison is none and result.discrepancy_count == 0
+  }
+
   timeline.advance(end)
   halts = comparison.rebuilt_halts(timeline)
   rows = published.map(theirs => comparison.compare(halts, theirs, end))

@@ -82,9 +82,11 @@ spec fn may_follow(earlier: State, later: State) -> Bool {
 data Sighting { time: Nanos, book: Book, state: Size }
 
 // The states begin at the instrument's first quote. `now` is how far the replay has come.
+// `records` has all that were applied, for claims about which of them reach this timeline.
 pub type Timeline {
   pub readonly states: List<State> = [],
   pub readonly now: Nanos = 0,
+  pub readonly records: ProofOnly<List<Record>> = proof_only([]),
   quote: Quote? = none,
   band: Band? = none,
   seen: ProofOnly<List<Sighting>> = proof_only([]),
@@ -118,12 +120,18 @@ pub type Timeline {
   }
   claim if @quote is some(quote) { quote.time <= @now }
 
-pub fn Timeline.new() -> Timeline { Timeline {} }
+pub fn Timeline.new() -> Timeline {
+  claim result.states.is_empty() and result.now == 0 and result.records.size == 0
+  claim result.quote is none and result.band is none
+
+  Timeline {}
+}
 
 // Lets time pass with no new record, which turns a limit state into a halt once it's due.
 pub fn Timeline.advance(edit self, time: Nanos) {
   require time >= @now
   claim @now == time and @quote == old @quote and @band == old @band and @seen == old @seen
+  claim @records == old @records
   claim @states == old @states
     or (@states.last() is some(last) and last.phase is :halted and @states == old @states + [last])
 
@@ -136,6 +144,7 @@ pub fn Timeline.advance(edit self, time: Nanos) {
 
 pub fn Timeline.apply(edit self, record: Record) {
   require record.time() >= @now
+  claim @records == old @records + [record]
   claim match record {
     :quote(quote) => @now == quote.time and @quote == quote and @band == old @band
     :band(band) => @now == band.time and @band == band and @quote == old @quote
@@ -159,6 +168,7 @@ pub fn Timeline.apply(edit self, record: Record) {
 
   // This comes first, so a record at exactly fifteen seconds is too late to prevent the halt.
   @advance(record.time())
+  @records = proof_only(@records + [record])
   match record {
     :quote(quote) => @quote = quote
     :band(band) => @band = band
