@@ -31,6 +31,9 @@ pub table Problem | message: Str {
 
 pub data Damage { line: Size, problem: Problem }
 
+// A row as the CSV library split it. Only the claims use this.
+pub data Row { line: Size, cells: List<Text> }
+
 // CSV with one row on each line. `line` is the number of the last line that was added.
 internal type Rows { reader: csv.LineReader, internal line: Size = 0 }
 
@@ -40,6 +43,8 @@ internal fn Rows.new() -> Rows {
 
 // Returns false for a blank line or a comment.
 internal fn Rows.add_line(edit self, bytes: [u8]) -> Bool {
+  claim @line == old @line + 1
+
   @line += 1
   match @reader.add_line(bytes) {
     :row => true

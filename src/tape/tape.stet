@@ -2,12 +2,65 @@
 pub module
 
 import market { Band, Instrument, Nanos, Price, Quote, Record }
-import ./rows { Problem, Rows, parse_symbol, parse_time }
+import ./rows { Problem, Row, Rows, parse_symbol, parse_time }
 
 // A record's `instrument` counts from 0, in the order that the tape declares them.
 pub type Entry = instrument(Instrument) | record(instrument: Size, Record)
 
-pub type Reader { rows: Rows, progress: Progress }
+// The terms below are for the claims. They say what a row means, apart from the code that reads it.
+
+pub spec fn instrument_in(row: Row) -> Instrument? {
+  ["instrument", symbol, name] = row.cells else return none
+  Instrument { symbol, name }
+}
+
+// The row's record, if it has one for this symbol.
+pub spec fn record_in(row: Row, symbol: Text) -> Record? {
+  [kind, time_cell, named, first, second] = row.cells else return none
+  if named != symbol { return none }
+  time = try time_cell.parse_digits(10)
+  (low, high) = (Price.read(first), Price.read(second))
+  if kind == "quote" {
+    return :quote(Quote { time, line: row.line, bid: low, ask: high })
+  }
+
+  if kind == "band" {
+    :band(Band { time, line: row.line, lower: try low, upper: try high })
+  } else {
+    none
+  }
+}
+
+// The time that a band, a quote or the end line shows the tape to have reached.
+pub spec fn time_in(row: Row) -> Int {
+  ["band" | "quote" | "end", time, ..] = row.cells else return 0
+  time.parse_digits(10) else 0
+}
+
+// Whether this is the latest time in any of the rows.
+pub spec fn ends_at(rows: [Row], end: Int) -> Bool {
+  (every row in rows { time_in(row) <= end })
+    and (end == 0 or any row in rows { time_in(row) == end })
+}
+
+// Whether the entry is all that the row has to replay, given the symbols that were declared.
+pub spec fn is_entry_of(entry: Entry?, row: Row, symbols: [Text]) -> Bool {
+  match entry {
+    some(:instrument(instrument)) =>
+      instrument_in(row) == instrument and not symbols.has(instrument.symbol)
+    some(:record(position, record)) =>
+      symbols.get(position) is some(symbol) and record_in(row, symbol) == record
+    none => row.cells is ["end", _]
+  }
+}
+
+// `accepted` has each row that was read and not refused.
+pub type Reader {
+  rows: Rows,
+  progress: Progress,
+  pub readonly accepted: ProofOnly<List<Row>> = proof_only([]),
+}
+  claim ends_at(@accepted, @progress.end)
 
 // What the lines so far have settled. `latest` has the last time for each instrument.
 type Progress {
@@ -16,19 +69,54 @@ type Progress {
   end: Nanos = 0,
   has_ended: Bool = false,
 }
+  claim @positions.size == @latest.size
+  claim every position, entry in @positions.entry_list() { entry.value == position }
+  claim every time in @latest { time <= @end }
 
 pub fn Reader.new() -> Reader { Reader { rows: Rows.new(), progress: Progress {} } }
 
+// The symbols that were declared so far, in order.
+pub spec fn Reader.symbols(self) -> [Text] { @progress.positions.keys() }
+
 // Returns none for a line that has nothing to replay.
 pub fn Reader.add_line(edit self, bytes: [u8]) -> Entry? fails rows.Damage {
+  // Every row that the CSV library finds is accepted or refused, so none is skipped.
+  claim if succeeds and Rows.add_line returned true {
+    @accepted == old @accepted + [Row { line: @rows.line, cells: @rows.cells() }]
+  }
+
+  claim if @accepted == old @accepted {
+    fails or result is none
+  } else {
+    succeeds
+      and @accepted.last() is some(row)
+      and @accepted == old @accepted + [row]
+      and is_entry_of(result, row, (old self).symbols())
+  }
+
+  claim @symbols()
+    == (old self).symbols()
+      + if succeeds and result is some(:instrument(added)) { [added.symbol] } else { [] }
+
   if not @rows.add_line(bytes) { return none }
-  @progress.add_row(@rows.cells(), @rows.line) catch problem { fail @rows.damage(problem) }
+  entry = @progress.add_row(@rows.cells(), @rows.line) catch problem { fail @rows.damage(problem) }
+  @accepted = proof_only(@accepted + [Row { line: @rows.line, cells: @rows.cells() }])
+  entry
 }
 
 // The time on the end line, or else the latest time of any instrument's record.
 pub fn Reader.end(self) -> Nanos { @progress.end }
 
 fn Progress.add_row(edit self, cells: [Text], line: Size) -> Entry? {
+  claim if succeeds {
+    is_entry_of(result, Row { line, cells }, (old @positions).keys())
+  }
+
+  claim @end == if succeeds { max(old @end, time_in(Row { line, cells })) } else { old @end }
+  claim @positions.keys()
+    == (old @positions).keys()
+      + if succeeds and result is some(:instrument(added)) { [added.symbol] } else { [] }
+
   if @has_ended { fail Problem.after_end }
   match cells {
     ["quote", time, symbol, bid, ask] => {
