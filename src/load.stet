@@ -4,23 +4,84 @@ import market { PublishedHalt }
 import system
 import tape
 import rules/session { Replay, Session }
+import rules/timeline { Timeline }
 import tape/published
-import tape/rows { Damage }
+import tape/rows { Damage, Row }
 
 pub data Failure { message: LogLine }
 
+// Whether the timeline was given just the records that these rows have for the symbol, in order.
+spec fn is_replayed(timeline: Timeline, symbol: Text, rows: [Row]) -> Bool {
+  timeline.records == rows.filter_map(row => tape.record_in(row, symbol))
+}
+
+// Whether the session has every instrument of these rows, replayed to the tape's end.
+spec fn is_session_of(loaded: Session, rows: [Row]) -> Bool {
+  loaded.reviews.map(review => review.instrument) == rows.filter_map(row => tape.instrument_in(row))
+    and tape.ends_at(rows, loaded.end)
+    and every review in loaded.reviews {
+      is_replayed(review.timeline, review.instrument.symbol, rows)
+        and review.timeline.now == loaded.end
+    }
+}
+
+// Keeps the replay in step with the lines that were read.
+type Loader { reader: tape.Reader, replay: Replay }
+  claim @replay.instruments == @reader.accepted.filter_map(row => tape.instrument_in(row))
+  claim @reader.symbols().size == @replay.instruments.size
+  claim every position, symbol in @reader.symbols() {
+    @replay.instruments[position].symbol == symbol
+      and is_replayed(@replay.timelines[position], symbol, @reader.accepted)
+  }
+
+  // No row has a record for any other symbol.
+  claim every symbol: Text {
+    @reader.symbols().has(symbol)
+      or every row in @reader.accepted { tape.record_in(row, symbol) is none }
+  }
+
+fn Loader.new() -> Loader { Loader { reader: tape.Reader.new(), replay: Replay.new() } }
+
+fn Loader.add_line(edit self, line: [u8]) fails Damage {
+  // The line is read once, and damage is never passed over.
+  claim tape.Reader.add_line.calls.size == 1
+  claim before tape.Reader.add_line(_, bytes) { bytes == line }
+  claim if succeeds { tape.Reader.add_line returned _ }
+
+  match @reader.add_line(line) {
+    some(:instrument(instrument)) => @replay.add_instrument(instrument)
+    some(:record(position, record)) => @replay.apply(position, record)
+    none => {}
+  }
+}
+
+fn Loader.finish(take self, take halts: List<PublishedHalt>?) -> Session {
+  claim is_session_of(result, (old self).reader.accepted)
+  claim result.compares_with(old halts)
+
+  @replay.finish(@reader.end(), halts)
+}
+
 pub fn read_session(tape_path: Path, halts_path: Path?) -> Session fails Failure {
+  // The session is the loader's, with the halts just as they were read.
+  claim if succeeds {
+    last Loader.finish returned finished and identical(finished, result)
+  }
+
+  claim before Loader.finish(_, given) {
+    if halts_path is some(path) {
+      any read_halts(from) returned all { from == path and given == all }
+    } else {
+      given is none
+    }
+  }
+
   // The small file comes first, so a mistake in it doesn't cost a whole replay.
   halts = if halts_path is some(path) { some(read_halts(path)) } else { none }
 
-  var reader = tape.Reader.new(), replay = Replay.new()
-  each_line(tape_path, line => match reader.add_line(line) {
-    some(:instrument(instrument)) => replay.add_instrument(instrument)
-    some(:record(position, record)) => replay.apply(position, record)
-    none => {}
-  })
-
-  loaded = replay.finish(reader.end(), halts)
+  var loader = Loader.new()
+  each_line(tape_path, line => loader.add_line(line))
+  loaded = loader.finish(halts)
   if loaded.reviews.is_empty() {
     fail Failure { message: "{tape_path.display()}: the tape has no instruments" }
   }

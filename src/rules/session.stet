@@ -54,7 +54,10 @@ pub spec fn Session.compares_with(self, published: List<PublishedHalt>?) -> Bool
   }
 }
 
-pub type Replay { instruments: List<Instrument> = [], timelines: List<Timeline> = [] }
+pub type Replay {
+  pub readonly instruments: List<Instrument> = [],
+  pub readonly timelines: List<Timeline> = [],
+}
   claim @instruments.size == @timelines.size
 
 pub fn Replay.new() -> Replay { Replay {} }
@@ -67,6 +70,9 @@ pub fn Replay.add_instrument(edit self, take instrument: Instrument) {
 // `position` counts the instruments from 0, in the order that they were added.
 pub fn Replay.apply(edit self, position: Size, record: Record) {
   require position < @timelines.size
+
+  claim @timelines[position].records == (old @timelines)[position].records + [record]
+  claim @instruments == old @instruments
 
   // One instrument's record never changes another's timeline.
   claim @timelines.size == old @timelines.size
