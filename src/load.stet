@@ -90,6 +90,10 @@ pub fn read_session(tape_path: Path, halts_path: Path?) -> Session fails Failure
 }
 
 fn read_halts(path: Path) -> List<PublishedHalt> {
+  claim if succeeds {
+    last published.Reader.finish returned halts and halts == result
+  }
+
   var reader = published.Reader.new()
   each_line(path, line => reader.add_line(line))
   reader.finish() catch damage { fail damaged(path, damage) }

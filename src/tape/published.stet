@@ -2,14 +2,48 @@
 pub module
 
 import market { PublishedHalt }
-import ./rows { Damage, Problem, Rows, is_code, parse_symbol, parse_time }
+import ./rows { Damage, Problem, Row, Rows, is_code, parse_symbol, parse_time }
 
-// `halts` is none until the header has been read.
-pub type Reader { rows: Rows, halts: List<PublishedHalt>? = none }
+// Whether a row says just what this halt does.
+spec fn spells(row: Row, halt: PublishedHalt) -> Bool {
+  row.cells is [symbol, start, end, reason]
+    and halt.symbol == symbol
+    and halt.start == start.parse_digits(10)
+    and (if end.is_empty() {
+      halt.end is none
+    } else {
+      halt.end is some(time) and time == end.parse_digits(10)
+    })
+    and halt.reason == reason
+}
+
+// Whether the rows are the header, and then one for each of these halts.
+pub spec fn are_halts_in(halts: [PublishedHalt], rows: [Row]) -> Bool {
+  rows.size == halts.size + 1
+    and rows[0].cells is ["symbol", "start", "end", "reason"]
+    and every index, halt in halts { spells(rows[index + 1], halt) }
+}
+
+// `halts` is none until the header has been read. `accepted` has each row that wasn't refused.
+pub type Reader {
+  rows: Rows,
+  halts: List<PublishedHalt>? = none,
+  pub readonly accepted: ProofOnly<List<Row>> = proof_only([]),
+}
+  claim if @halts is some(halts) { are_halts_in(halts, @accepted) } else { @accepted.size == 0 }
 
 pub fn Reader.new() -> Reader { Reader { rows: Rows.new() } }
 
 pub fn Reader.add_line(edit self, bytes: [u8]) fails Damage {
+  // Every row that the CSV library finds is accepted or refused, so none is skipped.
+  claim @accepted
+    == old @accepted
+      + if succeeds and Rows.add_line returned true {
+        [Row { line: @rows.line, cells: @rows.cells() }]
+      } else {
+        []
+      }
+
   if not @rows.add_line(bytes) { return }
   if edit @halts is some(halts) {
     halt = parse_halt(@rows.cells()) catch problem { fail @rows.damage(problem) }
@@ -19,10 +53,14 @@ pub fn Reader.add_line(edit self, bytes: [u8]) fails Damage {
   } else {
     fail @rows.damage(:no_header)
   }
+
+  @accepted = proof_only(@accepted + [Row { line: @rows.line, cells: @rows.cells() }])
 }
 
 // An empty file is refused, since it's likelier to be a failed download than a day with no halts.
 pub fn Reader.finish(take self) -> List<PublishedHalt> fails Damage {
+  claim if succeeds { are_halts_in(result, (old self).accepted) }
+
   @halts else fail Damage { line: @rows.line + 1, problem: :no_header }
 }
 
