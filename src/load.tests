@@ -78,6 +78,44 @@ test "a refusal names the file and the line" {
   expect read_session("missing.csv", none) fails Failure { .. }
 }
 
+test "a damaged line refuses the whole file, wherever it is" {
+  at = each(1..=5)
+  var lines = quiet_after_limit.lines().map(line => Text(line))
+  lines.insert(at, "end")
+  expect refusal(lines.join("\n")) == `"tape.csv", line ` + "{at + 1}: expected end,TIME"
+
+  var halts = ["symbol,start,end,reason"] + List.filled(4, Text("A,5,9,LULD"))
+  halts.insert(at, "A,5")
+  expect refusal(quiet_after_limit, some(halts.join("\n")[..]))
+    == `"halts.csv", line ` + "{at + 1}: expected SYMBOL,START,END,REASON"
+}
+
+test "a long line is read, and one over 1 MiB is refused" {
+  name = "x".repeat(1_000_000)
+  expect session_of("instrument,A,{name}").reviews[0].instrument.name == name
+  expect refusal("instrument,A,Acme\ninstrument,B,{name}{name}")
+    == `"tape.csv", line 2: the line is longer than 1 MiB`
+}
+
+test "a file that can't be read is refused for that reason" {
+  Fs.files["tape.csv"] = copy quiet_after_limit.bytes
+  _ = read_session("tape.csv", "missing.csv") catch failure {
+    expect failure.message.unquoted() == `"missing.csv": no such file or folder`
+    return
+  }
+
+  panic("it was accepted")
+}
+
+test "a disk that fails partway through a tape never gives a shorter timeline" {
+  quotes = List.filled_by(6000, n => "quote,{n},A,{104 + n % 2},106\n").join("")
+  Fs.files["tape.csv"] = copy "instrument,A,Acme\nband,0,A,95,105\n{quotes}".bytes
+  simulate(() => {
+    loaded = read_session("tape.csv", none) catch _ { return }
+    expect loaded.reviews[0].timeline.states.size == 6000
+  })
+}
+
 type Name = a | b | c
 type Gap = Int where 0 <= it <= 20
 type Bid = Int where 1 <= it <= 5

@@ -31,6 +31,13 @@ test "Ctrl-Q quits, and the terminal is put back" {
   expect Stdout.out.contains("Acme, Inc.")
 }
 
+test "the second file's halts reach the comparison, and q quits from there" {
+  run_as_written()
+  Stdin.after(1s, "\rc")
+  Stdin.after(2s, "q")
+  expect main() == 0 and Stdout.out.contains("Matches, halt 1 of 1")
+}
+
 test "Ctrl-C isn't a success" {
   run_as_written()
   Stdin.after(1s, "\x03")

@@ -17,6 +17,8 @@ test "halts are read, with or without an end" {
 test "only LULD and LUDP are halts for a limit" {
   halts = read_all("{header}A,1,,LULD\nA,1,,ludp\nA,1,,T1\nA,1,,news")
   expect halts.map(halt => halt.is_for_limit()) == [true, true, false, false]
+  expect read_all("{header}A,1,,{each("luld", "LUDP")}")[0].is_for_limit()
+  expect not read_all("{header}A,1,,{each("LU", "LUDS", "LULD2", "XLUDP")}")[0].is_for_limit()
 }
 
 test "the header is required" {
@@ -30,6 +32,8 @@ test "a damaged halt is refused, with its line" {
   expect read_all("{header}A,5,9") fails Damage { line: 2, problem: :bad_halt }
   expect read_all("{header}A,09:30,9,LULD") fails Damage { line: 2, problem: :bad_time }
   expect read_all("{header}A,5,5,LULD") fails Damage { line: 2, problem: :empty_halt }
+  expect read_all("{header}A,5,4,LULD") fails Damage { line: 2, problem: :empty_halt }
+  expect read_all("{header}A ,5,9,LULD") fails Damage { line: 2, problem: :bad_symbol }
   expect read_all("{header}A,5,9, LULD") fails Damage { line: 2, problem: :bad_reason }
   expect read_all("{header},5,9,LULD") fails Damage { line: 2, problem: :bad_symbol }
 }

@@ -43,12 +43,15 @@ const damaged_lines: List<(Text, Problem)> = [
   ("instrument,B,Bolt, Inc.", :bad_instrument),
   ("instrument,B,\"Bolt", :not_csv),
   ("instrument,B,Bo\"lt", :not_csv),
+  ("quote,9,A,1,2\rquote,9,A,1,2", :not_csv),
   ("instrument,,Bolt", :bad_symbol),
   ("instrument,B ,Bolt", :bad_symbol),
   ("instrument,A,Again", :repeated_symbol),
   ("band,9,A,1", :bad_band),
   ("band,9,A,,2", :bad_price),
   ("band,9,A,2,2", :empty_band),
+  ("band,9,A,3,2", :empty_band),
+  ("band,9,A,-0.0001,2", :bad_price),
   ("quote,9,A,1,2,3", :bad_quote),
   ("quote,9.5,A,1,2", :bad_time),
   ("quote,-9,A,1,2", :bad_time),
@@ -67,6 +70,11 @@ const damaged_lines: List<(Text, Problem)> = [
 test "a damaged line is refused, with its number" {
   (line, problem) = each(damaged_lines)
   expect damage_in("instrument,A,Acme\nquote,5,A,1,2\n{line}") == Damage { line: 3, problem }
+}
+
+test "a record can't be earlier than its instrument's last band" {
+  expect damage_in("instrument,A,Acme\nband,5,A,1,2\n{each("quote", "band")},4,A,1,2")
+    == Damage { line: 3, problem: :out_of_order }
 }
 
 expect read_all("end,5\ninstrument,A,Acme") fails Damage { line: 2, problem: :after_end }
