@@ -102,18 +102,75 @@ test "each halt is in exactly one row, and an exact copy matches" (
   }
 }
 
-test "the order of the published halts changes no pair" {
-  rebuilt = [rebuilt_at(3, 6), rebuilt_at(7, each(some(9), none))]
+// Every limit halt that starts by time 10, and ends by 11 or never.
+fn small_halts() -> List<PublishedHalt> {
   var halts = List<PublishedHalt>()
   for start in 0..=10 {
     halts.push(published_at(start, none))
     for end in start + 1..=11 { halts.push(published_at(start, end)) }
   }
 
+  halts
+}
+
+test "the order of the published halts changes no pair" {
+  rebuilt = [rebuilt_at(3, 6), rebuilt_at(7, each(some(9), none))]
+  halts = small_halts()
   for a in halts {
     for b in halts {
       expect compare(rebuilt, [a, b], 9).filter(row => row is :both(_, _))
         == compare(rebuilt, [b, a], 9).filter(row => row is :both(_, _))
+    }
+  }
+}
+
+// A plain version of the pairing, for small times. It tries every instant for an overlap.
+fn shares_an_instant(ours: RebuiltHalt, theirs: PublishedHalt, tape_end: Nanos) -> Bool {
+  for now in 0..=tape_end {
+    if ours.start <= now < (ours.end else 99) and theirs.start <= now < (theirs.end else 99) {
+      return true
+    }
+  }
+
+  false
+}
+
+// Lower is better. Each of NOTES.md's preferences outweighs all those that follow it.
+fn penalty(ours: RebuiltHalt, theirs: PublishedHalt) -> Int {
+  gap = max(ours.start, theirs.start) - min(ours.start, theirs.start)
+  gap * 1_000_000
+    + Int(ours.end != theirs.end) * 100_000
+    + (99 - (theirs.end else 99)) * 100
+    + theirs.start
+}
+
+fn model_pairs(rebuilt: [RebuiltHalt], published: [PublishedHalt], tape_end: Nanos) -> List<Row> {
+  var candidates = List<(RebuiltHalt, PublishedHalt)>()
+  for ours in rebuilt {
+    for theirs in published {
+      if shares_an_instant(ours, theirs, tape_end) { candidates.push((ours, theirs)) }
+    }
+  }
+
+  // A pair stands if no better one has either of its halts.
+  candidates.sort_by(((ours, theirs)) => penalty(ours, theirs))
+  var pairs = List<Row>()
+  for at, (ours, theirs) in candidates {
+    if candidates[..at].all(better => better.0 != ours and better.1 != theirs) {
+      pairs.push(:both(ours, theirs))
+    }
+  }
+
+  pairs.sorted_by(row => row.start())
+}
+
+test "the pairs agree with a plain version" {
+  rebuilt = [rebuilt_at(3, 6), rebuilt_at(7, each(some(9), none))]
+  halts = small_halts()
+  for a in halts {
+    for b in halts {
+      expect compare(rebuilt, [a, b], 9).filter(row => row is :both(_, _))
+        == model_pairs(rebuilt, [a, b], 9)
     }
   }
 }
