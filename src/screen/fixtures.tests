@@ -12,8 +12,13 @@ pub fn band(seconds: Int, line: Size, lower: Price, upper: Price) -> Record {
   :band(Band { time: opening + seconds * second, line, lower, upper })
 }
 
-fn halt(symbol: Str, start: Int, end: Int, reason: Str) -> PublishedHalt {
-  PublishedHalt { symbol, start: opening + start * second, end: opening + end * second, reason }
+pub fn halt(symbol: Str, start: Int, end: Int?, reason: Str) -> PublishedHalt {
+  PublishedHalt {
+    symbol,
+    start: opening + start * second,
+    end: end.map(at => opening + at * second),
+    reason,
+  }
 }
 
 // It runs from 09:30 to 10:30. ACME halts twice, BOLT only trades normally, and the rest are

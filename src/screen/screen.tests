@@ -1,5 +1,6 @@
+import market { Record }
 import extra/tui { Frame }
-import ./fixtures { acme_session, band, quote, small_session }
+import ./fixtures { acme_session, band, halt, quote, small_session }
 
 const left = "\x1b[D"
 const right = "\x1b[C"
@@ -114,6 +115,78 @@ test "c compares the rebuilt halts with the published ones" {
     │ Start      published 2s later than rebuilt                                   │
     │ End        the same                                                          │
     """)
+}
+
+// ACME halts at 15, 615, 1215, 1815 and 3015 seconds, and the last is open when the tape ends.
+fn session_with_every_verdict(last_end: Int? = 3601) -> Session {
+  var records: List<Record> = [band(0, 2, 95, 105)]
+  for at in [0, 600, 1200, 1800] {
+    records.extend([
+      quote(at, records.size + 2, 105, 106),
+      quote(at + 315, records.size + 3, 99, 101),
+    ])
+  }
+
+  records.push(quote(3000, records.size + 2, 105, 106))
+  acme_session(records, [
+    halt("ACME", 15, 315, "LULD"),
+    halt("ACME", 614, 915, "LULD"),
+    halt("ACME", 1215, 1518, "LULD"),
+    halt("ACME", 2400, 2700, "LULD"),
+    halt("ACME", 2800, none, "T1"),
+    halt("ACME", 3015, last_end, "LULD"),
+    halt("ACME", 3601, none, "LULD"),
+  ])
+}
+
+test "each verdict has its own name, and only discrepancies are red and counted" {
+  session = session_with_every_verdict()
+  var app = App.new(session), terminal = ui.Session.new((80, 24))
+  terminal.send_keys("\rc")
+  frame = render(edit terminal, edit app, session)
+  expect frame.text().contains("5 limit states, 5 halts  4 discrepancies")
+  expect frame.text().contains("""
+    Matches          09:30:15.000000000 09:30:15.000000000 LULD
+    Start differs    09:40:15.000000000 09:40:14.000000000 LULD
+    End differs      09:50:15.000000000 09:50:15.000000000 LULD
+    Not published    10:00:15.000000000 -                  -
+    Not rebuilt      -                  10:10:00.000000000 LULD
+    Other kind       -                  10:16:40.000000000 T1
+    Matches so far   10:20:15.000000000 10:20:15.000000000 LULD
+    After the tape   -                  10:30:01.000000000 LULD
+    """)
+  red = frame.runs().filter_map(runs => runs.first()).filter(run => run.style.color is :red)
+  expect red.map(run => run.text.first_bytes(13).trim())
+    == ["Start differs", "End differs", "Not published", "Not rebuilt"]
+}
+
+test "the panel has both ends of a halt, and how they differ" {
+  session = session_with_every_verdict()
+  expect screen_after("\rc{right.repeat(2)}", session).contains("""
+    │ The starts agree, but the ends don't.                                        │
+    │ Rebuilt    09:50:15.000000000 to 09:55:15.000000000                          │
+    │ Published  09:50:15.000000000 to 09:55:18.000000000                          │
+    │ Start      the same                                                          │
+    │ End        published 3s later than rebuilt                                   │
+    """)
+  expect screen_after("\rc{right.repeat(5)}", session).contains("""
+    │ Rebuilt    -                                                                 │
+    │ Published  10:16:40.000000000, with no end                                   │
+    """)
+}
+
+test "a published end at the tape's last instant is one that the tape should have shown" {
+  expect screen_after("\rc{right.repeat(6)}", session_with_every_verdict(3600))
+    .contains("End differs, halt 7 of 8")
+}
+
+test "Enter goes to the state that began with a published halt, or the first if none had begun" {
+  session = acme_session(
+    [band(10, 2, 95, 105), quote(10, 3, 99, 101), quote(20, 4, 105, 106), quote(21, 5, 99, 101)],
+    [halt("ACME", 1, 2, "T1"), halt("ACME", 20, 30, "T1")],
+  )
+  expect screen_after("\r{end_key}c\r", session).contains("Normal, state 1 of 3")
+  expect screen_after("\rc{down}\r", session).contains("Limit up, state 2 of 3")
 }
 
 test "the comparison opens at the selected halt, and c goes back" {

@@ -39,6 +39,12 @@ test "published halts are cut to the tape" {
   expect drawn(stuck(10, 19, halts), 30, 20).contains("Published ██·······█")
 }
 
+test "a halt with no end is drawn to the end of the tape" {
+  halts = [PublishedHalt { symbol: "A", start: 15 * second, end: none, reason: "LULD" }]
+  text = drawn(stuck(0, 30 * second - 1, halts), none, 20)
+  expect text.contains("Halts     ·····█████\nPublished ·····█████")
+}
+
 test "the shortest and the longest tapes can be drawn at any width" {
   end = each(0, 15 * second, Int.max_value())
   expect drawn(stuck(0, end, []), end, each(11, 80, 500)).contains("▲")
