@@ -1,3 +1,5 @@
+import market { Instrument, PublishedHalt }
+import rules/session { Replay }
 import ./fixtures { small_session }
 
 // Returns the screen after these keys, and the symbol that they picked.
@@ -51,4 +53,36 @@ test "Esc clears the search" { expect after_typing("zzz\x1b").0.contains("4 of 4
 
 test "discrepancies aren't counted without published halts" {
   expect not after_typing("", small_session(false)).0.contains("Discrepancies")
+}
+
+// Silent instruments with these symbols, and a published halt for each of the others.
+fn session_with(symbols: [Text], others: [Text] = []) -> Session {
+  var replay = Replay.new()
+  for symbol in symbols {
+    replay.add_instrument(Instrument { symbol, name: "Company" })
+  }
+
+  replay.finish(0, others.map(symbol => PublishedHalt {
+    symbol,
+    start: 0,
+    end: none,
+    reason: "T1",
+  }))
+}
+
+test "each symbol can be picked by typing it, even if another differs only in case" {
+  symbols: List<Text> = ["BACp", "BACP", "bacp", "BAC"]
+  symbol = each(symbols)
+  expect after_typing("{symbol}{each("", " ")}\r", session_with(symbols)).1 == symbol
+}
+
+test "a long list keeps every match" {
+  session = session_with(List.filled_by(500, n => "S{n}"))
+  expect after_typing("comp", session).0.contains("500 of 500")
+  expect after_typing("s499\r", session).1 == "S499"
+}
+
+test "each published symbol that the tape lacks is named, once" {
+  expect after_typing("", session_with(["A"], ["Z", "A", "a", "Z"])).0
+    .ends_with("Published halts name 2 symbols that the tape lacks: Z, a")
 }

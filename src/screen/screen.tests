@@ -1,5 +1,6 @@
-import market { Record }
+import market { Band, Instrument, Quote, Record, minute }
 import extra/tui { Frame }
+import rules/session { Replay }
 import ./fixtures { acme_session, band, halt, quote, small_session }
 
 const left = "\x1b[D"
@@ -85,6 +86,17 @@ test "when a band causes a transition, the panel has the quote that was standing
     │ Quote  09:30:04.000000000  bid 100.00, ask 101.00  (line 3)                  │
     │ Band   09:30:09.000000000  90.00 to 100.00  (line 4)                         │
     """)
+}
+
+test "the panel adds the date on a tape that counts from 1970" {
+  start = 1_799_279_990_000_000_000
+  var replay = Replay.new()
+  replay.add_instrument(Instrument { symbol: "A", name: "" })
+  replay.apply(0, :band(Band { time: start, line: 2, lower: 1, upper: 2 }))
+  replay.apply(0, :quote(Quote { time: start, line: 3, bid: 2, ask: 3 }))
+  text = screen_after("\r", replay.finish(start + minute, none))
+  expect text.contains("Start  2027-01-06 23:59:50.000000000 UTC (1799279990000000000 ns)")
+  expect text.contains("End    2027-01-07 00:00:05.000000000 UTC, after 15s")
 }
 
 test "an instrument may have no band, or no quotes" {
