@@ -34,6 +34,11 @@ type Loader { reader: tape.Reader, replay: Replay }
       and is_replayed(@replay.timelines[position], symbol, @reader.accepted)
   }
 
+  // The two agree on the time, so the reader refuses any record that would take a timeline
+  // backward.
+  claim @reader.latest().size == @replay.timelines.size
+  claim every position, time in @reader.latest() { @replay.timelines[position].now == time }
+
   // No row has a record for any other symbol.
   claim every symbol: Text {
     @reader.symbols().has(symbol)

@@ -70,6 +70,8 @@ pub fn Replay.add_instrument(edit self, take instrument: Instrument) {
 // `position` counts the instruments from 0, in the order that they were added.
 pub fn Replay.apply(edit self, position: Size, record: Record) {
   require position < @timelines.size
+  proved require position < @timelines.size and @timelines[position].now <= record.time()
+  claim @timelines[position].now == record.time()
 
   claim @timelines[position].records == (old @timelines)[position].records + [record]
   claim @instruments == old @instruments
@@ -85,6 +87,7 @@ pub fn Replay.apply(edit self, position: Size, record: Record) {
 
 // `end` is where the tape ends, which can't be before any of its records.
 pub fn Replay.finish(take self, end: Nanos, take published: List<PublishedHalt>?) -> Session {
+  proved require every timeline in @timelines { timeline.now <= end }
   claim result.end == end and result.reviews.size == (old self).instruments.size
   claim every position, review in result.reviews {
     review.instrument == (old self).instruments[position]

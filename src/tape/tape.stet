@@ -78,6 +78,20 @@ pub fn Reader.new() -> Reader { Reader { rows: Rows.new(), progress: Progress {}
 // The symbols that were declared so far, in order.
 pub spec fn Reader.symbols(self) -> [Text] { @progress.positions.keys() }
 
+// The time of each instrument's last record, or 0 if it has none.
+pub spec fn Reader.latest(self) -> [Nanos] { @progress.latest }
+
+// Whether the entry keeps its instrument's records in time order, and takes `before` to `after`.
+pub spec fn keeps_order(entry: Entry?, before: [Nanos], after: [Nanos]) -> Bool {
+  match entry {
+    some(:instrument(_)) => after == before + [0]
+    some(:record(position, record)) => position < before.size
+      and before[position] <= record.time()
+      and after == before.with_item_at(position, record.time())
+    none => after == before
+  }
+}
+
 // Returns none for a line that has nothing to replay.
 pub fn Reader.add_line(edit self, bytes: [u8]) -> Entry? fails rows.Damage {
   // Every row that the CSV library finds is accepted or refused, so none is skipped.
@@ -98,6 +112,8 @@ pub fn Reader.add_line(edit self, bytes: [u8]) -> Entry? fails rows.Damage {
     == (old self).symbols()
       + if succeeds and result is some(:instrument(added)) { [added.symbol] } else { [] }
 
+  claim keeps_order(if succeeds { result } else { none }, (old self).latest(), @latest())
+
   if not @rows.add_line(bytes) { return none }
   entry = @progress.add_row(@rows.cells(), @rows.line) catch problem { fail @rows.damage(problem) }
   @accepted = proof_only(@accepted + [Row { line: @rows.line, cells: @rows.cells() }])
@@ -116,6 +132,8 @@ fn Progress.add_row(edit self, cells: [Text], line: Size) -> Entry? {
   claim @positions.keys()
     == (old @positions).keys()
       + if succeeds and result is some(:instrument(added)) { [added.symbol] } else { [] }
+
+  claim keeps_order(if succeeds { result } else { none }, old @latest, @latest)
 
   if @has_ended { fail Problem.after_end }
   match cells {
