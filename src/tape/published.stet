@@ -36,6 +36,10 @@ pub fn Reader.new() -> Reader { Reader { rows: Rows.new() } }
 
 pub fn Reader.add_line(edit self, bytes: [u8]) fails Damage {
   // Every row that the CSV library finds is accepted or refused, so none is skipped.
+  claim if succeeds {
+    any Rows.add_line(_, given) returned _ { given == bytes }
+  }
+
   claim @accepted
     == old @accepted
       + if succeeds and Rows.add_line returned true {

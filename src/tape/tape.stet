@@ -95,6 +95,10 @@ pub spec fn keeps_order(entry: Entry?, before: [Nanos], after: [Nanos]) -> Bool 
 // Returns none for a line that has nothing to replay.
 pub fn Reader.add_line(edit self, bytes: [u8]) -> Entry? fails rows.Damage {
   // Every row that the CSV library finds is accepted or refused, so none is skipped.
+  claim if succeeds {
+    any Rows.add_line(_, given) returned _ { given == bytes }
+  }
+
   claim if succeeds and Rows.add_line returned true {
     @accepted == old @accepted + [Row { line: @rows.line, cells: @rows.cells() }]
   }
