@@ -41,21 +41,33 @@ The published halts have a header, and may be in any order. `end` is empty if tr
     ACME,34216000000000,,LULD
 
 ## What's proved
-For any records that are replayed into an instrument's timeline:
+The proofs start at the rows that the CSV library finds, and stop at the session that's handed to the screen. They cover the files that are accepted.
+
+From the files to the timelines:
+- No row is skipped. Each instrument's timeline is replayed from just the bands and quotes that name its symbol, in the tape's order, with their own times, prices and lines.
+- The tape ends at its latest time, and every timeline runs on to there. No tape can take a timeline backward in time.
+
+In each timeline:
 - Every halt comes straight after a limit state, and begins exactly fifteen seconds after that did. No limit state lasts fifteen seconds without becoming a halt.
 - A limit state is at its limit after every record that falls in it, and normal trading is at neither limit. A limit state that doesn't halt ends only by leaving its limit.
-- States are ordered by start and never overlap, and a halt that has ended lasted at least five minutes.
-- Replaying one instrument's record never changes another's timeline.
+- A halt ends at the instrument's first quote five minutes or more after it began, and stays open only if there's no such quote.
+- States are ordered by start and never overlap.
 
-In the comparison, no halt is left out or made up, and "Matches" means the same start and end. A rebuilt halt is a discrepancy unless its published partner agrees with all that the tape shows of it. So is a published limit halt that has no partner, unless it starts after the tape ends.
+In the comparison:
+- Each rebuilt halt is in exactly one row. So is each published halt, in its own instrument's comparison, unless the tape lacks its symbol, which is then listed as unknown. No halt is made up, and the rows are in order of start.
+- Only a published limit halt that overlaps a rebuilt one is paired with it, and "Matches" means the same start and end.
+- A rebuilt halt is a discrepancy just if its partner is missing, or disagrees with what the tape shows. A published limit halt that overlaps it and does agree is never passed over for one that doesn't.
+- A published halt with no partner is a discrepancy just if it's for a limit, and starts by the tape's end.
+- An instrument's counts of limit states and discrepancies agree with its timeline and its rows.
 
 ## What's only tested
-- Reading the files, sending each record and published halt to its instrument, and running each timeline on to the end of the tape.
-- That a halt does end at the first quote after five minutes. The whole rebuild is tested against a plain version that ticks through each second.
-- Which halts are paired, and that each is in only one row.
-- The search and the screen, including that the order of review changes no timeline.
-
-That an instrument's time never goes backward is checked at run time, on every record.
+- Opening the files that the command line names, passing on each of their lines, and splitting those into rows, which leaves out comments and blank lines.
+- That a sound file is accepted, and that a damaged one is refused with its line, as is one that can't be read to its end.
+- That a crossed quote at both limits begins limit up. The whole rebuild is also tested against a plain version that ticks through each second.
+- Which reasons mean a halt for a limit.
+- Which halts are paired when none agrees or several do, and that the published file's order doesn't decide. The pairs are tested against a plain version.
+- Which kind of discrepancy a row is, and which of "Matches so far", "Other kind" and "After the tape".
+- The search and the screen, including the cause that the panel names, and that the order of review changes no timeline.
 
 ## The code
 src/tape reads lines, src/rules rebuilds and compares, and src/screen draws. src/market has the types that they share, and src/load.stet joins the first two to the files. Each folder is a layer in package.stet, and the program can read only the files that it's given.
