@@ -88,6 +88,12 @@ test "when a band causes a transition, the panel has the quote that was standing
     """)
 }
 
+test "a halt whose limit state a band began isn't blamed on the quote that was standing" {
+  session = acme_session([quote(0, 2, 100, 101), band(900, 3, 90, 100)])
+  expect screen_after("\rh", session)
+    .contains("The limit state that this band began was unresolved for 15 seconds.")
+}
+
 test "the panel adds the date on a tape that counts from 1970" {
   start = 1_799_279_990_000_000_000
   var replay = Replay.new()
