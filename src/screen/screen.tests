@@ -1,6 +1,7 @@
-import market { Band, Instrument, Quote, Record, minute }
+import market { Band, Instrument, Price, Quote, Record, minute }
 import extra/tui { Frame }
 import rules/session { Replay }
+import rules/timeline { Timeline }
 import ./fixtures { acme_session, band, halt, quote, small_session }
 
 const left = "\x1b[D"
@@ -92,6 +93,44 @@ test "a halt whose limit state a band began isn't blamed on the quote that was s
   session = acme_session([quote(0, 2, 100, 101), band(900, 3, 90, 100)])
   expect screen_after("\rh", session)
     .contains("The limit state that this band began was unresolved for 15 seconds.")
+}
+
+table Gap | seconds: Int {
+  tie     | 0
+  short   | 7
+  long    | 320
+}
+
+type Level = Int where 1 <= it <= 3
+
+test "every state's panel names the kind of record that began it" (
+  steps: List<(Gap, Bool, Level)>,
+) {
+  var now = 0, records = List<Record>()
+  for (gap, is_band, level) in steps.first_items(8) {
+    now += gap.seconds
+    (low, high) = (Price.units(level * 10_000), Price.units((level + 1) * 10_000))
+    line = records.size + 2
+    records.push(if is_band { band(now, line, low, high) } else { quote(now, line, low, high) })
+  }
+
+  // Watch which record each state appears with. A halt has the cause of the state before it.
+  var replayed = Timeline.new(), causes = List<Record>()
+  for record in records {
+    replayed.apply(record)
+    for state in replayed.states[causes.size..] {
+      causes.push(if state.phase is :halted { causes[causes.size - 1] } else { record })
+    }
+  }
+
+  session = acme_session(records)
+  for index, _ in session.reviews[0].timeline.states {
+    text = screen_after("\r" + right.repeat(index), session)
+    is_band = causes[min(index, causes.size - 1)] is :band(_)
+    expect ["new band", "this band"].any(words => text.contains(words)) == is_band
+    expect ["first quote", "new quote", "this quote", "reopened"].any(words => text.contains(words))
+      != is_band
+  }
 }
 
 test "the panel adds the date on a tape that counts from 1970" {
