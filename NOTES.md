@@ -23,7 +23,7 @@ SPEC.md leaves these open. Each has the answer that the program uses today.
 - A crossed quote that's at both limits continues a limit state on either side, and otherwise begins limit up.
 - A limit state halts with no further record of its own, if the tape runs that far. The last state is shown as open.
 - Bands that arrive during a halt count at the reopening, which can go straight into a limit state.
-- A halt's cause is the quote that began its limit state. When a band causes a transition, the quote shown is the one that was standing.
+- A halt's cause is the quote or the band that began its limit state. When a band causes a transition, the quote shown is the one that was standing.
 - A rebuilt and a published limit halt are paired if they overlap, and each has the nearest start to the other. Of published halts that are as near, one with the same end wins, then the latest to end, and then the first to start, so the file's order doesn't matter. Of rebuilt ones, it's one with the same end, and then the earlier. Any that's left over is a discrepancy, even one that was published twice, or that's from before the tape begins.
 - A published halt that starts after the tape ends isn't a discrepancy, and nor is a published end after it, if the rebuilt halt is still open.
 - Symbols in the two files have to match exactly. Published symbols that the tape lacks are named below the list of instruments.

@@ -77,21 +77,21 @@ fn show_detail(timeline: Timeline, index: Size) {
 
 fn explanation(timeline: Timeline, index: Size) -> Text {
   state = timeline.states[index]
+  is_from_band = state.cause.band is some(band) and band.line > state.cause.quote.line
+  record = if is_from_band { "band" } else { "quote" }
   outcome = match state.phase {
-    :halted => return "The limit state that this quote began was unresolved for 15 seconds."
+    :halted => return "The limit state that this {record} began was unresolved for 15 seconds."
     :limit(:up) => "the bid at or above the upper band"
     :limit(:down) => "the ask at or below the lower band"
     :normal => "neither side at its limit"
   }
 
-  event = if index == 0 {
+  event: Text = if index == 0 {
     "The first quote came with"
   } else if timeline.states[index - 1].phase is :halted {
     "Trading reopened with"
-  } else if state.cause.band is some(band) and band.line > state.cause.quote.line {
-    "A new band left"
   } else {
-    "A new quote left"
+    "A new {record} left"
   }
 
   "{event} {outcome}."
