@@ -57,10 +57,14 @@ pub fn small_session(has_published: Bool = true) -> Session {
   replay.finish(opening + 60 * minute, if has_published { some(copy published[..]) } else { none })
 }
 
-// The same hour, with only ACME.
-pub fn acme_session(records: [Record], take published: List<PublishedHalt>? = none) -> Session {
+// Only ACME, for the same hour unless it's given another `end` in seconds.
+pub fn acme_session(
+  records: [Record],
+  take published: List<PublishedHalt>? = none,
+  end: Int = 3600,
+) -> Session {
   var replay = Replay.new()
   replay.add_instrument(Instrument { symbol: "ACME", name: "Acme Industries" })
   for record in records { replay.apply(0, record) }
-  replay.finish(opening + 60 * minute, published)
+  replay.finish(opening + end * second, published)
 }

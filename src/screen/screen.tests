@@ -144,6 +144,32 @@ test "the panel adds the date on a tape that counts from 1970" {
   expect text.contains("End    2027-01-07 00:00:05.000000000 UTC, after 15s")
 }
 
+// The text inside the panel, with one space between words, however it's laid out in rows.
+fn panel_after(keys: Str, session: Session) -> Text {
+  inside = screen_after(keys, session).lines().filter(line => line.starts_with("│"))
+  inside.join(" ").replace("│", " ").words().list().join(" ")
+}
+
+// The fixtures count seconds from 09:30 on 1970-01-01. This is the midnight that begins 2027-01-07.
+const midnight = 1_799_280_000 - 34_200
+
+test "the panel dates a quote and a band that are from the day before their state" {
+  session = acme_session(
+    [band(midnight - 20, 2, 95, 105), quote(midnight - 10, 3, 105, 106)],
+    end: midnight + 60,
+  )
+
+  text = panel_after("\rh", session)
+  expect text.contains("Quote 2027-01-06 23:59:50.000000000 UTC bid 105.00, ask 106.00 (line 3)")
+  expect text.contains("Band 2027-01-06 23:59:40.000000000 UTC 95.00 to 105.00 (line 2)")
+}
+
+test "the panel has the whole end of a halt that runs past midnight" {
+  session = acme_session([], [halt("ACME", midnight - 15, midnight + 300, "LULD")])
+  expect panel_after("\rc", session)
+    .contains("2027-01-06 23:59:45.000000000 UTC to 2027-01-07 00:05:00.000000000 UTC")
+}
+
 test "an instrument may have no band, or no quotes" {
   expect screen_after("bolt\r").contains("Band   none yet")
   expect screen_after("nes\r{right}h").contains("The tape has no quotes for this instrument.")
