@@ -1,8 +1,9 @@
-import market { Band, Instrument, Price, Quote, Record, minute }
+import market { Band, Instrument, Price, Quote, Record, minute, second }
 import extra/tui { Frame }
 import rules/session { Replay }
 import rules/timeline { Timeline }
 import ./fixtures { acme_session, band, halt, quote, small_session }
+import ./wording { clock, instant, price }
 
 const left = "\x1b[D"
 const right = "\x1b[C"
@@ -168,6 +169,55 @@ test "the panel has the whole end of a halt that runs past midnight" {
   session = acme_session([], [halt("ACME", midnight - 15, midnight + 300, "LULD")])
   expect panel_after("\rc", session)
     .contains("2027-01-06 23:59:45.000000000 UTC to 2027-01-07 00:05:00.000000000 UTC")
+}
+
+// Whether the text has this time between these words. It may leave out the date of `start`.
+fn has_time(text: Str, before: Str, at: Int, after: Str, start: Int) -> Bool {
+  day = 86_400 * second
+  text.contains("{before} {instant(at)}{after}")
+    or (at / day == start / day and text.contains("{before} {clock(at)}{after}"))
+}
+
+type Wait = Int where 0 <= it <= 100_000
+
+test "the panels have every time, price and line in full" (
+  waits: [Wait; 3],
+  units: u32,
+  line: u32,
+) {
+  first = midnight - each(1, 40_000)
+  upper = Price.units(Int(units) * each(1, 1_000_000_001) + 2)
+  (quoted, reopened) = (first + waits[0], first + waits[0] + waits[1] + 315)
+  session = acme_session(
+    [
+      band(first, line, 0.0001, upper),
+      quote(quoted, Int(line) + 1, upper, upper),
+      quote(reopened, Int(line) + 2, none, none),
+    ],
+    [halt("ACME", quoted + 15, reopened + waits[2], "LULD")],
+    reopened,
+  )
+
+  review = session.reviews[0]
+  for index, state in review.timeline.states {
+    text = panel_after("\r" + right.repeat(index), session)
+    (cause, start) = (state.cause.quote, state.start)
+    limits = state.cause.band else panic("the band comes first")
+    expect text.contains("Start {instant(start)} ({start} ns)")
+    expect review.timeline.end_of(index) is not some(end) or has_time(text, "End", end, ",", start)
+    quote_rest = " bid {price(cause.bid)}, ask {price(cause.ask)} (line {cause.line})"
+    expect has_time(text, "Quote", cause.time, quote_rest, start)
+    expect has_time(text, "Band", limits.time, " 0.0001 to {price(upper)} (line {line})", start)
+  }
+
+  some([:both(ours, theirs)]) = review.comparison else panic("the halts pair")
+  text = panel_after("\rc", session)
+  for (title, start, end) in [
+    ("Rebuilt", ours.start, ours.end),
+    ("Published", theirs.start, theirs.end),
+  ] {
+    expect end is some(at) and has_time(text, "{title} {instant(start)} to", at, " ", start)
+  }
 }
 
 test "an instrument may have no band, or no quotes" {
