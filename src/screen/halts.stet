@@ -3,7 +3,8 @@ import market { Nanos }
 import extra/term_ui as ui
 import extra/tui { Style }
 import rules/comparison { Row, Verdict }
-import ./wording { clock, clock_width, instant }
+import ./facts
+import ./wording { clock, clock_width, instant, instant_beside }
 
 const columns = [
   ui.TableColumn { title: "Verdict", width: :fixed(16) },
@@ -60,29 +61,26 @@ pub fn show(rows: [Row], tape_end: Nanos, edit selected: Size) {
   verdict = row.verdict(tape_end)
   title =
     "{verdict_name(verdict)}, halt {(selected + 1).with_commas()} of {rows.size.with_commas()}"
+  (start, end) = if row is :both(ours, theirs) {
+    (difference(ours.start, theirs.start), difference(ours.end, theirs.end))
+  } else {
+    (Text("-"), Text("-"))
+  }
+
   ui.panel(title, padding: (1, 0), () => {
     ui.label(explanation(verdict))
-    ui.label(
-      "Rebuilt    " + if row.rebuilt() is some(halt) { span(halt.start, halt.end) } else { "-" }
-    )
-    ui.label(
-      "Published  " + if row.published() is some(halt) { span(halt.start, halt.end) } else { "-" }
-    )
-    (start, end) = if row is :both(ours, theirs) {
-      (difference(ours.start, theirs.start), difference(ours.end, theirs.end))
-    } else {
-      (Text("-"), Text("-"))
-    }
-
-    ui.label("Start      {start}")
-    ui.label("End        {end}")
+    facts.show([
+      ("Rebuilt", if row.rebuilt() is some(halt) { span(halt.start, halt.end) } else { "-" }),
+      ("Published", if row.published() is some(halt) { span(halt.start, halt.end) } else { "-" }),
+      ("Start", start),
+      ("End", end),
+    ])
   })
 }
 
-// The end has a date only if that differs from the start's.
 fn span(start: Nanos, end: Nanos?) -> Text {
   at = end else return "{instant(start)}, with no end"
-  "{instant(start)} to {if wording.is_same_day(start, at) { clock(at) } else { instant(at) }}"
+  "{instant(start)} to {instant_beside(at, start)}"
 }
 
 fn difference(rebuilt: Nanos?, published: Nanos?) -> Text {

@@ -2,7 +2,8 @@
 import market { Nanos }
 import extra/term_ui as ui
 import rules/timeline { Timeline }
-import ./wording { clock, clock_width, instant, phase_name, phase_style, price }
+import ./facts
+import ./wording { clock, clock_width, instant, instant_beside, phase_name, phase_style, price }
 
 const columns = [
   ui.TableColumn { title: "State", width: :fixed(10) },
@@ -52,26 +53,27 @@ fn show_detail(timeline: Timeline, index: Size) {
   quote = state.cause.quote
   title = "{phase_name(state.phase)}, state {(index + 1).with_commas()} of {timeline.states.size.with_commas()}"
   length = wording.exact_length(length_of(timeline, index))
+  end: Text = if timeline.end_of(index) is some(at) {
+    instant(at)
+  } else {
+    "still open when the tape ends"
+  }
+
+  quoted = instant_beside(quote.time, state.start)
+  limits: Text = if state.cause.band is some(band) {
+    "{instant_beside(band.time, state.start)}  {price(band.lower)} to {price(band.upper)}  (line {band.line})"
+  } else {
+    "none yet"
+  }
+
   ui.panel(title, padding: (1, 0), () => {
     ui.label(explanation(timeline, index))
-    ui.label("Start  {instant(state.start)} ({state.start} ns)")
-    ui.label(
-      if timeline.end_of(index) is some(end) {
-        "End    {instant(end)}, after {length}"
-      } else {
-        "End    still open when the tape ends, after {length}"
-      }
-    )
-    ui.label(
-      "Quote  {clock(quote.time)}  bid {price(quote.bid)}, ask {price(quote.ask)}  (line {quote.line})"
-    )
-    ui.label(
-      if state.cause.band is some(band) {
-        "Band   {clock(band.time)}  {price(band.lower)} to {price(band.upper)}  (line {band.line})"
-      } else {
-        "Band   none yet"
-      }
-    )
+    facts.show([
+      ("Start", "{instant(state.start)} ({state.start} ns)"),
+      ("End", "{end}, after {length}"),
+      ("Quote", "{quoted}  bid {price(quote.bid)}, ask {price(quote.ask)}  (line {quote.line})"),
+      ("Band", limits),
+    ])
   })
 }
 

@@ -24,7 +24,10 @@ pub fn instant(at: Nanos) -> Text {
   "{time.date(Moment.from_seconds(at / second))} {clock(at)} UTC"
 }
 
-pub fn is_same_day(a: Nanos, b: Nanos) -> Bool { a / day == b / day }
+// Leaves out the date if it's that of `start`, which is shown nearby.
+pub fn instant_beside(at: Nanos, start: Nanos) -> Text {
+  if at / day == start / day { clock(at) } else { instant(at) }
+}
 
 pub fn exact_length(length: Nanos) -> Text {
   var fraction = ".{(length % second).zero_pad(9)}"
