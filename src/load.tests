@@ -49,6 +49,11 @@ test "published halts go to their own instruments, and unknown symbols are liste
   expect loaded.unknown_symbols == ["Y", "Z"]
 }
 
+test "a symbol whose published halts would be taken for comments is refused" {
+  expect refusal("instrument,#A,Acme\nend,9", "symbol,start,end,reason\n#A,5,9,LULD")
+    .starts_with(`"tape.csv", line 1: a symbol can't`)
+}
+
 test "a list with no halts makes a rebuilt one a discrepancy" {
   expect session_of(quiet_after_limit, "symbol,start,end,reason").reviews[0].discrepancy_count == 1
 }
