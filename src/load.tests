@@ -54,6 +54,17 @@ test "a symbol whose published halts would be taken for comments is refused" {
     .starts_with(`"tape.csv", line 1: a symbol can't`)
 }
 
+test "any symbol that a tape may declare gets its published halts" {
+  letter = each(Char(u8(each(0..128))), '\u{a0}', '\u{feff}', 'é')
+  symbol = each("{letter}", "{letter}A", "A{letter}")
+  needs_quotes = symbol.has(',') or symbol.has('"')
+  cell = if needs_quotes { `"` + symbol.replace(`"`, `""`) + `"` } else { symbol }
+  tape_text = "instrument,{cell},Acme\nend,9"
+  _ = session_of(tape_text) catch _ { return }
+  expect outcomes(session_of(tape_text, "symbol,start,end,reason\n{cell},5,9,LULD"))
+    == ["{symbol} not_rebuilt"]
+}
+
 test "a list with no halts makes a rebuilt one a discrepancy" {
   expect session_of(quiet_after_limit, "symbol,start,end,reason").reviews[0].discrepancy_count == 1
 }
