@@ -28,7 +28,7 @@ A tape has four kinds of line:
     quote,34201000000000,ACME,105.00,105.04
     end,57600000000000
 
-- `instrument,SYMBOL,NAME` comes before that symbol's other lines.
+- `instrument,SYMBOL,NAME` comes before that symbol's other lines. A symbol can't begin with #.
 - `band,TIME,SYMBOL,LOWER,UPPER` holds until the instrument's next band.
 - `quote,TIME,SYMBOL,BID,ASK` is the best bid and ask. Leave a missing side empty, since 0 is refused.
 - `end,TIME` is optional, and comes last. Without it, the tape ends at its latest record.

@@ -18,6 +18,7 @@ pub table Problem | message: Str {
   zero_price      | "a bid or an ask can't be 0, so leave a missing one empty"
   empty_band      | "the lower band has to be below the upper band"
   bad_symbol      | "a symbol can't be empty, or begin or end with a space"
+  comment_symbol  | "a symbol can't begin with #, since its published halts would be comments"
   repeated_symbol | "an earlier instrument line has this symbol"
   unknown_symbol  | "no earlier instrument line has this symbol"
   out_of_order    | "the time is before that of this instrument's previous record"
@@ -34,11 +35,13 @@ pub data Damage { line: Size, problem: Problem }
 // A row as the CSV library split it. Only the claims use this.
 pub data Row { line: Size, cells: List<Text> }
 
+internal const comment_mark = '#'
+
 // CSV with one row on each line. `line` is the number of the last line that was added.
 internal type Rows { reader: csv.LineReader, internal line: Size = 0 }
 
 internal fn Rows.new() -> Rows {
-  Rows { reader: csv.line_reader_with(csv.Options { comment: '#' }) }
+  Rows { reader: csv.line_reader_with(csv.Options { comment: comment_mark }) }
 }
 
 // Returns false for a blank line or a comment.

@@ -171,6 +171,7 @@ fn Progress.add_row(edit self, cells: [Text], line: Size) -> Entry? {
 }
 
 fn Progress.add_instrument(edit self, take instrument: Instrument) -> Entry {
+  if instrument.symbol.get(0) == rows.comment_mark { fail Problem.comment_symbol }
   if @positions.has(instrument.symbol) { fail Problem.repeated_symbol }
   @positions[instrument.symbol] = @latest.size
   @latest.push(0)
