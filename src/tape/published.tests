@@ -37,3 +37,13 @@ test "a damaged halt is refused, with its line" {
   expect read_all("{header}A,5,9, LULD") fails Damage { line: 2, problem: :bad_reason }
   expect read_all("{header},5,9,LULD") fails Damage { line: 2, problem: :bad_symbol }
 }
+
+test "a space that isn't ASCII can't make another reason or symbol" {
+  space = each("\u{a0}", "\u{2009}", "\u{202f}", "\u{3000}")
+  expect read_all("{header}A,5,9,{each("LULD{space}", "{space}LULD")}") fails Damage {
+    line: 2,
+    problem: :bad_reason,
+  }
+
+  expect read_all("{header}A{space},5,9,LULD") fails Damage { line: 2, problem: :bad_symbol }
+}
