@@ -3,6 +3,7 @@ pub module
 
 import csv
 import market { Nanos }
+import unicode
 
 pub table Problem | message: Str {
   not_utf8        | "the line isn't UTF-8"
@@ -67,7 +68,7 @@ internal fn parse_time(cell: Str) -> Nanos {
 }
 
 // Symbols and reasons are compared by their spelling, so a stray space would quietly make another.
-internal fn is_code(cell: Str) -> Bool { not cell.is_empty() and cell.trim() == cell }
+internal fn is_code(cell: Str) -> Bool { not cell.is_empty() and unicode.trim(cell) == cell }
 
 internal fn parse_symbol(cell: Str) -> Text {
   if not is_code(cell) { fail Problem.bad_symbol }
