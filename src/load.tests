@@ -113,6 +113,11 @@ test "a long line is read, and one over 1 MiB is refused" {
     == `"tape.csv", line 2: the line is longer than 1 MiB`
 }
 
+test "a comment that runs on into a damaged tail is refused" {
+  expect refusal("instrument,A,Acme\n# noon" + "\u{0}".repeat(2 << 20))
+    == `"tape.csv", line 2: the line is longer than 1 MiB`
+}
+
 test "a file that can't be read is refused for that reason" {
   Fs.files["tape.csv"] = copy quiet_after_limit.bytes
   _ = read_session("tape.csv", "missing.csv") catch failure {
