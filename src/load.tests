@@ -113,6 +113,18 @@ test "a long line is read, and one over 1 MiB is refused" {
     == `"tape.csv", line 2: the line is longer than 1 MiB`
 }
 
+test "every kind of line may have 1 MiB, and no more, however it begins and ends" {
+  (mark, ending) = (each("", "\u{feff}"), each("", "\n", "\r\n"))
+  (start, extra) = (each("instrument,B,", "# "), each(0, 1, 9))
+  line = start + "x".repeat((1 << 20) - start.size + extra)
+  (text, number) = each(
+    ("{mark}{line}\r\ninstrument,A,Acme{ending}", 1),
+    ("{mark}instrument,A,Acme\n{line}{ending}", 2),
+  )
+  too_long = `"tape.csv", line ` + "{number}: the line is longer than 1 MiB"
+  expect refusal(text) == if extra == 0 { "it was accepted" } else { too_long }
+}
+
 test "a comment that runs on into a damaged tail is refused" {
   expect refusal("instrument,A,Acme\n# noon" + "\u{0}".repeat(2 << 20))
     == `"tape.csv", line 2: the line is longer than 1 MiB`
