@@ -29,4 +29,4 @@ SPEC.md leaves these open. Each has the answer that the program uses today.
 - Symbols in the two files have to match exactly. Published symbols that the tape lacks are named below the list of instruments.
 - The search ignores case and accents, and a whole symbol ranks first.
 - Tables show the time of day, and round lengths down. The panel below them is exact, and adds the UTC date to a time of 24 hours or more. A quote, a band or a compared halt's end has its date only if that differs from the start's.
-- A tape with no instruments is refused, and so is a line over 1 MiB, which is the CSV library's limit.
+- A tape with no instruments is refused, and so is a line over 1 MiB, even a comment.

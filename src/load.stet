@@ -6,7 +6,7 @@ import tape
 import rules/session { Replay, Session }
 import rules/timeline { Timeline }
 import tape/published
-import tape/rows { Damage, Row }
+import tape/rows { Damage, Row, max_line_bytes }
 
 pub data Failure { message: LogLine }
 
@@ -105,9 +105,12 @@ fn read_halts(path: Path) -> List<PublishedHalt> {
 }
 
 fn each_line(path: Path, handle: fn([u8]) fails Damage) {
-  io.reader(path).each_line(line => handle(line)) catch e {
+  // A line that's too long is refused without being held whole.
+  io.reader(path).each_line(max_line_bytes + "\u{feff}\r\n".size, line => handle(line)) catch e {
     fail match e {
       Damage(damage) => damaged(path, damage)
+      io.Error(error) if error.reason is :too_large =>
+        damaged(path, Damage { line: error.line_number, problem: :too_long })
       io.Error(error) => Failure { message: "{error}" }
     }
   }

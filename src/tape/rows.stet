@@ -5,6 +5,9 @@ import csv
 import market { Nanos }
 import unicode
 
+// The longest line, without its ending.
+pub const max_line_bytes = 1 << 20
+
 pub table Problem | message: Str {
   not_utf8        | "the line isn't UTF-8"
   too_long        | "the line is longer than 1 MiB"
@@ -50,11 +53,11 @@ internal fn Rows.add_line(edit self, bytes: [u8]) -> Bool {
   claim @line == old @line + 1
 
   @line += 1
+  if bytes.size > max_line_bytes { fail @damage(:too_long) }
   match @reader.add_line(bytes) {
     :row => true
     :need_input => if @reader.is_mid_row() { fail @damage(:not_csv) } else { false }
     :invalid(:invalid_utf8) => fail @damage(:not_utf8)
-    :invalid(:row_too_long) => fail @damage(:too_long)
     :invalid(_) => fail @damage(:not_csv)
   }
 }
