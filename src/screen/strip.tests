@@ -49,3 +49,11 @@ test "the shortest and the longest tapes can be drawn at any width" {
   end = each(0, 15 * second, Int.max_value())
   expect drawn(stuck(0, end, []), end, each(11, 80, 500)).contains("▲")
 }
+
+test "a halt for news doesn't cover a published limit halt" {
+  halts = [
+    PublishedHalt { symbol: "A", start: 2, end: 6, reason: "LULD" },
+    PublishedHalt { symbol: "A", start: 2, end: none, reason: "T1" },
+  ]
+  expect drawn(stuck(0, 9, halts), none, 20).contains("Published ··████░░░░")
+}
