@@ -57,3 +57,24 @@ test "a halt for news doesn't cover a published limit halt" {
   ]
   expect drawn(stuck(0, 9, halts), none, 20).contains("Published ··████░░░░")
 }
+
+type Instant = Int where 0 <= it <= 35
+
+test "each column shows the published halts that fall in it, and one for a limit first" (
+  spans: List<(Instant, Instant?, Bool)>,
+) {
+  halts = spans.first_items(4).map(((start, length, is_news)) => PublishedHalt {
+    symbol: "A",
+    start,
+    end: length.map(more => start + more + 1),
+    reason: if is_news { "T1" } else { "LULD" },
+  })
+
+  // Each column has three nanoseconds.
+  lane = List.filled_by(10, column => {
+    here = halts.filter(halt => halt.start < 3 * column + 3 and (halt.end else 99) > 3 * column)
+    if here.any(halt => halt.reason == "LULD") { "█" } else if here.is_empty() { "·" } else { "░" }
+  })
+
+  expect drawn(stuck(0, 29, halts), none, 20).contains("Published {lane.join("")}")
+}
