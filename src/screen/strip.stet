@@ -61,8 +61,9 @@ fn draw_halts(edit frame: Frame, scale: Scale, review: Review) {
 
   rows = review.comparison else return
   draw_lane(edit frame, scale, 2, "Published")
-  for row in rows {
-    halt = row.published() else continue
+
+  // Halts for a limit are drawn last, so that no other kind covers one.
+  for halt in rows.filter_map(row => row.published()).sorted_by(halt => halt.is_for_limit()) {
     mark = if halt.is_for_limit() { "█" } else { "░" }
     draw_span(edit frame, scale, 2, halt.start, halt.end, mark, Style { color: :cyan })
   }
