@@ -76,6 +76,18 @@ test "each symbol can be picked by typing it, even if another differs only in ca
   expect after_typing("{symbol}{each("", " ")}\r", session_with(symbols)).1 == symbol
 }
 
+test "a whole symbol comes first in any case, and without its accents" {
+  var replay = Replay.new()
+  replay.add_instrument(Instrument { symbol: "OBX", name: "" })
+  replay.add_instrument(Instrument { symbol: "ÖB", name: "Österreichische Bahnen" })
+  expect after_typing(each("öb\r", "ob\r", "OB\r"), replay.finish(0, none)).1 == "ÖB"
+}
+
+test "of two symbols that differ by an accent, the one that was typed comes first" {
+  session = session_with(each(["OB", "ÖB"], ["ÖB", "OB"]))
+  expect after_typing("ob\r", session).1 == "OB" and after_typing("öb\r", session).1 == "ÖB"
+}
+
 test "a long list keeps every match" {
   session = session_with(List.filled_by(500, n => "S{n}"))
   expect after_typing("comp", session).0.contains("500 of 500")
