@@ -1,4 +1,5 @@
 // The list of instruments, ranked by what the user has typed.
+import text_search
 import unicode
 import extra/fuzzy
 import extra/term_ui as ui
@@ -29,11 +30,13 @@ fn Picker.rank(edit self, session: Session) {
   @ranked = @query().best_match_indexes(@labels.value, @labels.size)
   @selected = 0
 
-  // A whole symbol comes first, however well other names match. Symbols may differ only in case.
+  // A whole symbol comes first, however well other names match. Of symbols that differ only in
+  // accents or case, the one that's spelled most like it wins.
   word = @typed.trim()
+  (folded, caseless) = (text_search.fold(word), unicode.name_key(word))
   @ranked.sort_by(position => {
     symbol = session.reviews[position].instrument.symbol[..]
-    (not symbol.equals_no_case_ascii(word), symbol != word)
+    (text_search.fold(symbol) != folded, unicode.name_key(symbol) != caseless, symbol != word)
   })
 }
 
