@@ -88,6 +88,13 @@ test "of two symbols that differ by an accent, the one that was typed comes firs
   expect after_typing("ob\r", session).1 == "OB" and after_typing("öb\r", session).1 == "ÖB"
 }
 
+test "marking the typed letters doesn't change a name" {
+  (name, typed) = each(("Cafe\u{301} Morel", "cafe"), ("น้ำมัน", "น"))
+  var replay = Replay.new()
+  replay.add_instrument(Instrument { symbol: "X", name })
+  expect after_typing(typed, replay.finish(0, none)).0.contains(name)
+}
+
 test "a long list keeps every match" {
   session = session_with(List.filled_by(500, n => "S{n}"))
   expect after_typing("comp", session).0.contains("500 of 500")
