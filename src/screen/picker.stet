@@ -114,15 +114,15 @@ fn Picker.show_matches(edit self, session: Session) {
 fn show_marked(label: Str, start: Int, end: Int, query: fuzzy.Query) {
   marked = query.match_offsets(label)
   var runs = List<Run>(), offset = start
-  for letter in label[start..end].chars {
+  for letter in unicode.graphemes(label[start..end]) {
     style = if marked.has(offset) { Style { bold: true, underline: true } } else { Style {} }
     if edit runs.last() is some(last) and last.style == style {
-      last.text.push_char(letter)
+      last.text.add(letter)
     } else {
-      runs.push(Run { text: "{letter}", style })
+      runs.push(Run { text: letter, style })
     }
 
-    offset += letter.utf8_size()
+    offset += letter.size
   }
 
   ui.styled_text(runs, wraps: false)
