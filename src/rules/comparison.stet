@@ -62,6 +62,8 @@ pub fn Row.published(self) -> PublishedHalt? {
 }
 
 pub fn Row.start(self) -> Nanos {
+  claim result == (@rebuilt()?.start else @published()?.start)
+
   match self {
     :both(halt, _) | :only_rebuilt(halt) => halt.start
     :only_published(halt) => halt.start

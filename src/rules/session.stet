@@ -30,10 +30,12 @@ spec fn is_finished(review: Review, replayed: Timeline, end: Nanos) -> Bool {
     and review.limit_count == review.timeline.states.count(state => state.phase is :limit(_))
 }
 
-// Whether a review compares its halts with just these published ones, and counts what's flagged.
+// Whether a review compares its halts with just these published ones, in order of start, and counts
+// what's flagged.
 spec fn is_compared(review: Review, published: [PublishedHalt], end: Nanos) -> Bool {
   review.comparison is some(rows)
     and comparison.has_each_once(rows, review.halts, published)
+    and (every i in 1..rows.size { rows[i - 1].start() <= rows[i].start() })
     and (every row in rows { comparison.is_fair(row, published, end) })
     and review.discrepancy_count == rows.count(row => row.verdict(end).is_discrepancy)
 }
