@@ -2,10 +2,14 @@
 
 ## Open questions
 SPEC.md leaves these open. Each has the answer that the program uses today.
-- **When does a halt end?** A tape has only bands and quotes, and the published halts mustn't feed the rebuild that they check. So a halt ends at the instrument's first quote five minutes or more after it began, as the US Limit Up-Limit Down plan suggests.
+- **When does a halt end?** A tape has only bands and quotes, and the published halts mustn't feed the rebuild that they check. So a halt ends at the instrument's first quote five minutes or more after it began, as the US Limit Up-Limit Down plan suggests. Even a quote with neither a bid nor an ask ends it, so a feed that sends those during a halt would reopen early.
 - **What is a limit state?** Limit up is a bid at or above the upper band. Limit down is an ask at or below the lower band. It's resolved when that stops being true, whether the quote or the band moved. There's no straddle state, and no special rule near the close.
 - **Does a quote at exactly fifteen seconds resolve it?** No. The halt begins at that instant, so the quote is too late.
 - **How close must a published halt be to match?** To the nanosecond. Any difference is shown with its size, for the analyst to judge.
+- **Should a file have to show that it's complete?** Today it needn't, so one that was cut off at a line's end, or in its last cell, is accepted. An ask of 101 that's cut to 10 gives a false limit state, and perhaps a halt, and LULD cut to LU isn't compared. Requiring the tape's `end` line, and a final line ending in both files, would catch most of that, but would refuse some sound files.
+- **Does each side of a crossed quote have its own fifteen seconds?** No, only the state's side does. After ten seconds at both limits and ten more at just the lower one, there's no halt, though the ask was at its limit for twenty.
+- **Does the analyst need every published symbol that the tape lacks?** Only the first few fit on the screen, and their halts aren't shown. If the published file covers more instruments than the tape, a misspelled symbol can hide among them.
+- **Should published halts from outside the tape be flagged?** Those before it are, and those after it aren't. So if the halts count from 1970 and the tape from midnight, every one is "After the tape", with no warning.
 
 ## Rules that must always hold
 1. A limit state becomes a halt only after fifteen seconds pass with the limit unresolved, and the halt begins at exactly that instant.
@@ -26,7 +30,7 @@ SPEC.md leaves these open. Each has the answer that the program uses today.
 - A halt's cause is the quote or the band that began its limit state. When a band causes a transition, the quote shown is the one that was standing.
 - A rebuilt and a published limit halt are paired if they overlap, and each has the nearest start to the other. Of published halts that are as near, one with the same end wins, then the latest to end, and then the first to start, so the file's order doesn't matter. Of rebuilt ones, it's one with the same end, and then the earlier. Any that's left over is a discrepancy, even one that was published twice, or that's from before the tape begins.
 - A published halt that starts after the tape ends isn't a discrepancy, and nor is a published end after it, if the rebuilt halt is still open.
-- Symbols in the two files have to match exactly. Published symbols that the tape lacks are named below the list of instruments.
+- Symbols in the two files have to match exactly. Published symbols that the tape lacks are counted below the list of instruments, and as many are named as fit on the line.
 - The search ignores case and accents, and a whole symbol ranks first.
 - Tables show the time of day, and round lengths down. The panel below them is exact, and adds the UTC date to a time of 24 hours or more. A quote, a band or a compared halt's end has its date only if that differs from the start's.
 - A tape with no instruments is refused, and so is a line over 1 MiB, even a comment.
