@@ -28,6 +28,7 @@ const quiet_after_limit = """
   band,0,A,95,105
   quote,1,A,105,106
   quote,20000000000,B,1,2
+
   """
 
 test "another instrument's record shows that the fifteen seconds have passed" {
@@ -44,13 +45,14 @@ test "published halts go to their own instruments, and unknown symbols are liste
     B,5,9,LULD
     A,15000000001,,LULD
     Y,5,9,T1
+
     """)
   expect loaded.reviews.map(review => review.discrepancy_count) == [0, 1]
   expect loaded.unknown_symbols == ["Y", "Z"]
 }
 
 test "a symbol whose published halts would be taken for comments is refused" {
-  expect refusal("instrument,#A,Acme\nend,9", "symbol,start,end,reason\n#A,5,9,LULD")
+  expect refusal("instrument,#A,Acme\nend,9\n", "symbol,start,end,reason\n#A,5,9,LULD\n")
     .starts_with(`"tape.csv", line 1: a symbol can't`)
 }
 
@@ -59,14 +61,15 @@ test "any symbol that a tape may declare gets its published halts" {
   symbol = each("{letter}", "{letter}A", "A{letter}")
   needs_quotes = symbol.has(',') or symbol.has('"')
   cell = if needs_quotes { `"` + symbol.replace(`"`, `""`) + `"` } else { symbol }
-  tape_text = "instrument,{cell},Acme\nend,9"
+  tape_text = "instrument,{cell},Acme\nend,9\n"
   _ = session_of(tape_text) catch _ { return }
-  expect outcomes(session_of(tape_text, "symbol,start,end,reason\n{cell},5,9,LULD"))
+  expect outcomes(session_of(tape_text, "symbol,start,end,reason\n{cell},5,9,LULD\n"))
     == ["{symbol} not_rebuilt"]
 }
 
 test "a list with no halts makes a rebuilt one a discrepancy" {
-  expect session_of(quiet_after_limit, "symbol,start,end,reason").reviews[0].discrepancy_count == 1
+  expect session_of(quiet_after_limit, "symbol,start,end,reason\n").reviews[0].discrepancy_count
+    == 1
 }
 
 test "what the exchange published about times after the tape is shown, and isn't a discrepancy" {
@@ -74,6 +77,7 @@ test "what the exchange published about times after the tape is shown, and isn't
     symbol,start,end,reason
     A,15000000001,20000000001,LULD
     B,20000000001,,LULD
+
     """)
   expect outcomes(loaded) == ["A matches_so_far", "B after_tape"]
   expect loaded.reviews.map(review => review.discrepancy_count) == [0, 0]
@@ -86,7 +90,7 @@ test "a file from a spreadsheet is read, with its byte-order mark and CR LF" {
 }
 
 test "a refusal names the file and the line" {
-  expect refusal("instrument,A,Acme\n\nquote,1,B,1,2")
+  expect refusal("instrument,A,Acme\n\nquote,1,B,1,2\n")
     == `"tape.csv", line 3: no earlier instrument line has this symbol`
   expect refusal(quiet_after_limit, "")
     == `"halts.csv", line 1: expected the header symbol,start,end,reason`
@@ -98,17 +102,17 @@ test "a damaged line refuses the whole file, wherever it is" {
   at = each(1..=5)
   var lines = quiet_after_limit.lines().map(line => Text(line))
   lines.insert(at, "end")
-  expect refusal(lines.join("\n")) == `"tape.csv", line ` + "{at + 1}: expected end,TIME"
+  expect refusal(lines.join("\n") + "\n") == `"tape.csv", line ` + "{at + 1}: expected end,TIME"
 
   var halts = ["symbol,start,end,reason"] + List.filled(4, Text("A,5,9,LULD"))
   halts.insert(at, "A,5")
-  expect refusal(quiet_after_limit, some(halts.join("\n")[..]))
+  expect refusal(quiet_after_limit, some((halts.join("\n") + "\n")[..]))
     == `"halts.csv", line ` + "{at + 1}: expected SYMBOL,START,END,REASON"
 }
 
 test "a long line is read, and one over 1 MiB is refused" {
   name = "x".repeat(1_000_000)
-  expect session_of("instrument,A,{name}").reviews[0].instrument.name == name
+  expect session_of("instrument,A,{name}\n").reviews[0].instrument.name == name
   expect refusal("instrument,A,Acme\ninstrument,B,{name}{name}")
     == `"tape.csv", line 2: the line is longer than 1 MiB`
 }
@@ -169,7 +173,7 @@ test "an instrument's timeline doesn't depend on the others, or on how they're i
   mixed = session_of(lines.map(line => line.1).join(""))
   for position, name in Name.all {
     alone =
-      session_of(lines.filter(line => line.0 == name).map(line => line.1).join("") + "end,{now}")
+      session_of(lines.filter(line => line.0 == name).map(line => line.1).join("") + "end,{now}\n")
     expect outline(alone.reviews[0]) == outline(mixed.reviews[position])
   }
 }

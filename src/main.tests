@@ -10,8 +10,9 @@ fn disk_with_inputs() -> FakeDisk {
     band,0,ACME,95,105
     quote,1,ACME,105,
     end,20000000000
+
     """.bytes
-  disk.files["halts.csv"] = copy "symbol,start,end,reason\nACME,15000000001,,LULD".bytes
+  disk.files["halts.csv"] = copy "symbol,start,end,reason\nACME,15000000001,,LULD\n".bytes
   disk
 }
 
@@ -58,7 +59,7 @@ test "it says so if there's no terminal" {
 
 test "a damaged tape is refused before the screen opens" {
   run_as_written()
-  Fs.files["tape.csv"].extend("\nquote,2,ACME,1,2")
+  Fs.files["tape.csv"].extend("quote,2,ACME,1,2\n")
   expect main() == 1 and Stdout.out.is_empty()
   expect Log.lines == [`limits: "tape.csv", line 5: nothing may follow the end line`]
 }
