@@ -199,3 +199,37 @@ test "the sample session has the outcomes that it was written to show" {
     "FERN other_kind",
   ]
 }
+
+const banded = "instrument,ACME,Acme Industries\nband,34200000000000,ACME,95,105\n"
+const header = "symbol,start,end,reason\n"
+
+// ACME halts at 09:30:16. It has an empty quote five minutes later, and a priced one after ten.
+const paused_tape = banded + """
+  quote,34201000000000,ACME,105,105.04
+  quote,34516000000000,ACME,,
+  quote,34816000000000,ACME,101,101.04
+  end,57600000000000
+
+  """
+
+// Each of the first instrument's states, with its start.
+fn phases(loaded: Session) -> List<(timeline.Phase, Int)> {
+  loaded.reviews[0].timeline.states.map(state => (state.phase, Int(state.start)))
+}
+
+const cut_off = "the line has no ending, so the file may be cut off. "
+  + "A whole file only needs the line ending added"
+
+test "an ask that may have lost a digit is refused, until its line is ended" {
+  text = banded + "quote,34200000000000,ACME,99,101\nquote,34201000000000,ACME,99,10"
+  expect refusal(text) == `"tape.csv", line 4: ` + cut_off
+  expect phases(session_of(text + each("\n", "\r\n")))
+    == [(:normal, 34_200 * second), (:limit(:down), 34_201 * second)]
+}
+
+test "a published file that stops in a reason or a comment is refused" {
+  cut = header + "ACME,34216000000000,34816000000000,LU"
+  expect refusal(paused_tape, some(cut[..])) == `"halts.csv", line 2: ` + cut_off
+  expect refusal(paused_tape, some("{cut}LD\n# more to co"[..]))
+    == `"halts.csv", line 3: ` + cut_off
+}

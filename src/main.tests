@@ -63,3 +63,14 @@ test "a damaged tape is refused before the screen opens" {
   expect main() == 1 and Stdout.out.is_empty()
   expect Log.lines == [`limits: "tape.csv", line 5: nothing may follow the end line`]
 }
+
+test "a file whose last line has no ending is refused before the screen opens" {
+  run_as_written()
+  (name, line) = each(("tape.csv", 4), ("halts.csv", 2))
+  _ = Fs.files[name].pop()
+  Stdin.after(1s, "\x11")
+  expect main() == 1 and Stdout.out.is_empty()
+  expect Log.lines is [message]
+    and message.contains("{name}\", line {line}: ")
+    and message.contains("may be cut off")
+}
