@@ -233,3 +233,25 @@ test "a published file that stops in a reason or a comment is refused" {
   expect refusal(paused_tape, some("{cut}LD\n# more to co"[..]))
     == `"halts.csv", line 3: ` + cut_off
 }
+
+test "wherever a file is cut, it opens just if that's at a line's end" {
+  (mark, ending, is_tape) = (each("", "\u{feff}"), each("\n", "\r\n"), each(true, false))
+  lines: List<Text> = if is_tape {
+    [`instrument,A,"Café, Inc."`, "band,0,A,95,105", "", "quote,1,A,99,101", "end,20", "# done"]
+  } else {
+    ["symbol,start,end,reason", "A,5,9,LULD", "", "# Café", `A,10,,"T1"`]
+  }
+
+  whole = mark + lines.join(ending) + ending
+  (name, other) = if is_tape { ("tape.csv", "halts.csv") } else { ("halts.csv", "tape.csv") }
+  Fs.files[other] = copy (if is_tape { header } else { paused_tape }).bytes
+  for size in 1..=whole.size {
+    kept = whole.bytes[..size]
+    Fs.files[name] = copy kept
+    var outcome = "it opened"
+    _ = read_session("tape.csv", "halts.csv") catch failure { outcome = failure.message.unquoted() }
+    line = kept.count(byte => byte == '\n') + 1
+    expect outcome
+      == if kept.ends_with("\n") { "it opened" } else { "\"{name}\", line {line}: {cut_off}" }
+  }
+}
