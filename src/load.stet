@@ -1,12 +1,13 @@
 // Reads the input files, and passes what they hold to the rules.
 import io
 import market { PublishedHalt }
+import streams
 import system
 import tape
 import rules/session { Replay, Session }
 import rules/timeline { Timeline }
 import tape/published
-import tape/rows { Damage, Row, max_line_bytes }
+import tape/rows { Damage, Row, byte_order_mark, max_line_bytes }
 
 pub data Failure { message: LogLine }
 
@@ -104,13 +105,17 @@ fn read_halts(path: Path) -> List<PublishedHalt> {
   reader.finish() catch damage { fail damaged(path, damage) }
 }
 
+// Passes on each line with its ending, which shows whether the file stops partway through one.
 fn each_line(path: Path, handle: fn([u8]) fails Damage) {
   // A line that's too long is refused without being held whole.
-  io.reader(path).each_line(max_line_bytes + "\u{feff}\r\n".size, line => handle(line)) catch e {
+  var lines = streams.LineReader.new_fail_fast(byte_order_mark.size + max_line_bytes + "\r\n".size)
+  {
+    var file = io.reader(path)
+    while lines.next(() => file.next()) { handle(lines.line_with_ending()) }
+  } catch e {
     fail match e {
       Damage(damage) => damaged(path, damage)
-      io.Error(error) if error.reason is :too_large =>
-        damaged(path, Damage { line: error.line_number, problem: :too_long })
+      streams.LineTooLong(long) => damaged(path, Damage { line: long.number, problem: :too_long })
       io.Error(error) => Failure { message: "{error}" }
     }
   }

@@ -126,7 +126,8 @@ test "every kind of line may have 1 MiB, and no more, however it begins and ends
     ("{mark}instrument,A,Acme\n{line}{ending}", 2),
   )
   too_long = `"tape.csv", line ` + "{number}: the line is longer than 1 MiB"
-  expect refusal(text) == if extra == 0 { "it was accepted" } else { too_long }
+  if_short: Text = if ending == "" { `"tape.csv", line 2: ` + cut_off } else { "it was accepted" }
+  expect refusal(text) == if extra == 0 { if_short } else { too_long }
 }
 
 test "a comment that runs on into a damaged tail is refused" {

@@ -2,7 +2,7 @@ const header = "symbol,start,end,reason\n"
 
 fn read_all(text: Str) -> List<PublishedHalt> {
   var reader = Reader.new()
-  for line in text.lines() { reader.add_line(line) }
+  for line in text.lines() { reader.add_line("{line}\n") }
   reader.finish()
 }
 

@@ -5,12 +5,14 @@ import csv
 import market { Nanos }
 import unicode
 
-// The longest line, without its ending.
+// The longest line, without its ending or a byte-order mark.
 pub const max_line_bytes = 1 << 20
+pub const byte_order_mark = "\u{feff}"
 
 pub table Problem | message: Str {
   not_utf8        | "the line isn't UTF-8"
   too_long        | "the line is longer than 1 MiB"
+  cut_off         | "the line has no ending, so the file may be cut off. A whole file only needs the line ending added"
   not_csv         | "the line has a stray quotation mark or carriage return"
   unknown_kind    | "expected a line that begins with instrument, band, quote or end"
   bad_instrument  | "expected instrument,SYMBOL,NAME"
@@ -48,18 +50,27 @@ internal fn Rows.new() -> Rows {
   Rows { reader: csv.line_reader_with(csv.Options { comment: comment_mark }) }
 }
 
-// Returns false for a blank line or a comment.
+// Takes a line with its ending. Returns false for a blank line or a comment.
 internal fn Rows.add_line(edit self, bytes: [u8]) -> Bool {
   claim @line == old @line + 1
+  claim if succeeds { bytes.last() == '\n' }
 
   @line += 1
-  if bytes.size > max_line_bytes { fail @damage(:too_long) }
-  match @reader.add_line(bytes) {
+  text =
+    without_ending(if @line == 1 { bytes.strip_prefix(byte_order_mark) else bytes } else { bytes })
+  if text.size > max_line_bytes { fail @damage(:too_long) }
+  if bytes.last() != '\n' { fail @damage(:cut_off) }
+  match @reader.add_line(text) {
     :row => true
     :need_input => if @reader.is_mid_row() { fail @damage(:not_csv) } else { false }
     :invalid(:invalid_utf8) => fail @damage(:not_utf8)
     :invalid(_) => fail @damage(:not_csv)
   }
+}
+
+fn without_ending(line: [u8]) -> [u8] {
+  rest = line.strip_suffix("\n") else line
+  rest.strip_suffix("\r") else rest
 }
 
 internal fn Rows.cells(self) -> [Text] { @reader.row }

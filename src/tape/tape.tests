@@ -3,7 +3,7 @@ import ./rows { Damage }
 fn read_all(text: Str) -> (List<Entry>, Nanos) {
   var reader = Reader.new(), entries = List<Entry>()
   for line in text.lines() {
-    if reader.add_line(line) is some(entry) { entries.push(entry) }
+    if reader.add_line("{line}\n") is some(entry) { entries.push(entry) }
   }
 
   (entries, reader.end())
@@ -81,6 +81,6 @@ expect read_all("end,5\ninstrument,A,Acme") fails Damage { line: 2, problem: :af
 
 test "a line that isn't text, or is huge, is refused" {
   var reader = Reader.new()
-  expect reader.add_line([0xff]) fails Damage { line: 1, problem: :not_utf8 }
+  expect reader.add_line([0xff, '\n']) fails Damage { line: 1, problem: :not_utf8 }
   expect reader.add_line("x".repeat(2 << 20)) fails Damage { line: 2, problem: :too_long }
 }
