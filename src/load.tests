@@ -1,5 +1,7 @@
 import market { second }
+import screen { App }
 import system { FakeDisk }
+import extra/term_ui as ui
 
 with Fs, Disk = FakeDisk.new()
 
@@ -255,4 +257,20 @@ test "wherever a file is cut, it opens just if that's at a line's end" {
     expect outcome
       == if kept.ends_with("\n") { "it opened" } else { "\"{name}\", line {line}: {cut_off}" }
   }
+}
+
+// What the analyst sees at 80 by 24, after these keys.
+fn screen_after(keys: Str, loaded: Session) -> Text {
+  var app = App.new(loaded), terminal = ui.Session.new((80, 24))
+  terminal.send_keys(keys, uses_alt: false)
+  terminal.render((edit provider) => with ui.View = edit provider { app.show(loaded) }).text()
+}
+
+test "a tape that stops nine seconds into a limit state has a warning, unless it goes on to an end" {
+  text = banded + "quote,34201000000000,ACME,105,105.04\nquote,34210000000000,ACME,105,105.05\n"
+  expect screen_after("", session_of(text)).contains("may be cut off after 09:30:10.000000000")
+
+  whole = session_of(text + "end,57600000000000\n")
+  expect not screen_after("", whole).contains("cut off")
+  expect phases(whole) == [(:limit(:up), 34_201 * second), (:halted, 34_216 * second)]
 }
