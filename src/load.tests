@@ -274,3 +274,30 @@ test "a tape that stops nine seconds into a limit state has a warning, unless it
   expect not screen_after("", whole).contains("cut off")
   expect phases(whole) == [(:limit(:up), 34_201 * second), (:halted, 34_216 * second)]
 }
+
+table Stamp | nanos: Int                | shown: Str {
+  zero      | 0                         | "00:00:00.000000000"
+  opening   | 34_200_000_000_001        | "09:30:00.000000001"
+  dated     | 1_799_245_800_000_000_001 | "2027-01-06 14:30:00.000000001 UTC"
+}
+
+test "the list warns just if there's no end line, with the latest record's time, however full it is" (
+  records: List<(Stamp, Bool)>,
+  has_end: Bool,
+) {
+  (crowd, keys) = (List.filled_by(each(1, 40), n => n), each("", "zzz", "\r\x1b", "\r/"))
+  var text = crowd.map(n => "instrument,S{n},Company\n").join("")
+  for n, (at, is_band) in records {
+    text.add("instrument,R{n},\n{if is_band { "band" } else { "quote" }},{at.nanos},R{n},1,2\n")
+  }
+
+  latest = records.map(record => record.0).max_by(at => at.nanos)
+  time = latest?.nanos else 0
+  if has_end { text.add("end,{time}\n") }
+  halts = header + crowd.map(n => "LACKING{n},{time},,T1\n").join("")
+  lines = screen_after(keys, session_of(text, some(halts[..]))).lines()
+  warning = "No end line: the tape may be cut off" + (latest.map(at => " after {at.shown}") else "")
+  expect lines.filter(line => line.contains("cut off")).join("\n")
+    == if has_end { "" } else { warning }
+  expect lines.any(line => line.contains("that the tape lacks: LACKING0"))
+}
