@@ -6,7 +6,6 @@ SPEC.md leaves these open. Each has the answer that the program uses today.
 - **What is a limit state?** Limit up is a bid at or above the upper band. Limit down is an ask at or below the lower band. It's resolved when that stops being true, whether the quote or the band moved. There's no straddle state, and no special rule near the close.
 - **Does a quote at exactly fifteen seconds resolve it?** No. The halt begins at that instant, so the quote is too late.
 - **How close must a published halt be to match?** To the nanosecond. Any difference is shown with its size, for the analyst to judge.
-- **Should a file have to show that it's complete?** Today it needn't, so one that was cut off at a line's end is accepted.
 - **Does each side of a crossed quote have its own fifteen seconds?** No, only the state's side does. After ten seconds at both limits and ten more at just the lower one, there's no halt, though the ask was at its limit for twenty.
 - **Does the analyst need every published symbol that the tape lacks?** Only the first few fit on the screen, and their halts aren't shown. If the published file covers more instruments than the tape, a misspelled symbol can hide among them.
 - **Should published halts from outside the tape be flagged?** Those before it are, and those after it aren't. So if the halts count from 1970 and the tape from midnight, every one is "After the tape", with no warning.
@@ -19,7 +18,7 @@ SPEC.md leaves these open. Each has the answer that the program uses today.
 5. The same tape always gives the same timeline, whatever order I review instruments in.
 6. The comparison hides no halt, rebuilt or published, and never calls two different halts a match.
 7. A damaged file is refused, with its line. I'm never shown a timeline that skipped a record.
-8. A file that stops in the middle of a line never opens.
+8. A file that stops in the middle of a line never opens, and a tape with no `end` line is never shown without the warning in the list.
 
 ## Other rules
 - An instrument's first state starts at its first quote. Until it has a band, it trades normally.

@@ -19,7 +19,7 @@ The second file is optional. Type `acme` and Enter, then `h` and `c`. It's laid 
 The strip at the top shows the whole session: ▲ is limit up, ▼ limit down, █ a halt for a limit, ░ a halt of another kind, and ^ the selected row. Where both kinds of halt fall in a column, it shows █.
 
 ## The files
-Both are CSV in UTF-8, with a row on each line. Blank lines and lines that begin with # are skipped. Times are whole nanoseconds, since midnight or since 1970, and both files have to count the same way. Prices have up to four decimals. A damaged file is refused with its line number, and exit code 1. So is one whose last line has no line ending (LF or CR LF), since it may be cut off. One that was cut off at a line's end may still look sound, as NOTES.md explains.
+Both are CSV in UTF-8, with a row on each line. Blank lines and lines that begin with # are skipped. Times are whole nanoseconds, since midnight or since 1970, and both files have to count the same way. Prices have up to four decimals. A damaged file is refused with its line number, and exit code 1. So is one whose last line has no line ending (LF or CR LF), since it may be cut off. A published file that's cut at a line's end can't be detected.
 
 A tape has four kinds of line:
 
@@ -31,7 +31,7 @@ A tape has four kinds of line:
 - `instrument,SYMBOL,NAME` comes before that symbol's other lines. A symbol can't begin with #.
 - `band,TIME,SYMBOL,LOWER,UPPER` holds until the instrument's next band.
 - `quote,TIME,SYMBOL,BID,ASK` is the best bid and ask. Leave a missing side empty, since 0 is refused.
-- `end,TIME` is optional, and comes last. Without it, the tape ends at its latest record.
+- `end,TIME` is optional, and comes last. Without it, the tape ends at its latest record, and the list of instruments warns that it may be cut off, with that record's time.
 
 Each instrument's records have to be in time order. The tape is read once, before the screen opens, and only the states are kept. 40 million quotes took about 20 seconds and 53 MB.
 

@@ -22,7 +22,7 @@ spec fn is_session_of(loaded: Session, rows: [Row]) -> Bool {
     and tape.ends_at(rows, loaded.end)
     and every review in loaded.reviews {
       is_replayed(review.timeline, review.instrument.symbol, rows)
-        and review.timeline.now == loaded.end
+        and review.timeline.now == loaded.end.time()
     }
 }
 

@@ -20,7 +20,9 @@ fn refusal(tape_text: Str, halts_text: Str? = none) -> Text {
 // The symbol and the verdict of each row in each comparison.
 fn outcomes(loaded: Session) -> List<Text> {
   loaded.reviews.flat_map(review => {
-    (review.comparison else []).map(row => "{review.instrument.symbol} {row.verdict(loaded.end)}")
+    (review.comparison else []).map(
+      row => "{review.instrument.symbol} {row.verdict(loaded.end.time())}"
+    )
   })
 }
 

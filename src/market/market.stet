@@ -31,6 +31,17 @@ pub fn Record.line(self) -> Size {
   }
 }
 
+// What shows where a tape ends. Without an end line, it may be cut off.
+pub type TapeEnd = end_line(Nanos) | latest_record(Nanos) | no_time
+
+// How far the timelines run. On a tape with no time in it, they never leave 0.
+pub fn TapeEnd.time(self) -> Nanos {
+  match self {
+    :end_line(time) | :latest_record(time) => time
+    :no_time => 0
+  }
+}
+
 pub data Instrument { symbol: Text, name: Text }
 
 // A halt as the exchange published it. `end` is none if trading hadn't resumed.

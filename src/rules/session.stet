@@ -2,7 +2,7 @@
 // first instrument is picked, so the order of review can't affect it.
 pub module
 
-import market { Instrument, Nanos, PublishedHalt, Record }
+import market { Instrument, Nanos, PublishedHalt, Record, TapeEnd }
 import ./comparison { RebuiltHalt, Row }
 import ./timeline { Timeline }
 
@@ -17,7 +17,7 @@ pub data Review {
 }
 
 // `unknown_symbols` have published halts, but aren't on the tape.
-pub data Session { reviews: List<Review>, end: Nanos, unknown_symbols: List<Text> }
+pub data Session { reviews: List<Review>, end: TapeEnd, unknown_symbols: List<Text> }
 
 // The terms below are for the claims.
 
@@ -48,12 +48,13 @@ spec fn has_own_halts(review: Review, published: List<PublishedHalt>?, end: Nano
 // Whether each published halt is in its own instrument's comparison and no other's, or else has its
 // symbol named as unknown.
 pub spec fn Session.compares_with(self, published: List<PublishedHalt>?) -> Bool {
-  (every review in @reviews { has_own_halts(review, published, @end) }) and every symbol: Text {
-    @unknown_symbols.has(symbol)
-      == (published is some(halts)
-        and (any halt in halts { halt.symbol == symbol })
-        and every review in @reviews { review.instrument.symbol != symbol })
-  }
+  (every review in @reviews { has_own_halts(review, published, @end.time()) })
+    and every symbol: Text {
+      @unknown_symbols.has(symbol)
+        == (published is some(halts)
+          and (any halt in halts { halt.symbol == symbol })
+          and every review in @reviews { review.instrument.symbol != symbol })
+    }
 }
 
 pub type Replay {
@@ -88,12 +89,12 @@ pub fn Replay.apply(edit self, position: Size, record: Record) {
 }
 
 // `end` is where the tape ends, which can't be before any of its records.
-pub fn Replay.finish(take self, end: Nanos, take published: List<PublishedHalt>?) -> Session {
-  proved require every timeline in @timelines { timeline.now <= end }
+pub fn Replay.finish(take self, end: TapeEnd, take published: List<PublishedHalt>?) -> Session {
+  proved require every timeline in @timelines { timeline.now <= end.time() }
   claim result.end == end and result.reviews.size == (old self).instruments.size
   claim every position, review in result.reviews {
     review.instrument == (old self).instruments[position]
-      and is_finished(review, (old self).timelines[position], end)
+      and is_finished(review, (old self).timelines[position], end.time())
   }
 
   claim result.compares_with(old published)
@@ -103,10 +104,10 @@ pub fn Replay.finish(take self, end: Nanos, take published: List<PublishedHalt>?
   for position, instrument in @instruments {
     invariant reviews.size == position
     invariant every at, review in reviews {
-      review.instrument == @instruments[at] and is_finished(review, @timelines[at], end)
+      review.instrument == @instruments[at] and is_finished(review, @timelines[at], end.time())
     }
 
-    invariant every review in reviews { has_own_halts(review, published, end) }
+    invariant every review in reviews { has_own_halts(review, published, end.time()) }
 
     own_halts = by_symbol.get(instrument.symbol) else []
     prove if published is some(halts) {
@@ -114,7 +115,7 @@ pub fn Replay.finish(take self, end: Nanos, take published: List<PublishedHalt>?
     }
 
     given = if published is none { none } else { some(own_halts) }
-    reviews.push(review_of(instrument, @timelines[position], end, given))
+    reviews.push(review_of(instrument, @timelines[position], end.time(), given))
   }
 
   Session { reviews, end, unknown_symbols: unknown_symbols(published else [], @instruments) }

@@ -54,7 +54,10 @@ pub fn small_session(has_published: Bool = true) -> Session {
     halt("ACME", 2417, 2715, "LULD"),
     halt("ZED", 1, 2, "T1"),
   ]
-  replay.finish(opening + 60 * minute, if has_published { some(copy published[..]) } else { none })
+  replay.finish(
+    :end_line(opening + 60 * minute),
+    if has_published { some(copy published[..]) } else { none },
+  )
 }
 
 // Only ACME, for the same hour unless it's given another `end` in seconds.
@@ -66,5 +69,5 @@ pub fn acme_session(
   var replay = Replay.new()
   replay.add_instrument(Instrument { symbol: "ACME", name: "Acme Industries" })
   for record in records { replay.apply(0, record) }
-  replay.finish(opening + end * second, published)
+  replay.finish(:end_line(opening + end * second), published)
 }

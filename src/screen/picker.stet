@@ -1,10 +1,12 @@
 // The list of instruments, ranked by what the user has typed.
+import market { TapeEnd }
 import text_search
 import unicode
 import extra/fuzzy
 import extra/term_ui as ui
 import extra/tui { Run, Style }
 import rules/session { Review, Session }
+import ./wording { instant }
 
 // `labels` has each instrument's symbol and name. It's frozen since each key copies the state.
 // `ranked` has the positions of those that match, best first, and `selected` is a row of that.
@@ -60,15 +62,26 @@ pub fn Picker.show(edit self, session: Session) -> Size? {
     if @ranked.is_empty() { ui.label("No instrument matches.") } else { @show_matches(session) }
   })
 
+  if cut_off_warning(session.end) is some(warning) { ui.text(warning, style: warning_style) }
   if not session.unknown_symbols.is_empty() {
     count = session.unknown_symbols.size.with_noun("symbol", "symbols")
     examples = session.unknown_symbols.join(", ")
-    ui.label("Published halts name {count} that the tape lacks: {examples}", style: Style {
-      color: :yellow,
-    })
+    ui.label("Published halts name {count} that the tape lacks: {examples}", style: warning_style)
   }
 
   if is_picked { @ranked.get(@selected) } else { none }
+}
+
+const warning_style = Style { color: :yellow }
+
+// This fits in 80 columns, even with a date.
+fn cut_off_warning(end: TapeEnd) -> Text? {
+  warning = "No end line: the tape may be cut off"
+  match end {
+    :end_line(_) => none
+    :latest_record(time) => "{warning} after {instant(time)}"
+    :no_time => warning
+  }
 }
 
 const columns = [

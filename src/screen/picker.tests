@@ -62,12 +62,10 @@ fn session_with(symbols: [Text], others: [Text] = []) -> Session {
     replay.add_instrument(Instrument { symbol, name: "Company" })
   }
 
-  replay.finish(0, others.map(symbol => PublishedHalt {
-    symbol,
-    start: 0,
-    end: none,
-    reason: "T1",
-  }))
+  replay.finish(
+    :end_line(0),
+    others.map(symbol => PublishedHalt { symbol, start: 0, end: none, reason: "T1" }),
+  )
 }
 
 test "each symbol can be picked by typing it, even if another differs only in case" {
@@ -80,7 +78,7 @@ test "a whole symbol comes first in any case, and without its accents" {
   var replay = Replay.new()
   replay.add_instrument(Instrument { symbol: "OBX", name: "" })
   replay.add_instrument(Instrument { symbol: "ÖB", name: "Österreichische Bahnen" })
-  expect after_typing(each("öb\r", "ob\r", "OB\r"), replay.finish(0, none)).1 == "ÖB"
+  expect after_typing(each("öb\r", "ob\r", "OB\r"), replay.finish(:end_line(0), none)).1 == "ÖB"
 }
 
 test "of two symbols that differ by an accent, the one that was typed comes first" {
@@ -92,7 +90,7 @@ test "marking the typed letters doesn't change a name" {
   (name, typed) = each(("Cafe\u{301} Morel", "cafe"), ("น้ำมัน", "น"))
   var replay = Replay.new()
   replay.add_instrument(Instrument { symbol: "X", name })
-  expect after_typing(typed, replay.finish(0, none)).0.contains(name)
+  expect after_typing(typed, replay.finish(:end_line(0), none)).0.contains(name)
 }
 
 test "a long list keeps every match" {

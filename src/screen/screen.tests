@@ -140,7 +140,7 @@ test "the panel adds the date on a tape that counts from 1970" {
   replay.add_instrument(Instrument { symbol: "A", name: "" })
   replay.apply(0, :band(Band { time: start, line: 2, lower: 1, upper: 2 }))
   replay.apply(0, :quote(Quote { time: start, line: 3, bid: 2, ask: 3 }))
-  text = screen_after("\r", replay.finish(start + minute, none))
+  text = screen_after("\r", replay.finish(:end_line(start + minute), none))
   expect text.contains("Start  2027-01-06 23:59:50.000000000 UTC (1799279990000000000 ns)")
   expect text.contains("End    2027-01-07 00:00:05.000000000 UTC, after 15s")
 }

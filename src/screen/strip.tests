@@ -28,7 +28,7 @@ fn stuck(start: Nanos, end: Nanos, halts: List<PublishedHalt>) -> Review {
   replay.add_instrument(Instrument { symbol: "A", name: "" })
   replay.apply(0, :band(Band { time: start, line: 2, lower: 1, upper: 2 }))
   replay.apply(0, :quote(Quote { time: start, line: 3, bid: 2, ask: none }))
-  replay.finish(end, halts).reviews[0]
+  replay.finish(:end_line(end), halts).reviews[0]
 }
 
 test "published halts are cut to the tape" {

@@ -1,7 +1,7 @@
 // Reads a tape a line at a time. README.md describes the format.
 pub module
 
-import market { Band, Instrument, Nanos, Price, Quote, Record }
+import market { Band, Instrument, Nanos, Price, Quote, Record, TapeEnd }
 import ./rows { Problem, Row, Rows, parse_symbol, parse_time }
 
 // A record's `instrument` counts from 0, in the order that the tape declares them.
@@ -32,15 +32,19 @@ pub spec fn record_in(row: Row, symbol: Text) -> Record? {
 }
 
 // The time that a band, a quote or the end line shows the tape to have reached.
-pub spec fn time_in(row: Row) -> Int {
-  ["band" | "quote" | "end", time, ..] = row.cells else return 0
-  time.parse_digits(10) else 0
+pub spec fn time_in(row: Row) -> Int? {
+  ["band" | "quote" | "end", time, ..] = row.cells else return none
+  time.parse_digits(10)
 }
 
-// Whether this is the latest time in any of the rows.
-pub spec fn ends_at(rows: [Row], end: Int) -> Bool {
-  (every row in rows { time_in(row) <= end })
-    and (end == 0 or any row in rows { time_in(row) == end })
+// Whether this has the latest time in any of the rows, and says truly if one is an end line.
+pub spec fn ends_at(rows: [Row], end: TapeEnd) -> Bool {
+  (end is :end_line(_)) == (any row in rows { row.cells is ["end", _] }) and match end {
+    :end_line(latest) | :latest_record(latest) => (every row in rows {
+      time_in(row) is not some(time) or time <= latest
+    }) and any row in rows { time_in(row) == latest }
+    :no_time => every row in rows { time_in(row) is none }
+  }
 }
 
 // Whether the entry is all that the row has to replay, given the symbols that were declared.
@@ -66,12 +70,11 @@ pub type Reader {
 type Progress {
   positions: Map<Text, Size> = Map(),
   latest: List<Nanos> = [],
-  end: Nanos = 0,
-  has_ended: Bool = false,
+  end: TapeEnd = :no_time,
 }
   claim @positions.size == @latest.size
   claim every position, entry in @positions.entry_list() { entry.value == position }
-  claim every time in @latest { time <= @end }
+  claim every time in @latest { time <= @end.time() }
 
 pub fn Reader.new() -> Reader { Reader { rows: Rows.new(), progress: Progress {} } }
 
@@ -124,22 +127,27 @@ pub fn Reader.add_line(edit self, bytes: [u8]) -> Entry? fails rows.Damage {
   entry
 }
 
-// The time on the end line, or else the latest time of any instrument's record.
-pub fn Reader.end(self) -> Nanos { @progress.end }
+pub fn Reader.end(self) -> TapeEnd { @progress.end }
 
 fn Progress.add_row(edit self, cells: [Text], line: Size) -> Entry? {
   claim if succeeds {
     is_entry_of(result, Row { line, cells }, (old @positions).keys())
   }
 
-  claim @end == if succeeds { max(old @end, time_in(Row { line, cells })) } else { old @end }
+  claim if succeeds and time_in(Row { line, cells }) is some(time) {
+    @end is not :no_time and @end.time() == max((old @end).time(), time)
+  } else {
+    @end == old @end
+  }
+
+  claim (@end is :end_line(_)) == (old @end is :end_line(_) or (succeeds and cells is ["end", _]))
   claim @positions.keys()
     == (old @positions).keys()
       + if succeeds and result is some(:instrument(added)) { [added.symbol] } else { [] }
 
   claim keeps_order(if succeeds { result } else { none }, old @latest, @latest)
 
-  if @has_ended { fail Problem.after_end }
+  if @end is :end_line(_) { fail Problem.after_end }
   match cells {
     ["quote", time, symbol, bid, ask] => {
       quote = Quote { time: parse_time(time), line, bid: parse_side(bid), ask: parse_side(ask) }
@@ -182,13 +190,13 @@ fn Progress.add_record(edit self, symbol: Str, record: Record) -> Entry {
   position = @positions.get(symbol) else fail Problem.unknown_symbol
   if record.time() < @latest[position] { fail Problem.out_of_order }
   @latest[position] = record.time()
-  @end = max(@end, record.time())
+  @end = :latest_record(max(@end.time(), record.time()))
   :record(position, record)
 }
 
 fn Progress.stop_at(edit self, time: Nanos) {
-  if time < @end { fail Problem.early_end }
-  (@end, @has_ended) = (time, true)
+  if time < @end.time() { fail Problem.early_end }
+  @end = :end_line(time)
 }
 
 fn parse_price(cell: Str) -> Price {

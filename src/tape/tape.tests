@@ -1,6 +1,6 @@
 import ./rows { Damage }
 
-fn read_all(text: Str) -> (List<Entry>, Nanos) {
+fn read_all(text: Str) -> (List<Entry>, TapeEnd) {
   var reader = Reader.new(), entries = List<Entry>()
   for line in text.lines() {
     if reader.add_line("{line}\n") is some(entry) { entries.push(entry) }
@@ -30,11 +30,12 @@ test "every kind of line is read, with its number" {
     :record(1, :band(Band { time: 5, line: 5, lower: 0, upper: 1.2345 })),
     :record(0, :quote(Quote { time: Int.max_value() - 1, line: 6, bid: 10, ask: none })),
   ]
-  expect end == Int.max_value()
+  expect end == :end_line(Int.max_value())
 }
 
 test "instruments needn't be in time order with each other, and the latest record ends the tape" {
-  expect read_all("instrument,A,\ninstrument,B,\nquote,9,A,1,2\nquote,3,B,1,2\nquote,3,B,,").1 == 9
+  expect read_all("instrument,A,\ninstrument,B,\nquote,9,A,1,2\nquote,3,B,1,2\nquote,3,B,,").1
+    == :latest_record(9)
 }
 
 const damaged_lines: List<(Text, Problem)> = [
