@@ -303,3 +303,21 @@ test "the list warns just if there's no end line, with the latest record's time,
     == if has_end { "" } else { warning }
   expect lines.any(line => line.contains("that the tape lacks: LACKING0"))
 }
+
+const other_clock = "the files count time differently, one from midnight and the other from 1970"
+
+test "halts that count from 1970 are refused beside a tape that counts from midnight" {
+  row = each("ACME,1799227816000000000,1799228416000000000,LULD", "ZZZ,31536000000000000,,T1")
+  expect refusal(paused_tape, some("{header}{row}\n"[..])) == `"halts.csv", line 2: ` + other_clock
+}
+
+test "a halt that starts a nanosecond short of 365 days still counts from midnight" {
+  loaded = session_of(paused_tape, some("{header}ACME,31535999999999999,,LULD\n"[..]))
+  expect outcomes(loaded) == ["ACME not_published", "ACME after_tape"]
+}
+
+test "halts that count from midnight are refused beside a tape that counts from 1970" {
+  text = "instrument,ACME,Acme Industries\nend,1799251200000000000\n"
+  expect refusal(text, some("{header}ACME,34216000000000,,LULD\n"[..]))
+    == `"halts.csv", line 2: ` + other_clock
+}

@@ -74,3 +74,12 @@ test "a file whose last line has no ending is refused before the screen opens" {
     and message.contains("{name}\", line {line}: ")
     and message.contains("may be cut off")
 }
+
+test "files on different clocks are refused before the screen opens" {
+  run_as_written()
+  Fs.files["halts.csv"].extend("ACME,1799227816000000000,,LULD\n")
+  Stdin.after(1s, "\x11")
+  expect main() == 1 and Stdout.out.is_empty()
+  expect Log.lines is [message]
+    and message.starts_with(`limits: "halts.csv", line 3: the files count time differently`)
+}
