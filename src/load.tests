@@ -321,3 +321,36 @@ test "halts that count from midnight are refused beside a tape that counts from 
   expect refusal(text, some("{header}ACME,34216000000000,,LULD\n"[..]))
     == `"halts.csv", line 2: ` + other_clock
 }
+
+table Reading   | nanos: Int                | is_from_1970: Bool {
+  zero          | 0                         | false
+  opening       | 34_200_000_000_000        | false
+  almost_a_year | 31_535_999_999_999_999    | false
+  a_year        | 31_536_000_000_000_000    | true
+  today         | 1_799_245_800_000_000_000 | true
+}
+
+test "the published file is refused at just its first row that's on the other clock from the tape" (
+  tape_end: Reading?,
+  halts: List<(Reading, Reading?, Name, Bool)>,
+) {
+  var tape_text = "instrument,a,\ninstrument,b,\n"
+  if tape_end is some(at) {
+    tape_text.add(each("end,{at.nanos}\n", "band,{at.nanos},b,1,2\nquote,0,a,1,2\n"))
+  }
+
+  // A comment before each row keeps its line apart from its position.
+  var text = Text(header), wrong_lines = List<Int>()
+  for index, (start, given_end, symbol, is_news) in halts {
+    end = if given_end is some(at) and at.nanos > start.nanos { given_end } else { none }
+    end_cell = end.map(at => "{at.nanos}") else ""
+    text.add("#\n{symbol},{start.nanos},{end_cell},{if is_news { "T1" } else { "LULD" }}\n")
+    if tape_end is some(at)
+        and [start, end else start].any(time => time.is_from_1970 != at.is_from_1970) {
+      wrong_lines.push(2 * index + 3)
+    }
+  }
+
+  expected = wrong_lines.first().map(line => "\"halts.csv\", line {line}: {other_clock}")
+  expect refusal(tape_text, some(text[..])) == (expected else "it was accepted")
+}

@@ -51,3 +51,11 @@ pub data PublishedHalt { symbol: Text, start: Nanos, end: Nanos?, reason: Text }
 pub fn PublishedHalt.is_for_limit(self) -> Bool {
   @reason.equals_no_case_ascii("LULD") or @reason.equals_no_case_ascii("LUDP")
 }
+
+// For the claims: whether a halt's times count the same way as the tape's end.
+pub spec fn PublishedHalt.is_on_clock_of(self, tape_end: TapeEnd) -> Bool {
+  is_dated = tape_end.time() >= 31_536_000_000_000_000
+  tape_end is :no_time
+    or ((@start >= 31_536_000_000_000_000) == is_dated
+      and (@end is not some(end) or (end >= 31_536_000_000_000_000) == is_dated))
+}

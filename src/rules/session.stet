@@ -91,6 +91,12 @@ pub fn Replay.apply(edit self, position: Size, record: Record) {
 // `end` is where the tape ends, which can't be before any of its records.
 pub fn Replay.finish(take self, end: TapeEnd, take published: List<PublishedHalt>?) -> Session {
   proved require every timeline in @timelines { timeline.now <= end.time() }
+
+  // Halts on one clock are never compared with a tape on the other.
+  proved require if published is some(halts) {
+    every halt in halts { halt.is_on_clock_of(end) }
+  }
+
   claim result.end == end and result.reviews.size == (old self).instruments.size
   claim every position, review in result.reviews {
     review.instrument == (old self).instruments[position]
