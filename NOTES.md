@@ -8,7 +8,6 @@ SPEC.md leaves these open. Each has the answer that the program uses today.
 - **How close must a published halt be to match?** To the nanosecond. Any difference is shown with its size, for the analyst to judge.
 - **Does each side of a crossed quote have its own fifteen seconds?** No, only the state's side does. After ten seconds at both limits and ten more at just the lower one, there's no halt, though the ask was at its limit for twenty.
 - **Does the analyst need every published symbol that the tape lacks?** Only the first few fit on the screen, and their halts aren't shown. If the published file covers more instruments than the tape, a misspelled symbol can hide among them.
-- **Should published halts from outside the tape be flagged?** Those before it are, and those after it aren't. So if the halts count from 1970 and the tape from midnight, every one is "After the tape", with no warning.
 
 ## Rules that must always hold
 1. A limit state becomes a halt only after fifteen seconds pass with the limit unresolved, and the halt begins at exactly that instant.
@@ -19,6 +18,7 @@ SPEC.md leaves these open. Each has the answer that the program uses today.
 6. The comparison hides no halt, rebuilt or published, and never calls two different halts a match.
 7. A damaged file is refused, with its line. I'm never shown a timeline that skipped a record.
 8. A file that stops in the middle of a line never opens, and a tape with no `end` line is never shown without the warning in the list.
+9. Halts on one clock are never compared with a tape on the other.
 
 ## Other rules
 - An instrument's first state starts at its first quote. Until it has a band, it trades normally.
@@ -29,8 +29,9 @@ SPEC.md leaves these open. Each has the answer that the program uses today.
 - Bands that arrive during a halt count at the reopening, which can go straight into a limit state.
 - A halt's cause is the quote or the band that began its limit state. When a band causes a transition, the quote shown is the one that was standing.
 - A rebuilt and a published limit halt are paired if they overlap, and each has the nearest start to the other. Of published halts that are as near, one with the same end wins, then the latest to end, and then the first to start, so the file's order doesn't matter. Of rebuilt ones, it's one with the same end, and then the earlier. Any that's left over is a discrepancy, even one that was published twice, or that's from before the tape begins.
-- A published halt that starts after the tape ends isn't a discrepancy, and nor is a published end after it, if the rebuilt halt is still open.
+- A published halt that starts after the tape ends, on the same clock, isn't a discrepancy, and nor is a published end after it, if the rebuilt halt is still open.
 - Symbols in the two files have to match exactly. Published symbols that the tape lacks are counted below the list of instruments, and as many are named as fit on the line.
 - The search ignores case and accents, and a whole symbol ranks first.
 - Tables show the time of day, and round lengths down. The panel below them is exact, and adds the UTC date to a time of 24 hours or more. A quote, a band or a compared halt's end has its date only if that differs from the start's.
+- The clocks are compared once both files have been read, so any other damage in either is reported first.
 - A tape with no instruments is refused, and so is a line over 1 MiB, even a comment. That's the reason given even if the line has no ending.

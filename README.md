@@ -19,7 +19,9 @@ The second file is optional. Type `acme` and Enter, then `h` and `c`. It's laid 
 The strip at the top shows the whole session: ▲ is limit up, ▼ limit down, █ a halt for a limit, ░ a halt of another kind, and ^ the selected row. Where both kinds of halt fall in a column, it shows █.
 
 ## The files
-Both are CSV in UTF-8, with a row on each line. Blank lines and lines that begin with # are skipped. Times are whole nanoseconds, since midnight or since 1970, and both files have to count the same way. Prices have up to four decimals. A damaged file is refused with its line number, and exit code 1. So is one whose last line has no line ending (LF or CR LF), since it may be cut off. A published file that's cut at a line's end can't be detected.
+Both are CSV in UTF-8, with a row on each line. Blank lines and lines that begin with # are skipped. Prices have up to four decimals. A damaged file is refused with its line number, and exit code 1. So is one whose last line has no line ending (LF or CR LF), since it may be cut off. A published file that's cut at a line's end can't be detected.
+
+Times are whole nanoseconds. A time of 365 days (31536000000000000) or more counts from 1970, and a smaller one from midnight. The published file is refused at its first row whose start or end counts the other way from the tape's end, whatever its symbol or reason. A tape with no time in it clashes with nothing.
 
 A tape has four kinds of line:
 

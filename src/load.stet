@@ -62,6 +62,10 @@ fn Loader.add_line(edit self, line: [u8]) fails Damage {
 }
 
 fn Loader.finish(take self, take halts: List<PublishedHalt>?) -> Session {
+  proved require if halts is some(all) {
+    every halt in all { halt.is_on_clock_of(@reader.end()) }
+  }
+
   claim is_session_of(result, (old self).reader.accepted)
   claim result.compares_with(old halts)
 
@@ -87,12 +91,15 @@ pub fn read_session(tape_path: Path, halts_path: Path?) -> Session fails Failure
 
   var loader = Loader.new()
   each_line(tape_path, line => loader.add_line(line))
-  loaded = loader.finish(halts)
-  if loaded.reviews.is_empty() {
+  if loader.replay.instruments.is_empty() {
     fail Failure { message: "{tape_path.display()}: the tape has no instruments" }
   }
 
-  loaded
+  if halts_path is some(path) and halts is some(all) {
+    published.check_clock(all, loader.reader.end()) catch damage { fail damaged(path, damage) }
+  }
+
+  loader.finish(halts)
 }
 
 fn read_halts(path: Path) -> List<PublishedHalt> {

@@ -7,6 +7,9 @@ pub type Nanos = Int where it >= 0
 pub const second = 1_000_000_000
 pub const minute = 60 * second
 
+// A time of 365 days or more counts from 1970, and a smaller one from midnight.
+pub fn counts_from_1970(time: Nanos) -> Bool { time >= 365 * 24 * 60 * minute }
+
 pub type Price = Decimal(4)
 
 // The best bid and ask. Either may be missing. `line` is where the tape has it.
@@ -44,8 +47,9 @@ pub fn TapeEnd.time(self) -> Nanos {
 
 pub data Instrument { symbol: Text, name: Text }
 
-// A halt as the exchange published it. `end` is none if trading hadn't resumed.
-pub data PublishedHalt { symbol: Text, start: Nanos, end: Nanos?, reason: Text }
+// A halt as the exchange published it. `end` is none if trading hadn't resumed. `line` is where
+// the published file has it.
+pub data PublishedHalt { line: Size, symbol: Text, start: Nanos, end: Nanos?, reason: Text }
 
 // An exchange also halts for news and other reasons, which no tape of bands and quotes can show.
 pub fn PublishedHalt.is_for_limit(self) -> Bool {

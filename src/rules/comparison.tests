@@ -5,7 +5,7 @@ const last_time = 1000
 fn rebuilt_at(start: Nanos, end: Nanos?) -> RebuiltHalt { RebuiltHalt { state: 0, start, end } }
 
 fn published_at(start: Nanos, end: Nanos?, reason: Str = "LULD") -> PublishedHalt {
-  PublishedHalt { symbol: "A", start, end, reason }
+  PublishedHalt { line: 0, symbol: "A", start, end, reason }
 }
 
 fn verdicts(rebuilt: [RebuiltHalt], published: [PublishedHalt]) -> List<Verdict> {

@@ -14,6 +14,7 @@ pub fn band(seconds: Int, line: Size, lower: Price, upper: Price) -> Record {
 
 pub fn halt(symbol: Str, start: Int, end: Int?, reason: Str) -> PublishedHalt {
   PublishedHalt {
+    line: 0,
     symbol,
     start: opening + start * second,
     end: end.map(at => opening + at * second),

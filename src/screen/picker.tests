@@ -64,7 +64,7 @@ fn session_with(symbols: [Text], others: [Text] = []) -> Session {
 
   replay.finish(
     :end_line(0),
-    others.map(symbol => PublishedHalt { symbol, start: 0, end: none, reason: "T1" }),
+    others.map(symbol => PublishedHalt { line: 0, symbol, start: 0, end: none, reason: "T1" }),
   )
 }
 

@@ -166,7 +166,7 @@ test "the panel dates a quote and a band that are from the day before their stat
 }
 
 test "the panel has the whole end of a halt that runs past midnight" {
-  session = acme_session([], [halt("ACME", midnight - 15, midnight + 300, "LULD")])
+  session = acme_session([], [halt("ACME", midnight - 15, midnight + 300, "LULD")], midnight)
   expect panel_after("\rc", session)
     .contains("2027-01-06 23:59:45.000000000 UTC to 2027-01-07 00:05:00.000000000 UTC")
 }

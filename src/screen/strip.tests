@@ -33,14 +33,14 @@ fn stuck(start: Nanos, end: Nanos, halts: List<PublishedHalt>) -> Review {
 
 test "published halts are cut to the tape" {
   halts = [(0, 9), (0, 12), (19, 99), (30, 99)].map(((start, end)) => {
-    PublishedHalt { symbol: "A", start, end, reason: "LULD" }
+    PublishedHalt { line: 0, symbol: "A", start, end, reason: "LULD" }
   })
 
   expect drawn(stuck(10, 19, halts), 30, 20).contains("Published ██·······█")
 }
 
 test "a halt with no end is drawn to the end of the tape" {
-  halts = [PublishedHalt { symbol: "A", start: 15 * second, end: none, reason: "LULD" }]
+  halts = [PublishedHalt { line: 0, symbol: "A", start: 15 * second, end: none, reason: "LULD" }]
   text = drawn(stuck(0, 30 * second - 1, halts), none, 20)
   expect text.contains("Halts     ·····█████\nPublished ·····█████")
 }
@@ -52,8 +52,8 @@ test "the shortest and the longest tapes can be drawn at any width" {
 
 test "a halt for news doesn't cover a published limit halt" {
   halts = [
-    PublishedHalt { symbol: "A", start: 2, end: 6, reason: "LULD" },
-    PublishedHalt { symbol: "A", start: 2, end: none, reason: "T1" },
+    PublishedHalt { line: 0, symbol: "A", start: 2, end: 6, reason: "LULD" },
+    PublishedHalt { line: 0, symbol: "A", start: 2, end: none, reason: "T1" },
   ]
   expect drawn(stuck(0, 9, halts), none, 20).contains("Published ··████░░░░")
 }
@@ -64,6 +64,7 @@ test "each column shows the published halts that fall in it, and one for a limit
   spans: List<(Instant, Instant?, Bool)>,
 ) {
   halts = spans.first_items(4).map(((start, length, is_news)) => PublishedHalt {
+    line: 0,
     symbol: "A",
     start,
     end: length.map(more => start + more + 1),

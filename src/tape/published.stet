@@ -1,12 +1,13 @@
 // Reads the exchange's published halts a line at a time. README.md describes the format.
 pub module
 
-import market { PublishedHalt }
+import market { PublishedHalt, TapeEnd, counts_from_1970 }
 import ./rows { Damage, Problem, Row, Rows, is_code, parse_symbol, parse_time }
 
 // Whether a row says just what this halt does.
 spec fn spells(row: Row, halt: PublishedHalt) -> Bool {
   row.cells is [symbol, start, end, reason]
+    and halt.line == row.line
     and halt.symbol == symbol
     and halt.start == start.parse_digits(10)
     and (if end.is_empty() {
@@ -50,7 +51,7 @@ pub fn Reader.add_line(edit self, bytes: [u8]) fails Damage {
 
   if not @rows.add_line(bytes) { return }
   if edit @halts is some(halts) {
-    halt = parse_halt(@rows.cells()) catch problem { fail @rows.damage(problem) }
+    halt = parse_halt(@rows.cells(), @rows.line) catch problem { fail @rows.damage(problem) }
     halts.push(halt)
   } else if @rows.cells() is ["symbol", "start", "end", "reason"] {
     @halts = []
@@ -68,11 +69,25 @@ pub fn Reader.finish(take self) -> List<PublishedHalt> fails Damage {
   @halts else fail Damage { line: @rows.line + 1, problem: :no_header }
 }
 
-fn parse_halt(cells: [Text]) -> PublishedHalt {
+// Refuses the first halt whose start or end counts the other way from the tape's end.
+pub fn check_clock(halts: [PublishedHalt], tape_end: TapeEnd) fails Damage {
+  claim succeeds == every halt in halts { halt.is_on_clock_of(tape_end) }
+
+  if tape_end is :no_time { return }
+  is_dated = counts_from_1970(tape_end.time())
+  for halt in halts {
+    if counts_from_1970(halt.start) != is_dated
+        or (halt.end is some(end) and counts_from_1970(end) != is_dated) {
+      fail Damage { line: halt.line, problem: :other_clock }
+    }
+  }
+}
+
+fn parse_halt(cells: [Text], line: Size) -> PublishedHalt {
   [symbol, start_cell, end_cell, reason] = cells else fail Problem.bad_halt
   start = parse_time(start_cell)
   end = if end_cell.is_empty() { none } else { some(parse_time(end_cell)) }
   if end is some(time) and time <= start { fail Problem.empty_halt }
   if not is_code(reason) { fail Problem.bad_reason }
-  PublishedHalt { symbol: parse_symbol(symbol), start, end, reason }
+  PublishedHalt { line, symbol: parse_symbol(symbol), start, end, reason }
 }

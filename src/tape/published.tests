@@ -8,8 +8,8 @@ fn read_all(text: Str) -> List<PublishedHalt> {
 
 test "halts are read, with or without an end" {
   expect read_all("{header}A,5,9,LULD\n\nB,7,,T1\n") == [
-    PublishedHalt { symbol: "A", start: 5, end: 9, reason: "LULD" },
-    PublishedHalt { symbol: "B", start: 7, end: none, reason: "T1" },
+    PublishedHalt { line: 2, symbol: "A", start: 5, end: 9, reason: "LULD" },
+    PublishedHalt { line: 4, symbol: "B", start: 7, end: none, reason: "T1" },
   ]
   expect read_all(header) == []
 }

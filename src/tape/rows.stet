@@ -34,6 +34,7 @@ pub table Problem | message: Str {
   bad_halt        | "expected SYMBOL,START,END,REASON"
   bad_reason      | "a reason can't be empty, or begin or end with a space"
   empty_halt      | "a halt has to end after it starts"
+  other_clock     | "the files count time differently, one from midnight and the other from 1970"
 }
 
 pub data Damage { line: Size, problem: Problem }
