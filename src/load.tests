@@ -354,3 +354,24 @@ test "the published file is refused at just its first row that's on the other cl
   expected = wrong_lines.first().map(line => "\"halts.csv\", line {line}: {other_clock}")
   expect refusal(tape_text, some(text[..])) == (expected else "it was accepted")
 }
+
+const paused_halts = header + "ACME,34216000000000,34816000000000,LULD\n"
+
+test "an empty quote doesn't reopen trading" {
+  loaded = session_of(paused_tape, paused_halts)
+  expect phases(loaded)
+    == [(:limit(:up), 34_201 * second), (:halted, 34_216 * second), (:normal, 34_816 * second)]
+  expect outcomes(loaded) == ["ACME matches"]
+}
+
+test "a quote with only one side does reopen trading" {
+  loaded = session_of(paused_tape.replace("ACME,,", each("ACME,,101", "ACME,101,")), paused_halts)
+  expect phases(loaded).last() == (:normal, 34_516 * second)
+  expect outcomes(loaded) == ["ACME end_differs"]
+}
+
+test "an empty quote resolves a limit state" {
+  text = "quote,34201000000000,ACME,105,105.04\nquote,34210000000000,ACME,,\nend,57600000000000\n"
+  expect phases(session_of(banded + text))
+    == [(:limit(:up), 34_201 * second), (:normal, 34_210 * second)]
+}
