@@ -55,6 +55,8 @@ spec fn touches(book: Book, side: Side) -> Bool {
   }
 }
 
+spec fn is_empty(quote: Quote) -> Bool { quote.bid is none and quote.ask is none }
+
 // Whether trading may be in this phase while this book is in force.
 spec fn fits(phase: Phase, book: Book) -> Bool {
   match phase {
@@ -73,8 +75,10 @@ spec fn may_follow(earlier: State, later: State) -> Bool {
     } else {
       lasted < 15_000_000_000 and not touches(later.cause, side)
     }
-    :halted =>
-      later.phase != :halted and lasted >= 300_000_000_000 and later.start == later.cause.quote.time
+    :halted => later.phase != :halted
+      and lasted >= 300_000_000_000
+      and later.start == later.cause.quote.time
+      and not is_empty(later.cause.quote)
   }
 }
 
@@ -109,14 +113,14 @@ pub type Timeline {
       and (sighting.state + 1 == @states.size or sighting.time <= @states[sighting.state + 1].start)
   }
 
-  // No quote falls in a halt that's five minutes old. So the first such quote ends it.
+  // No quote with a price falls in a halt that's five minutes old. So the first such quote ends it.
   claim every sighting in @seen {
     if @states.get(sighting.state) is some(state) and state.phase is :halted {
-      sighting.book.quote.time - state.start < 300_000_000_000
+      is_empty(sighting.book.quote) or sighting.book.quote.time - state.start < 300_000_000_000
     }
   }
   claim if @quote is some(quote) and @states.last() is some(last) and last.phase is :halted {
-    quote.time - last.start < 300_000_000_000
+    is_empty(quote) or quote.time - last.start < 300_000_000_000
   }
   claim if @quote is some(quote) { quote.time <= @now }
 

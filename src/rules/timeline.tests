@@ -139,9 +139,8 @@ fn model(ticks: [(Int, Step)], last_second: Int) -> List<(Text, Int, Int)> {
         :band(_, low, width) => (lower, upper) = (low, low + width)
       }
 
-      if quote_line == 0 or (name == "halted" and (countdown > 0 or step is :band(_, _, _))) {
-        continue
-      }
+      cannot_reopen = step is :band(_, _, _) | :quote(_, none, none)
+      if quote_line == 0 or (name == "halted" and (countdown > 0 or cannot_reopen)) { continue }
 
       if name == "down" and ask <= lower { continue }
       wanted = if bid >= upper { "up" } else if ask <= lower { "down" } else { "normal" }
