@@ -2,7 +2,6 @@
 
 ## Open questions
 SPEC.md leaves these open. Each has the answer that the program uses today.
-- **When does a halt end?** A tape has only bands and quotes, and the published halts mustn't feed the rebuild that they check. So a halt ends at the instrument's first quote five minutes or more after it began, as the US Limit Up-Limit Down plan suggests. Even a quote with neither a bid nor an ask ends it, so a feed that sends those during a halt would reopen early.
 - **What is a limit state?** Limit up is a bid at or above the upper band. Limit down is an ask at or below the lower band. It's resolved when that stops being true, whether the quote or the band moved. There's no straddle state, and no special rule near the close.
 - **Does a quote at exactly fifteen seconds resolve it?** No. The halt begins at that instant, so the quote is too late.
 - **How close must a published halt be to match?** To the nanosecond. Any difference is shown with its size, for the analyst to judge.
@@ -19,10 +18,12 @@ SPEC.md leaves these open. Each has the answer that the program uses today.
 7. A damaged file is refused, with its line. I'm never shown a timeline that skipped a record.
 8. A file that stops in the middle of a line never opens, and a tape with no `end` line is never shown without the warning in the list.
 9. Halts on one clock are never compared with a tape on the other.
+10. A halt never ends on a quote with no price, and always ends on the first one with a price once five minutes have passed.
 
 ## Other rules
 - An instrument's first state starts at its first quote. Until it has a band, it trades normally.
 - Records with the same time apply in the tape's order. So a state can last no time at all, and leaving a limit for no time still restarts the fifteen seconds.
+- Outside a halt, a quote with neither a bid nor an ask is at neither limit, so it resolves a limit state.
 - A jump from one limit to the other starts a new limit state.
 - A crossed quote that's at both limits continues a limit state on either side, and otherwise begins limit up.
 - A limit state halts with no further record of its own, if the tape runs that far. The last state is shown as open.

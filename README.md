@@ -52,7 +52,7 @@ From the files to the timelines:
 In each timeline:
 - Every halt comes straight after a limit state, and begins exactly fifteen seconds after that did. No limit state lasts fifteen seconds without becoming a halt.
 - A limit state is at its limit after every record that falls in it, and normal trading is at neither limit. A limit state that doesn't halt ends only by leaving its limit.
-- A halt ends at the instrument's first quote five minutes or more after it began, and stays open only if there's no such quote.
+- A halt ends at the instrument's first quote that has a bid or an ask, five minutes or more after it began, and stays open only if there's no such quote.
 - States are ordered by start and never overlap.
 
 In the comparison:

@@ -15,6 +15,8 @@ pub type Price = Decimal(4)
 // The best bid and ask. Either may be missing. `line` is where the tape has it.
 pub data Quote { time: Nanos, line: Size, bid: Price?, ask: Price? }
 
+pub fn Quote.has_price(self) -> Bool { @bid is not none or @ask is not none }
+
 // The prices that trading has to stay between, from `time` until the next band.
 pub data Band { time: Nanos, line: Size, lower: Price, upper: Price }
 

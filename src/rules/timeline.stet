@@ -41,7 +41,8 @@ fn State.is_ended_by(self, record: Record, book: Book) -> Bool {
   match @phase {
     :normal => book.phase() != :normal
     :limit(side) => not book.is_at_limit(side)
-    :halted => record is :quote(quote) and quote.time - @start >= shortest_halt
+    :halted =>
+      record is :quote(quote) and quote.has_price() and quote.time - @start >= shortest_halt
   }
 }
 

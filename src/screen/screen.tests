@@ -192,7 +192,7 @@ test "the panels have every time, price and line in full" (
     [
       band(first, line, 0.0001, upper),
       quote(quoted, Int(line) + 1, upper, upper),
-      quote(reopened, Int(line) + 2, none, none),
+      quote(reopened, Int(line) + 2, none, upper),
     ],
     [halt("ACME", quoted + 15, reopened + waits[2], "LULD")],
     reopened,
