@@ -375,3 +375,16 @@ test "an empty quote resolves a limit state" {
   expect phases(session_of(banded + text))
     == [(:limit(:up), 34_201 * second), (:normal, 34_210 * second)]
 }
+
+test "a halt for LULD Pause is compared, and shown with its whole reason" {
+  loaded = session_of(paused_tape, some(paused_halts.replace("LULD", "LULD Pause")[..]))
+  expect outcomes(loaded) == ["ACME matches"]
+  expect screen_after("\rc", loaded)
+    .contains("Matches          09:30:16.000000000 09:30:16.000000000 LULD Pause")
+}
+
+test "a reason that only has LULD in it is of another kind" {
+  halts = paused_halts.replace("LULD", each("LULDX", "Not LULD"))
+  expect outcomes(session_of(paused_tape, some(halts[..])))
+    == ["ACME not_published", "ACME other_kind"]
+}
