@@ -21,6 +21,24 @@ test "only LULD and LUDP are halts for a limit" {
   expect not read_all("{header}A,1,,{each("LU", "LUDS", "LULD2", "XLUDP")}")[0].is_for_limit()
 }
 
+test "the first word decides, in any case, whatever follows it" (is_lower: [Bool; 6]) {
+  (word, is_for_limit) = each(
+    (each("LULD", "LUDP"), true),
+    (each("LUL", "LULDX", "XLUDP", "LULD-1", "LUDP:", "NOT", "T1"), false),
+  )
+
+  space = each(" ", "  ", "\t", "\u{a0}", "\u{3000}")
+  reason = List
+      .filled_by(word.size, at => {
+        letter = word[at..at + 1]
+        if is_lower[at] { letter.lower_ascii() } else { Text(letter) }
+      })
+      .join("")
+    + each("", "{space}Pause", "{space}LULD", "{space}trading pause (é)")
+  [halt] = read_all("{header}A,1,,{reason}") else panic("there's one row")
+  expect halt.is_for_limit() == is_for_limit and halt.reason == reason
+}
+
 test "the header is required" {
   expect read_all(each("", "A,5,9,LULD", "instrument,A,Acme")) fails Damage {
     line: 1,
