@@ -37,7 +37,7 @@ A tape has four kinds of line:
 
 Each instrument's records have to be in time order. The tape is read once, before the screen opens, and only the states are kept. 40 million quotes took about 20 seconds and 53 MB.
 
-The published halts have a header, and may be in any order. `end` is empty if trading hadn't resumed. The reason LULD or LUDP means a halt for a limit. Any other is shown, but isn't compared.
+The published halts have a header, and may be in any order. `end` is empty if trading hadn't resumed. A reason means a halt for a limit if its first word, up to a space, is LULD or LUDP, in any case, as in `LULD Pause`. Any other is shown, but isn't compared.
 
     symbol,start,end,reason
     ACME,34216000000000,,LULD

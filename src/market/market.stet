@@ -1,6 +1,8 @@
 // The words that all the layers share: times, prices, and what a tape records.
 pub module
 
+import unicode
+
 // A time in nanoseconds, since midnight or since 1970.
 pub type Nanos = Int where it >= 0
 
@@ -55,7 +57,8 @@ pub data PublishedHalt { line: Size, symbol: Text, start: Nanos, end: Nanos?, re
 
 // An exchange also halts for news and other reasons, which no tape of bands and quotes can show.
 pub fn PublishedHalt.is_for_limit(self) -> Bool {
-  @reason.equals_no_case_ascii("LULD") or @reason.equals_no_case_ascii("LUDP")
+  (word, _) = unicode.split_prefix_where(@reason, letter => not letter.is_space())
+  word.equals_no_case_ascii("LULD") or word.equals_no_case_ascii("LUDP")
 }
 
 // For the claims: whether a halt's times count the same way as the tape's end.
