@@ -48,6 +48,7 @@ The proofs start at the rows that the CSV library finds, and stop at the session
 From the files to the timelines:
 - No row is skipped. Each instrument's timeline is replayed from just the bands and quotes that name its symbol, in the tape's order, with their own times, prices and lines.
 - The tape ends at its latest time, and every timeline runs on to there. No tape can take a timeline backward in time.
+- The session says truly whether the tape has an `end` line, and whether it has any time in it.
 
 In each timeline:
 - Every halt comes straight after a limit state, and begins exactly fifteen seconds after that did. No limit state lasts fifteen seconds without becoming a halt.
@@ -56,6 +57,7 @@ In each timeline:
 - States are ordered by start and never overlap.
 
 In the comparison:
+- Every published start and end counts the same way as the tape's end, unless the tape has no time in it.
 - Each rebuilt halt is in exactly one row. So is each published halt, in its own instrument's comparison, unless the tape lacks its symbol, which is then listed as unknown. No halt is made up, and the rows are in order of start.
 - Only a published limit halt that overlaps a rebuilt one is paired with it, and "Matches" means the same start and end.
 - A rebuilt halt is a discrepancy just if its partner is missing, or disagrees with what the tape shows. A published limit halt that overlaps it and does agree is never passed over for one that doesn't.
@@ -64,12 +66,13 @@ In the comparison:
 
 ## What's only tested
 - Opening the files that the command line names, passing on each of their lines, and splitting those into rows, which leaves out comments and blank lines.
-- That a sound file is accepted, and that a damaged one is refused with its line, as is one that can't be read to its end.
+- That a sound file is accepted, and that a damaged one is refused with its line, as is one that stops in the middle of a line, or can't be read to its end.
+- Which line is named when the files count time differently.
 - That a crossed quote at both limits begins limit up. The whole rebuild is also tested against a plain version that ticks through each second.
 - Which reasons mean a halt for a limit.
 - Which halts are paired when none agrees or several do, and that the published file's order doesn't decide. The pairs are tested against a plain version.
 - Which kind of discrepancy a row is, and which of "Matches so far", "Other kind" and "After the tape".
-- The search and the screen, including the cause that the panel names, and that the order of review changes no timeline.
+- The search and the screen, including the warning that a tape may be cut off, the cause that the panel names, and that the order of review changes no timeline.
 
 ## The code
 src/tape reads lines, src/rules rebuilds and compares, and src/screen draws. src/market has the types that they share, and src/load.stet joins the first two to the files. Each folder is a layer in package.stet, and the program can read only the files that it's given.
