@@ -1,10 +1,9 @@
 # Notes
 
 ## Open questions
-SPEC.md leaves these open. Each has the answer that the program uses today.
-- **How close must a published halt be to match?** To the nanosecond. Any difference is shown with its size, for the analyst to judge.
-- **Does the analyst need every published symbol that the tape lacks?** Only the first few fit on the screen, and their halts aren't shown. If the published file covers more instruments than the tape, a misspelled symbol can hide among them.
-- **Should a tape that mixes the two clocks be refused?** It isn't, since only its end is checked against the published halts. So one time from 1970 makes the whole tape count that way, and a published file that counts from midnight is the one that's refused.
+Each has the answer that the program uses today.
+- **Should the tolerance help to pair halts?** It changes no pairing. So of two published halts, the nearer start is paired even if only the other is within the tolerance. And a published start that's rounded up past the tape's end reads "After the tape", which leaves its rebuilt halt "Not published". Both flag too much, and hide nothing.
+- **What are the session's rows without published halts?** There are none, since nothing is compared. The page says that none were given, and its counts are 0.
 
 ## Rules that must always hold
 1. A limit state becomes a halt only after fifteen seconds pass with the limit unresolved, and the halt begins at exactly that instant.
@@ -14,9 +13,11 @@ SPEC.md leaves these open. Each has the answer that the program uses today.
 5. The same tape always gives the same timeline, whatever order I review instruments in.
 6. The comparison hides no halt, rebuilt or published, and never calls two different halts a match.
 7. A damaged file is refused, with its line. I'm never shown a timeline that skipped a record.
-8. A file that stops in the middle of a line never opens, and a tape with no `end` line is never shown without the warning in the list.
-9. Halts on one clock are never compared with a tape on the other.
+8. A file that stops in the middle of a line never opens, and a tape with no `end` line is never shown or reported without the warning: in the list, on the session page and with the report.
+9. Halts on one clock are never compared with a tape on the other, and a tape that mixes the two never opens.
 10. A halt never ends on a quote with no price, and always ends on the first one with a price once five minutes have passed.
+11. Every rebuilt halt and every published one is in the session's rows exactly once, and the page, the report and the instrument's comparison give it the same verdict.
+12. A tolerance never excuses a halt with no partner, or a difference larger than itself. Raising it never adds a discrepancy.
 
 ## Other rules
 - Limit up is a bid at or above the upper band. Limit down is an ask at or below the lower band. It's resolved when that stops being true, whether the quote or the band moved. There's no straddle state, and no special rule near the close.
@@ -31,9 +32,15 @@ SPEC.md leaves these open. Each has the answer that the program uses today.
 - A halt's cause is the quote or the band that began its limit state. When a band causes a transition, the quote shown is the one that was standing.
 - A rebuilt and a published limit halt are paired if they overlap, and each has the nearest start to the other. Of published halts that are as near, one with the same end wins, then the latest to end, and then the first to start, so the file's order doesn't matter. Of rebuilt ones, it's one with the same end, and then the earlier. Any that's left over is a discrepancy, even one that was published twice, or that's from before the tape begins.
 - A published halt that starts after the tape ends, on the same clock, isn't a discrepancy, and nor is a published end after it, if the rebuilt halt is still open.
+- The tolerance changes no timeline and no pairing, and "Matches" and "Matches so far" are exact at any tolerance. Any other pair reads "Start differs" if its starts are more than the tolerance apart, or else "Within tolerance" if its ends agree, or else "End differs".
+- Ends agree if they're at most the tolerance apart. An open rebuilt halt agrees with an empty published end, or one that's after the tape's end once the tolerance is added. A rebuilt halt that ended never agrees with an empty end.
+- The session's rows are ordered by start (the rebuilt one, if any), then by the symbol's bytes, then rebuilt halts first, then by published line.
+- The session page opens afresh at each Tab, on its first discrepancy. If `a` hides the selected row, the next discrepancy is selected, or else the last.
+- Esc returns to the session page from an instrument that was opened there, even from its timeline. `/` leaves both for a new search.
+- The report's counts go to standard error after its last row. If either write fails, even to a pipe that was closed early, the exit code is 1.
 - Any kind of space ends a reason's first word, including a tab or a no-break space.
-- Symbols in the two files have to match exactly. Published symbols that the tape lacks are counted below the list of instruments, and as many are named as fit on the line.
+- Symbols in the two files have to match exactly. Published symbols that the tape lacks are counted below the list of instruments, and as many are named as fit on the line. Each of their halts is a session row, "Not on the tape", whatever its reason.
 - The search ignores case and accents, and a whole symbol ranks first.
 - Tables show the time of day, and round lengths down. The panel below them is exact, and adds the UTC date to a time of 24 hours or more. A quote, a band or a compared halt's end has its date only if that differs from the start's.
-- The clocks are compared once both files have been read, so any other damage in either is reported first.
+- The two files' clocks are compared once both have been read, so any other damage in either is reported first, including a tape that mixes the clocks. A line on the other clock is refused for that, even if it's also out of order.
 - A tape with no instruments is refused, and so is a line over 1 MiB, even a comment. Such a line is refused for its length, even if it also has no ending.
