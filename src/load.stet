@@ -20,6 +20,7 @@ spec fn is_replayed(timeline: Timeline, symbol: Text, rows: [Row]) -> Bool {
 spec fn is_session_of(loaded: Session, rows: [Row]) -> Bool {
   loaded.reviews.map(review => review.instrument) == rows.filter_map(row => tape.instrument_in(row))
     and tape.ends_at(rows, loaded.end)
+    and tape.is_on_one_clock(rows, loaded.end)
     and every review in loaded.reviews {
       is_replayed(review.timeline, review.instrument.symbol, rows)
         and review.timeline.now == loaded.end.time()

@@ -280,13 +280,17 @@ test "a tape that stops nine seconds into a limit state has a warning, unless it
 table Stamp | nanos: Int                | shown: Str {
   zero      | 0                         | "00:00:00.000000000"
   opening   | 34_200_000_000_001        | "09:30:00.000000001"
+  a_year    | 31_536_000_000_000_000    | "1971-01-01 00:00:00.000000000 UTC"
   dated     | 1_799_245_800_000_000_001 | "2027-01-06 14:30:00.000000001 UTC"
 }
 
 test "the list warns just if there's no end line, with the latest record's time, however full it is" (
-  records: List<(Stamp, Bool)>,
+  drawn: List<(Stamp, Bool)>,
   has_end: Bool,
 ) {
+  // A tape that mixes the clocks is refused.
+  records =
+    drawn.filter(record => (record.0 is :a_year | :dated) == (drawn[0].0 is :a_year | :dated))
   (crowd, keys) = (List.filled_by(each(1, 40), n => n), each("", "zzz", "\r\x1b", "\r/"))
   var text = crowd.map(n => "instrument,S{n},Company\n").join("")
   for n, (at, is_band) in records {
@@ -336,7 +340,8 @@ test "the published file is refused at just its first row that's on the other cl
 ) {
   var tape_text = "instrument,a,\ninstrument,b,\n"
   if tape_end is some(at) {
-    tape_text.add(each("end,{at.nanos}\n", "band,{at.nanos},b,1,2\nquote,0,a,1,2\n"))
+    earliest = if at.is_from_1970 { Reading.a_year.nanos } else { 0 }
+    tape_text.add(each("end,{at.nanos}\n", "band,{at.nanos},b,1,2\nquote,{earliest},a,1,2\n"))
   }
 
   // A comment before each row keeps its line apart from its position.
@@ -353,6 +358,31 @@ test "the published file is refused at just its first row that's on the other cl
 
   expected = wrong_lines.first().map(line => "\"halts.csv\", line {line}: {other_clock}")
   expect refusal(tape_text, some(text[..])) == (expected else "it was accepted")
+}
+
+const mixed_clocks =
+  "this time and the tape's first count differently, one from midnight and the other from 1970"
+
+test "a tape is refused at just its first line that's on the other clock from its first time" (
+  records: List<(Reading, Bool)>,
+  has_end: Bool,
+) {
+  // Each record has an instrument of its own, so that none is out of order.
+  var text = "instrument,A,\n", times = List<(Reading, Int)>()
+  for n, (at, is_band) in records {
+    text.add("instrument,R{n},\n{if is_band { "band" } else { "quote" }},{at.nanos},R{n},1,2\n")
+    times.push((at, 2 * n + 3))
+  }
+
+  if has_end {
+    at = each(Reading.almost_a_year, Reading.today)
+    text.add("end,{at.nanos}\n")
+    times.push((at, 2 * records.size + 2))
+  }
+
+  wrong = times.first_where(((at, _)) => at.is_from_1970 != times[0].0.is_from_1970)
+  expected = wrong.map(((_, line)) => "\"tape.csv\", line {line}: {mixed_clocks}")
+  expect refusal(text) == (expected else "it was accepted")
 }
 
 const paused_halts = header + "ACME,34216000000000,34816000000000,LULD\n"

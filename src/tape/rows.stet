@@ -29,6 +29,7 @@ pub table Problem | message: Str {
   unknown_symbol  | "no earlier instrument line has this symbol"
   out_of_order    | "the time is before that of this instrument's previous record"
   early_end       | "the end is before one of the tape's records"
+  mixed_clocks    | "this time and the tape's first count differently, one from midnight and the other from 1970"
   after_end       | "nothing may follow the end line"
   no_header       | "expected the header symbol,start,end,reason"
   bad_halt        | "expected SYMBOL,START,END,REASON"

@@ -1,7 +1,7 @@
 // Reads a tape a line at a time. README.md describes the format.
 pub module
 
-import market { Band, Instrument, Nanos, Price, Quote, Record, TapeEnd }
+import market { Band, Instrument, Nanos, Price, Quote, Record, TapeEnd, counts_from_1970 }
 import ./rows { Problem, Row, Rows, parse_symbol, parse_time }
 
 // A record's `instrument` counts from 0, in the order that the tape declares them.
@@ -47,6 +47,17 @@ pub spec fn ends_at(rows: [Row], end: TapeEnd) -> Bool {
   }
 }
 
+// Whether every time in these rows counts the same way as the tape's end.
+pub spec fn is_on_one_clock(rows: [Row], end: TapeEnd) -> Bool {
+  every row in rows {
+    time_in(row) is not some(time) or is_same_clock(time, end.time())
+  }
+}
+
+spec fn is_same_clock(a: Int, b: Int) -> Bool {
+  (a >= 31_536_000_000_000_000) == (b >= 31_536_000_000_000_000)
+}
+
 // Whether the entry is all that the row has to replay, given the symbols that were declared.
 pub spec fn is_entry_of(entry: Entry?, row: Row, symbols: [Text]) -> Bool {
   match entry {
@@ -65,6 +76,7 @@ pub type Reader {
   pub readonly accepted: ProofOnly<List<Row>> = proof_only([]),
 }
   claim ends_at(@accepted, @progress.end)
+  claim is_on_one_clock(@accepted, @progress.end)
 
 // What the lines so far have settled. `latest` has the last time for each instrument.
 type Progress {
@@ -135,7 +147,9 @@ fn Progress.add_row(edit self, cells: [Text], line: Size) -> Entry? {
   }
 
   claim if succeeds and time_in(Row { line, cells }) is some(time) {
-    @end is not :no_time and @end.time() == max((old @end).time(), time)
+    @end is not :no_time
+      and @end.time() == max((old @end).time(), time)
+      and (old @end is :no_time or is_same_clock(time, (old @end).time()))
   } else {
     @end == old @end
   }
@@ -188,6 +202,7 @@ fn Progress.add_instrument(edit self, take instrument: Instrument) -> Entry {
 
 fn Progress.add_record(edit self, symbol: Str, record: Record) -> Entry {
   position = @positions.get(symbol) else fail Problem.unknown_symbol
+  check_clock(record.time(), @end)
   if record.time() < @latest[position] { fail Problem.out_of_order }
   @latest[position] = record.time()
   @end = :latest_record(max(@end.time(), record.time()))
@@ -195,8 +210,16 @@ fn Progress.add_record(edit self, symbol: Str, record: Record) -> Entry {
 }
 
 fn Progress.stop_at(edit self, time: Nanos) {
+  check_clock(time, @end)
   if time < @end.time() { fail Problem.early_end }
   @end = :end_line(time)
+}
+
+// Every time so far counts as the first did, so the latest can stand for it.
+fn check_clock(time: Nanos, end: TapeEnd) {
+  if end is not :no_time and counts_from_1970(time) != counts_from_1970(end.time()) {
+    fail Problem.mixed_clocks
+  }
 }
 
 fn parse_price(cell: Str) -> Price {

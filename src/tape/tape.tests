@@ -20,14 +20,14 @@ test "every kind of line is read, with its number" {
     instrument,A,Acme
     instrument,B,"Bolt, Inc."
 
-    band,5,B,0,1.2345
+    band,31536000000000005,B,0,1.2345
     quote,9223372036854775806,A,10,
     end,9223372036854775807
     """)
   expect entries == [
     :instrument(Instrument { symbol: "A", name: "Acme" }),
     :instrument(Instrument { symbol: "B", name: "Bolt, Inc." }),
-    :record(1, :band(Band { time: 5, line: 5, lower: 0, upper: 1.2345 })),
+    :record(1, :band(Band { time: 31_536_000_000_000_005, line: 5, lower: 0, upper: 1.2345 })),
     :record(0, :quote(Quote { time: Int.max_value() - 1, line: 6, bid: 10, ask: none })),
   ]
   expect end == :end_line(Int.max_value())
@@ -66,6 +66,9 @@ const damaged_lines: List<(Text, Problem)> = [
   ("band,4,A,1,2", :out_of_order),
   ("end", :bad_end),
   ("end,4", :early_end),
+  ("quote,31536000000000000,A,1,2", :mixed_clocks),
+  ("band,31536000000000000,A,1,2", :mixed_clocks),
+  ("end,31536000000000000", :mixed_clocks),
 ]
 
 test "a damaged line is refused, with its number" {
@@ -76,6 +79,12 @@ test "a damaged line is refused, with its number" {
 test "a record can't be earlier than its instrument's last band" {
   expect damage_in("instrument,A,Acme\nband,5,A,1,2\n{each("quote", "band")},4,A,1,2")
     == Damage { line: 3, problem: :out_of_order }
+}
+
+test "a time from midnight after one from 1970 is refused for its clock, and not for its order" {
+  line = each("quote,5,A,1,2", "end,5")
+  expect damage_in("instrument,A,Acme\nquote,31536000000000000,A,1,2\n{line}")
+    == Damage { line: 3, problem: :mixed_clocks }
 }
 
 expect read_all("end,5\ninstrument,A,Acme") fails Damage { line: 2, problem: :after_end }
