@@ -1,6 +1,6 @@
 // Reads the input files, and passes what they hold to the rules.
 import io
-import market { PublishedHalt }
+import market { PublishedHalt, Tolerance }
 import streams
 import system
 import tape
@@ -62,24 +62,26 @@ fn Loader.add_line(edit self, line: [u8]) fails Damage {
   }
 }
 
-fn Loader.finish(take self, take halts: List<PublishedHalt>?) -> Session {
+fn Loader.finish(take self, take halts: List<PublishedHalt>?, tolerance: Tolerance) -> Session {
   proved require if halts is some(all) {
     every halt in all { halt.is_on_clock_of(@reader.end()) }
   }
 
   claim is_session_of(result, (old self).reader.accepted)
-  claim result.compares_with(old halts)
+  claim result.compares_with(old halts) and result.tolerance == tolerance
 
-  @replay.finish(@reader.end(), halts)
+  @replay.finish(@reader.end(), halts, tolerance)
 }
 
-pub fn read_session(tape_path: Path, halts_path: Path?) -> Session fails Failure {
+pub fn read_session(tape_path: Path, halts_path: Path?, tolerance: Tolerance = 0) -> Session
+    fails Failure {
   // The session is the loader's, with the halts just as they were read.
   claim if succeeds {
     last Loader.finish returned finished and identical(finished, result)
   }
 
-  claim before Loader.finish(_, given) {
+  claim if succeeds { result.tolerance == tolerance }
+  claim before Loader.finish(_, given, _) {
     if halts_path is some(path) {
       any read_halts(from) returned all { from == path and given == all }
     } else {
@@ -100,7 +102,7 @@ pub fn read_session(tape_path: Path, halts_path: Path?) -> Session fails Failure
     published.check_clock(all, loader.reader.end()) catch damage { fail damaged(path, damage) }
   }
 
-  loader.finish(halts)
+  loader.finish(halts, tolerance)
 }
 
 fn read_halts(path: Path) -> List<PublishedHalt> {

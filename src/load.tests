@@ -2,14 +2,15 @@ import market { second }
 import screen { App }
 import system { FakeDisk }
 import extra/term_ui as ui
+import ./cases { day_halts, day_tape }
 
 with Fs, Disk = FakeDisk.new()
 
-fn session_of(tape_text: Str, halts_text: Str? = none) -> Session {
+fn session_of(tape_text: Str, halts_text: Str? = none, tolerance: Tolerance = 0) -> Session {
   Fs.files["tape.csv"] = copy tape_text.bytes
-  text = halts_text else return read_session("tape.csv", none)
+  text = halts_text else return read_session("tape.csv", none, tolerance)
   Fs.files["halts.csv"] = copy text.bytes
-  read_session("tape.csv", "halts.csv")
+  read_session("tape.csv", "halts.csv", tolerance)
 }
 
 fn refusal(tape_text: Str, halts_text: Str? = none) -> Text {
@@ -21,7 +22,7 @@ fn refusal(tape_text: Str, halts_text: Str? = none) -> Text {
 fn outcomes(loaded: Session) -> List<Text> {
   loaded.reviews.flat_map(review => {
     (review.comparison else []).map(
-      row => "{review.instrument.symbol} {row.verdict(loaded.end.time())}"
+      row => "{review.instrument.symbol} {row.verdict(loaded.end.time(), loaded.tolerance)}"
     )
   })
 }
@@ -417,4 +418,41 @@ test "a reason that only has LULD in it is of another kind" {
   halts = paused_halts.replace("LULD", each("LULDX", "Not LULD"))
   expect outcomes(session_of(paused_tape, some(halts[..])))
     == ["ACME not_published", "ACME other_kind"]
+}
+
+test "a halt that was published in whole seconds agrees once the tolerance covers both its times" {
+  (tolerance, verdict) = each(
+    (0, "start_differs"),
+    (399_999_999, "start_differs"),
+    (400_000_000, "end_differs"),
+    (899_999_999, "end_differs"),
+    (900_000_000, "within_tolerance"),
+  )
+  expect outcomes(session_of(day_tape, day_halts, tolerance))[0] == "ACME {verdict}"
+}
+
+test "no tolerance excuses a missing end, or a halt that wasn't rebuilt" {
+  halts = day_halts.replace(",34516000000000,", ",,")
+  expect outcomes(session_of(day_tape, some(halts[..]), 10 * second))[0] == "ACME end_differs"
+  expect outcomes(session_of(day_tape, day_halts, each(0..=10) * second))[3] == "CALM not_rebuilt"
+}
+
+test "a halt that's open may have been published as ending just before the tape does" {
+  (end, verdict) = each(
+    ("", "within_tolerance"),
+    ("57596000000001", "within_tolerance"),
+    ("57596000000000", "end_differs"),
+  )
+  halts = day_halts.replace(",,LUDP", ",{end},LUDP")
+  expect outcomes(session_of(day_tape, some(halts[..]), 4 * second))[2] == "BOLT {verdict}"
+}
+
+test "the counts follow the tolerance, and the panel still has the exact differences" {
+  loaded = session_of(day_tape, day_halts, second)
+  expect loaded.reviews.map(review => review.discrepancy_count) == [0, 1, 1]
+  text = screen_after("acme\rc", loaded)
+  expect not text.contains("discrepanc")
+  expect text.contains("Within tolerance 09:30:16.400000000 09:30:16.000000000 LULD")
+  expect text.contains("Start      published 0.4s earlier than rebuilt")
+  expect text.contains("End        published 0.9s earlier than rebuilt")
 }

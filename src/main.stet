@@ -1,4 +1,4 @@
-// limits TAPE [HALTS]
+// limits [--tolerance SECONDS] TAPE [HALTS]
 //
 // Replays a tape, and then lets the user review each instrument's limit and halt states.
 import cli
@@ -9,14 +9,18 @@ import terminal
 import extra/term_ui as ui
 import rules/session { Session }
 import ./load
+import ./seconds { Seconds }
 
 // Rebuilds limit and halt states from a recorded tape, for review.
 data Options {
-  tape: cli.File,    // the instruments, bands and quotes
-  halts: cli.File?,  // the exchange's published halts, to compare with
+  tape: cli.File,       // the instruments, bands and quotes
+  halts: cli.File?,     // the exchange's published halts, to compare with
+  tolerance: Seconds?,  // how far a published time may be off, from 0 (the default) to 10
 }
 
-Options is cli.Cli { tape as "TAPE", halts as "HALTS" }
+Options is cli.Cli {
+  tape as "TAPE", halts as "HALTS", tolerance as "--tolerance SECONDS"
+}
 
 // How long the program has to finish after a signal such as SIGTERM.
 const time_to_stop = 5s
@@ -37,7 +41,8 @@ fn run_on_screen(loaded: Session) -> ui.Ending {
 
 fn main() -> u8 {
   options = cli.read<Options>("limits") catch e { return cli.report(e) }
-  loaded = load.read_session(options.tape.path(), options.halts?.path()) catch failure {
+  tolerance = options.tolerance?.nanos else 0
+  loaded = load.read_session(options.tape.path(), options.halts?.path(), tolerance) catch failure {
     return io.report(1, "limits: {failure.message}")
   }
 

@@ -2,6 +2,7 @@
 import sockets { FakeSignals }
 import system { FakeDisk, FakeEnv, FakeLog, FakeStdin, FakeStdout }
 import unix { FakeTerminal }
+import ./cases { day_halts, day_tape }
 
 fn disk_with_inputs() -> FakeDisk {
   var disk = FakeDisk.new()
@@ -82,4 +83,36 @@ test "files on different clocks are refused before the screen opens" {
   expect main() == 1 and Stdout.out.is_empty()
   expect Log.lines is [message]
     and message.starts_with(`limits: "halts.csv", line 3: the files count time differently`)
+}
+
+// Runs the program on these files, with these options before their names.
+fn run_with(options: Str, tape: Str = day_tape, halts: Str? = day_halts) -> u8 {
+  Env.arguments = options.words().map(word => Text(word)) + ["tape.csv"]
+  Fs.files["tape.csv"] = copy tape.bytes
+  if halts is some(text) {
+    Env.arguments.push("halts.csv")
+    Fs.files["halts.csv"] = copy text.bytes
+  }
+
+  main()
+}
+
+test "the tolerance reaches the comparison, and is 0 unless it's given" {
+  run_as_written()
+  (options, verdict) = each(("", "Start differs"), ("--tolerance 0.9", "Within tolerance"))
+  Stdin.after(1s, "\rc")
+  Stdin.after(2s, "q")
+  expect run_with(options) == 0 and Stdout.out.contains("{verdict}, halt 1 of 2")
+}
+
+test "a bad tolerance is a mistake in the command line" {
+  expect run_with("--tolerance {each("10.000000001", "-1", "0.0000000001", "1s")}") == 2
+  expect Stdout.out.is_empty() and Log.lines.any(line => line.contains("from 0 to 10"))
+}
+
+test "a tape whose end is on the other clock is refused, with or without published halts" {
+  run_as_written()
+  tape = day_tape.replace("end,57600000000000", "end,1799251200000000000")
+  expect run_with("", tape, each(some(day_halts), none)) == 1 and Stdout.out.is_empty()
+  expect Log.lines is [message] and message.starts_with(`limits: "tape.csv", line 10: this time`)
 }

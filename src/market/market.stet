@@ -12,6 +12,9 @@ pub const minute = 60 * second
 // A time of 365 days or more counts from 1970, and a smaller one from midnight.
 pub fn counts_from_1970(time: Nanos) -> Bool { time >= 365 * 24 * 60 * minute }
 
+// How many nanoseconds a published time may be from the rebuilt one, and still agree with it.
+pub type Tolerance = Int where 0 <= it <= 10 * second
+
 pub type Price = Decimal(4)
 
 // The best bid and ask. Either may be missing. `line` is where the tape has it.

@@ -1,7 +1,7 @@
 // Sets one instrument's rebuilt halts beside those that the exchange published.
 pub module
 
-import market { Nanos, PublishedHalt }
+import market { Nanos, PublishedHalt, Tolerance }
 import ./timeline { Timeline }
 
 // `state` is the halt's position in its timeline. `end` is none if the tape ends first.
@@ -70,15 +70,16 @@ pub fn Row.start(self) -> Nanos {
   }
 }
 
-pub table Verdict | is_discrepancy: Bool {
-  matches         | false
-  matches_so_far  | false
-  start_differs   | true
-  end_differs     | true
-  not_published   | true
-  not_rebuilt     | true
-  other_kind      | false
-  after_tape      | false
+pub table Verdict  | is_discrepancy: Bool {
+  matches          | false
+  matches_so_far   | false
+  within_tolerance | false
+  start_differs    | true
+  end_differs      | true
+  not_published    | true
+  not_rebuilt      | true
+  other_kind       | false
+  after_tape       | false
 }
 
 // Whether the published times agree with all that the tape shows of a halt.
@@ -88,13 +89,38 @@ spec fn agrees(ours: RebuiltHalt, theirs: PublishedHalt, tape_end: Nanos) -> Boo
       or (ours.end is none and theirs.end is some(end) and end > tape_end))
 }
 
-pub fn Row.verdict(self, tape_end: Nanos) -> Verdict {
+// The same, if each published time may be off by as much as the tolerance.
+spec fn nearly_agrees(
+  ours: RebuiltHalt,
+  theirs: PublishedHalt,
+  tape_end: Nanos,
+  tolerance: Tolerance,
+) -> Bool {
+  is_near(ours.start, theirs.start, tolerance) and match (ours.end, theirs.end) {
+    (some(our_end), some(their_end)) => is_near(our_end, their_end, tolerance)
+    (some(_), none) => false
+    (none, some(their_end)) => their_end + tolerance > tape_end
+    (none, none) => true
+  }
+}
+
+spec fn is_near(a: Int, b: Int, tolerance: Int) -> Bool { a - tolerance <= b <= a + tolerance }
+
+pub fn Row.verdict(self, tape_end: Nanos, tolerance: Tolerance) -> Verdict {
   claim (result is :matches)
     == (self is :both(ours, theirs) and ours.start == theirs.start and ours.end == theirs.end)
 
-  // A rebuilt halt is flagged unless the exchange agrees with all that the tape shows of it.
+  claim (result is :matches | :matches_so_far)
+    == (self is :both(ours, theirs) and agrees(ours, theirs, tape_end))
+
+  claim (result is :start_differs)
+    == (self is :both(ours, theirs) and not is_near(ours.start, theirs.start, tolerance))
+
+  // A rebuilt halt is flagged unless the exchange agrees with all that the tape shows of it, to
+  // within the tolerance.
   claim if @rebuilt() is some(ours) {
-    result.is_discrepancy == not (@published() is some(theirs) and agrees(ours, theirs, tape_end))
+    result.is_discrepancy
+      == not (@published() is some(theirs) and nearly_agrees(ours, theirs, tape_end, tolerance))
   }
 
   // A published halt with no partner is flagged just if the tape should have shown it.
@@ -103,16 +129,49 @@ pub fn Row.verdict(self, tape_end: Nanos) -> Verdict {
   }
 
   match self {
-    :both(ours, theirs) if ours.start != theirs.start => :start_differs
-    :both(ours, theirs) if ours.end == theirs.end => :matches
-    :both(ours, theirs) if ours.end is none and not has_ended(theirs.end, tape_end) =>
-      :matches_so_far
-    :both(_, _) => :end_differs
+    :both(ours, theirs) if (ours.start - theirs.start).abs() > tolerance => :start_differs
+    :both(ours, theirs) if not ends_agree(ours.end, theirs.end, tape_end, tolerance) => :end_differs
+    :both(ours, theirs)
+      if ours.start != theirs.start or not ends_agree(ours.end, theirs.end, tape_end, 0) =>
+        :within_tolerance
+    :both(ours, theirs) => if ours.end == theirs.end { :matches } else { :matches_so_far }
     :only_rebuilt(_) => :not_published
     :only_published(theirs) if not theirs.is_for_limit() => :other_kind
     :only_published(theirs) if theirs.start > tape_end => :after_tape
     :only_published(_) => :not_rebuilt
   }
+}
+
+fn ends_agree(ours: Nanos?, theirs: Nanos?, tape_end: Nanos, tolerance: Tolerance) -> Bool {
+  their_end = theirs else return ours is none
+  our_end = ours else return their_end > tape_end - tolerance
+  (our_end - their_end).abs() <= tolerance
+}
+
+pub proof fn more_tolerance_adds_no_discrepancy(
+  row: Row,
+  tape_end: Nanos,
+  less: Tolerance,
+  more: Tolerance,
+) {
+  require less <= more
+
+  claim if row.verdict(tape_end, more).is_discrepancy { row.verdict(tape_end, less).is_discrepancy }
+}
+
+// A discrepancy that a tolerance takes away was a pair's, and neither of its times was further out.
+pub proof fn only_small_differences_are_excused(row: Row, tape_end: Nanos, tolerance: Tolerance) {
+  require row.verdict(tape_end, 0).is_discrepancy
+  require not row.verdict(tape_end, tolerance).is_discrepancy
+
+  claim row is :both(ours, theirs)
+    and (theirs.start - ours.start).abs() <= tolerance
+    and if ours.end is some(our_end) {
+      theirs.end is some(their_end) and (their_end - our_end).abs() <= tolerance
+    } else {
+      // The tape shows that the halt went on at least this much longer.
+      theirs.end is not some(their_end) or tape_end - their_end < tolerance
+    }
 }
 
 // Whether each halt is in exactly one row. One that was published twice is in two.

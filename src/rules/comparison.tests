@@ -8,8 +8,12 @@ fn published_at(start: Nanos, end: Nanos?, reason: Str = "LULD") -> PublishedHal
   PublishedHalt { line: 0, symbol: "A", start, end, reason }
 }
 
-fn verdicts(rebuilt: [RebuiltHalt], published: [PublishedHalt]) -> List<Verdict> {
-  compare(rebuilt, published, last_time).map(row => row.verdict(last_time))
+fn verdicts(
+  rebuilt: [RebuiltHalt],
+  published: [PublishedHalt],
+  tolerance: Tolerance = 0,
+) -> List<Verdict> {
+  compare(rebuilt, published, last_time).map(row => row.verdict(last_time, tolerance))
 }
 
 test "a timeline's halts are listed with their positions" {
@@ -30,6 +34,36 @@ test "halts match only to the nanosecond" {
   expect verdicts(ours, [published_at(each(99, 101), 200)]) == [:start_differs]
   expect verdicts(ours, [published_at(100, each(199, 201))]) == [:end_differs]
   expect verdicts(ours, [published_at(100, none)]) == [:end_differs]
+}
+
+test "a tolerance reaches just so far, either way, and an exact match is still one" {
+  ours = [rebuilt_at(100, 200)]
+  expect verdicts(ours, [published_at(100, 200)], 5) == [:matches]
+  expect verdicts(ours, [published_at(each(95, 105), each(195, 200, 205))], 5)
+    == [:within_tolerance]
+  expect verdicts(ours, [published_at(100, each(195, 205))], 5) == [:within_tolerance]
+  expect verdicts(ours, [published_at(each(94, 106), each(200, 300))], 5) == [:start_differs]
+  expect verdicts(ours, [published_at(each(95, 100), each(some(194), some(206), none))], 5)
+    == [:end_differs]
+}
+
+test "an open halt agrees with an end that the tolerance takes past the tape's" {
+  ours = [rebuilt_at(900, none)]
+  expect verdicts(ours, [published_at(900, none)], 5) == [:matches]
+  expect verdicts(ours, [published_at(900, 1001)], 5) == [:matches_so_far]
+  expect verdicts(ours, [published_at(900, each(996, 1000))], 5) == [:within_tolerance]
+  expect verdicts(ours, [published_at(901, each(none, some(996), some(Int.max_value())))], 5)
+    == [:within_tolerance]
+  expect verdicts(ours, [published_at(each(900, 901), 995)], 5) == [:end_differs]
+}
+
+test "a tolerance changes no pair" {
+  expect verdicts([rebuilt_at(100, 102)], [published_at(102, 104)], 5)
+    == [:not_published, :not_rebuilt]
+  expect verdicts([rebuilt_at(1000, none)], [published_at(1001, none)], 5)
+    == [:not_published, :after_tape]
+  expect verdicts([rebuilt_at(100, 200)], [published_at(101, 300), published_at(102, 200)], 5)
+    == [:end_differs, :not_rebuilt]
 }
 
 test "halts that only touch don't pair, and the rows are in order" {
@@ -96,7 +130,7 @@ test "each halt is in exactly one row, and an exact copy matches" (
   expect rows.map(row => row.start()).is_sorted()
   for row in rows {
     if row.rebuilt() is some(ours) {
-      expect (row.verdict(last_time) is :matches)
+      expect (row.verdict(last_time, 0) is :matches)
         == published.has(published_at(ours.start, ours.end))
     }
   }

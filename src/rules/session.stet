@@ -2,7 +2,7 @@
 // first instrument is picked, so the order of review can't affect it.
 pub module
 
-import market { Instrument, Nanos, PublishedHalt, Record, TapeEnd }
+import market { Instrument, Nanos, PublishedHalt, Record, TapeEnd, Tolerance }
 import ./comparison { RebuiltHalt, Row }
 import ./timeline { Timeline }
 
@@ -17,7 +17,12 @@ pub data Review {
 }
 
 // `unknown_symbols` have published halts, but aren't on the tape.
-pub data Session { reviews: List<Review>, end: TapeEnd, unknown_symbols: List<Text> }
+pub data Session {
+  reviews: List<Review>,
+  end: TapeEnd,
+  tolerance: Tolerance,
+  unknown_symbols: List<Text>,
+}
 
 // The terms below are for the claims.
 
@@ -32,23 +37,33 @@ spec fn is_finished(review: Review, replayed: Timeline, end: Nanos) -> Bool {
 
 // Whether a review compares its halts with just these published ones, in order of start, and counts
 // what's flagged.
-spec fn is_compared(review: Review, published: [PublishedHalt], end: Nanos) -> Bool {
+spec fn is_compared(
+  review: Review,
+  published: [PublishedHalt],
+  end: Nanos,
+  tolerance: Tolerance,
+) -> Bool {
   review.comparison is some(rows)
     and comparison.has_each_once(rows, review.halts, published)
     and (every i in 1..rows.size { rows[i - 1].start() <= rows[i].start() })
     and (every row in rows { comparison.is_fair(row, published, end) })
-    and review.discrepancy_count == rows.count(row => row.verdict(end).is_discrepancy)
+    and review.discrepancy_count == rows.count(row => row.verdict(end, tolerance).is_discrepancy)
 }
 
-spec fn has_own_halts(review: Review, published: List<PublishedHalt>?, end: Nanos) -> Bool {
+spec fn has_own_halts(
+  review: Review,
+  published: List<PublishedHalt>?,
+  end: Nanos,
+  tolerance: Tolerance,
+) -> Bool {
   halts = published else return review.comparison is none and review.discrepancy_count == 0
-  is_compared(review, halts.filter(halt => halt.symbol == review.instrument.symbol), end)
+  is_compared(review, halts.filter(halt => halt.symbol == review.instrument.symbol), end, tolerance)
 }
 
 // Whether each published halt is in its own instrument's comparison and no other's, or else has its
 // symbol named as unknown.
 pub spec fn Session.compares_with(self, published: List<PublishedHalt>?) -> Bool {
-  (every review in @reviews { has_own_halts(review, published, @end.time()) })
+  (every review in @reviews { has_own_halts(review, published, @end.time(), @tolerance) })
     and every symbol: Text {
       @unknown_symbols.has(symbol)
         == (published is some(halts)
@@ -89,7 +104,12 @@ pub fn Replay.apply(edit self, position: Size, record: Record) {
 }
 
 // `end` is where the tape ends, which can't be before any of its records.
-pub fn Replay.finish(take self, end: TapeEnd, take published: List<PublishedHalt>?) -> Session {
+pub fn Replay.finish(
+  take self,
+  end: TapeEnd,
+  take published: List<PublishedHalt>?,
+  tolerance: Tolerance = 0,
+) -> Session {
   proved require every timeline in @timelines { timeline.now <= end.time() }
 
   // Halts on one clock are never compared with a tape on the other.
@@ -97,7 +117,8 @@ pub fn Replay.finish(take self, end: TapeEnd, take published: List<PublishedHalt
     every halt in halts { halt.is_on_clock_of(end) }
   }
 
-  claim result.end == end and result.reviews.size == (old self).instruments.size
+  claim result.end == end and result.tolerance == tolerance
+  claim result.reviews.size == (old self).instruments.size
   claim every position, review in result.reviews {
     review.instrument == (old self).instruments[position]
       and is_finished(review, (old self).timelines[position], end.time())
@@ -113,7 +134,7 @@ pub fn Replay.finish(take self, end: TapeEnd, take published: List<PublishedHalt
       review.instrument == @instruments[at] and is_finished(review, @timelines[at], end.time())
     }
 
-    invariant every review in reviews { has_own_halts(review, published, end.time()) }
+    invariant every review in reviews { has_own_halts(review, published, end.time(), tolerance) }
 
     own_halts = by_symbol.get(instrument.symbol) else []
     prove if published is some(halts) {
@@ -121,10 +142,15 @@ pub fn Replay.finish(take self, end: TapeEnd, take published: List<PublishedHalt
     }
 
     given = if published is none { none } else { some(own_halts) }
-    reviews.push(review_of(instrument, @timelines[position], end.time(), given))
+    reviews.push(review_of(instrument, @timelines[position], end.time(), given, tolerance))
   }
 
-  Session { reviews, end, unknown_symbols: unknown_symbols(published else [], @instruments) }
+  Session {
+    reviews,
+    end,
+    tolerance,
+    unknown_symbols: unknown_symbols(published else [], @instruments),
+  }
 }
 
 fn unknown_symbols(published: [PublishedHalt], instruments: [Instrument]) -> List<Text> {
@@ -160,10 +186,11 @@ fn review_of(
   take timeline: Timeline,
   end: Nanos,
   published: List<PublishedHalt>?,
+  tolerance: Tolerance,
 ) -> Review {
   claim result.instrument == old instrument and is_finished(result, old timeline, end)
   claim if published is some(theirs) {
-    is_compared(result, theirs, end)
+    is_compared(result, theirs, end, tolerance)
   } else {
     result.comparison is none and result.discrepancy_count == 0
   }
@@ -175,7 +202,7 @@ fn review_of(
     instrument,
     limit_count: timeline.states.count(state => state.phase is :limit(_)),
     discrepancy_count: if rows is some(all) {
-      all.count(row => row.verdict(end).is_discrepancy)
+      all.count(row => row.verdict(end, tolerance).is_discrepancy)
     } else {
       0
     },

@@ -1,5 +1,5 @@
 // The table that compares rebuilt and published halts, and the story of the row that's selected.
-import market { Nanos }
+import market { Nanos, Tolerance }
 import extra/term_ui as ui
 import extra/tui { Style }
 import rules/comparison { Row, Verdict }
@@ -14,36 +14,40 @@ const columns = [
 ]
 
 table verdict_name(verdict: Verdict) -> Str {
-  :matches        => "Matches"
-  :matches_so_far => "Matches so far"
-  :start_differs  => "Start differs"
-  :end_differs    => "End differs"
-  :not_published  => "Not published"
-  :not_rebuilt    => "Not rebuilt"
-  :other_kind     => "Other kind"
-  :after_tape     => "After the tape"
+  :matches          => "Matches"
+  :matches_so_far   => "Matches so far"
+  :within_tolerance => "Within tolerance"
+  :start_differs    => "Start differs"
+  :end_differs      => "End differs"
+  :not_published    => "Not published"
+  :not_rebuilt      => "Not rebuilt"
+  :other_kind       => "Other kind"
+  :after_tape       => "After the tape"
 }
 
 table explanation(verdict: Verdict) -> Str {
-  :matches        => "The rebuilt and published halts agree to the nanosecond."
-  :matches_so_far => "The starts agree, and the tape ends before the published end."
-  :start_differs  => "The halts overlap, but they start at different times."
-  :end_differs    => "The starts agree, but the ends don't."
-  :not_published  => "The tape shows this halt, but no published limit halt pairs with it."
-  :not_rebuilt    => "The exchange published this halt, but no rebuilt halt pairs with it."
-  :other_kind     => "This halt wasn't for a limit, so bands and quotes can't show it."
-  :after_tape     => "This halt starts after the tape ends."
+  :matches          => "The rebuilt and published halts agree to the nanosecond."
+  :matches_so_far   => "The starts agree, and the tape ends before the published end."
+  :within_tolerance => "The halts differ, but by no more than the tolerance."
+  :start_differs    => "The halts overlap, but they start at different times."
+  :end_differs      => "The starts agree, but the ends don't."
+  :not_published    => "The tape shows this halt, but no published limit halt pairs with it."
+  :not_rebuilt      => "The exchange published this halt, but no rebuilt halt pairs with it."
+  :other_kind       => "This halt wasn't for a limit, so bands and quotes can't show it."
+  :after_tape       => "This halt starts after the tape ends."
 }
 
 fn style_of(verdict: Verdict) -> Style {
   if verdict.is_discrepancy { return Style { color: :red, bold: true } }
-  Style { color: if verdict is :matches | :matches_so_far { :green } else { :usual } }
+  Style {
+    color: if verdict is :matches | :matches_so_far | :within_tolerance { :green } else { :usual },
+  }
 }
 
-pub fn show(rows: [Row], tape_end: Nanos, edit selected: Size) {
+pub fn show(rows: [Row], tape_end: Nanos, tolerance: Tolerance, edit selected: Size) {
   selected = ui.table_list("halts", columns, rows.size, selected, (index, column) => {
     row = rows[index]
-    verdict = row.verdict(tape_end)
+    verdict = row.verdict(tape_end, tolerance)
     text: Text = match column {
       0 => verdict_name(verdict)
       1 => if row.rebuilt() is some(halt) { clock(halt.start) } else { "-" }
@@ -58,7 +62,7 @@ pub fn show(rows: [Row], tape_end: Nanos, edit selected: Size) {
   if ui.is_pressed(:right, help: "next") and selected + 1 < rows.size { selected += 1 }
 
   row = rows[selected]
-  verdict = row.verdict(tape_end)
+  verdict = row.verdict(tape_end, tolerance)
   title =
     "{verdict_name(verdict)}, halt {(selected + 1).with_commas()} of {rows.size.with_commas()}"
   (start, end) = if row is :both(ours, theirs) {

@@ -14,7 +14,7 @@ pub fn App.new(session: Session) -> App { App { picker: Picker.new(session) } }
 // This runs again after every key, so it changes the state only inside a handler.
 pub fn App.show(edit self, session: Session) {
   if @picked is some(position) {
-    @viewer.show(session.reviews[position])
+    @viewer.show(session.reviews[position], session.tolerance)
     if ui.is_pressed(:escape, help: "list") { @picked = none }
     if ui.is_pressed(:char('/')) { (@picked, @picker) = (none, Picker.new(session)) }
     if ui.is_pressed(:char('q'), help: "quit") or ui.is_pressed(:char('q'), mods: :ctrl) {

@@ -1,5 +1,5 @@
 // The page for one instrument.
-import market { Nanos }
+import market { Nanos, Tolerance }
 import extra/term_ui as ui
 import extra/tui { Style }
 import rules/comparison { Row }
@@ -17,11 +17,11 @@ pub type Viewer { is_comparing: Bool = false, state: Size = 0, halt: Size = 0 }
 
 pub fn Viewer.new() -> Viewer { Viewer {} }
 
-pub fn Viewer.show(edit self, review: Review) {
+pub fn Viewer.show(edit self, review: Review, tolerance: Tolerance) {
   ui.with_size((_, rows) => {
     show_heading(review)
     if rows >= rows_for_strip { strip.show(review, @selected_time(review)) }
-    if @is_comparing { @show_comparison(review) } else { @show_timeline(review) }
+    if @is_comparing { @show_comparison(review, tolerance) } else { @show_timeline(review) }
   })
 }
 
@@ -46,9 +46,9 @@ fn Viewer.show_timeline(edit self, review: Review) {
   }
 }
 
-fn Viewer.show_comparison(edit self, review: Review) {
+fn Viewer.show_comparison(edit self, review: Review, tolerance: Tolerance) {
   if review.comparison is some(rows) and not rows.is_empty() {
-    halts.show(rows, review.timeline.now, edit @halt)
+    halts.show(rows, review.timeline.now, tolerance, edit @halt)
     if ui.is_pressed(:enter, help: "go to") {
       (@is_comparing, @state) = (false, state_of(rows[@halt], review.timeline))
     }

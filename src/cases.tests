@@ -1,0 +1,26 @@
+// A tape and its published halts, for the tests that go from the files to the screen or the report.
+
+pub const day_tape = """
+  instrument,ACME,Acme Industries
+  instrument,BOLT,Bolt Motors
+  instrument,CALM,Calm Foods
+  band,34200000000000,ACME,95,105
+  band,34200000000000,BOLT,19,21
+  quote,34200000000000,BOLT,19.9,20.1
+  quote,34201400000000,ACME,105,105.04
+  quote,34516900000000,ACME,101,101.04
+  band,36000000000000,BOLT,20.1,22
+  end,57600000000000
+
+  """
+
+pub const day_halts = """
+  symbol,start,end,reason
+  CALM,36015000000000,36315000000000,LULD
+  BOLT,36019000000000,,LUDP
+  ACME,34216000000000,34516000000000,LULD
+  ZZZ,35000000000000,35300000000000,LULD
+  CALM,40000000000000,,"News, pending"
+  ACME,60000000000000,,LULD
+
+  """
