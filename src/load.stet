@@ -16,9 +16,14 @@ spec fn is_replayed(timeline: Timeline, symbol: Text, rows: [Row]) -> Bool {
   timeline.records == rows.filter_map(row => tape.record_in(row, symbol))
 }
 
-// Whether the session has every instrument of these rows, replayed to the tape's end.
+// Whether the session has each instrument of these rows once, replayed to the tape's end.
 spec fn is_session_of(loaded: Session, rows: [Row]) -> Bool {
   loaded.reviews.map(review => review.instrument) == rows.filter_map(row => tape.instrument_in(row))
+    and (every j in 0..loaded.reviews.size {
+      every i in 0..j {
+        loaded.reviews[i].instrument.symbol != loaded.reviews[j].instrument.symbol
+      }
+    })
     and tape.ends_at(rows, loaded.end)
     and tape.is_on_one_clock(rows, loaded.end)
     and every review in loaded.reviews {
@@ -68,7 +73,8 @@ fn Loader.finish(take self, take halts: List<PublishedHalt>?, tolerance: Toleran
   }
 
   claim is_session_of(result, (old self).reader.accepted)
-  claim result.compares_with(old halts) and result.tolerance == tolerance
+  claim result.compares_with(old halts) and result.is_reconciled_with(old halts)
+  claim result.tolerance == tolerance
 
   @replay.finish(@reader.end(), halts, tolerance)
 }

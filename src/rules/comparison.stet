@@ -70,17 +70,25 @@ pub fn Row.start(self) -> Nanos {
   }
 }
 
-pub table Verdict  | is_discrepancy: Bool {
-  matches          | false
-  matches_so_far   | false
-  within_tolerance | false
-  start_differs    | true
-  end_differs      | true
-  not_published    | true
-  not_rebuilt      | true
-  other_kind       | false
-  after_tape       | false
+// What a row counts as.
+pub type Standing = agreed | discrepancy | unchecked
+
+// Only the session's rows can be `not_on_tape`, since a comparison is for one of the tape's
+// instruments.
+pub table Verdict  | standing: Standing {
+  matches          | :agreed
+  matches_so_far   | :agreed
+  within_tolerance | :agreed
+  start_differs    | :discrepancy
+  end_differs      | :discrepancy
+  not_published    | :discrepancy
+  not_rebuilt      | :discrepancy
+  other_kind       | :unchecked
+  after_tape       | :unchecked
+  not_on_tape      | :unchecked
 }
+
+pub fn Verdict.is_discrepancy(self) -> Bool { @standing is :discrepancy }
 
 // Whether the published times agree with all that the tape shows of a halt.
 spec fn agrees(ours: RebuiltHalt, theirs: PublishedHalt, tape_end: Nanos) -> Bool {
@@ -119,13 +127,17 @@ pub fn Row.verdict(self, tape_end: Nanos, tolerance: Tolerance) -> Verdict {
   // A rebuilt halt is flagged unless the exchange agrees with all that the tape shows of it, to
   // within the tolerance.
   claim if @rebuilt() is some(ours) {
-    result.is_discrepancy
+    result.is_discrepancy()
       == not (@published() is some(theirs) and nearly_agrees(ours, theirs, tape_end, tolerance))
   }
 
+  // Only a pair is agreed, and a rebuilt halt is never left unchecked.
+  claim if result.standing is :agreed { self is :both(_, _) }
+  claim if result.standing is :unchecked { self is :only_published(_) }
+
   // A published halt with no partner is flagged just if the tape should have shown it.
   claim if self is :only_published(theirs) {
-    result.is_discrepancy == (theirs.is_for_limit() and theirs.start <= tape_end)
+    result.is_discrepancy() == (theirs.is_for_limit() and theirs.start <= tape_end)
   }
 
   match self {
@@ -156,13 +168,15 @@ pub proof fn more_tolerance_adds_no_discrepancy(
 ) {
   require less <= more
 
-  claim if row.verdict(tape_end, more).is_discrepancy { row.verdict(tape_end, less).is_discrepancy }
+  claim if row.verdict(tape_end, more).is_discrepancy() {
+    row.verdict(tape_end, less).is_discrepancy()
+  }
 }
 
 // A discrepancy that a tolerance takes away was a pair's, and neither of its times was further out.
 pub proof fn only_small_differences_are_excused(row: Row, tape_end: Nanos, tolerance: Tolerance) {
-  require row.verdict(tape_end, 0).is_discrepancy
-  require not row.verdict(tape_end, tolerance).is_discrepancy
+  require row.verdict(tape_end, 0).is_discrepancy()
+  require not row.verdict(tape_end, tolerance).is_discrepancy()
 
   claim row is :both(ours, theirs)
     and (theirs.start - ours.start).abs() <= tolerance

@@ -4,6 +4,7 @@ pub module
 
 import market { Instrument, Nanos, PublishedHalt, Record, TapeEnd, Tolerance }
 import ./comparison { RebuiltHalt, Row }
+import ./reconciliation { Reconciliation, reconcile }
 import ./timeline { Timeline }
 
 // `comparison` is none if no published halts were given.
@@ -22,6 +23,7 @@ pub data Session {
   end: TapeEnd,
   tolerance: Tolerance,
   unknown_symbols: List<Text>,
+  reconciliation: Reconciliation,
 }
 
 // The terms below are for the claims.
@@ -47,7 +49,7 @@ spec fn is_compared(
     and comparison.has_each_once(rows, review.halts, published)
     and (every i in 1..rows.size { rows[i - 1].start() <= rows[i].start() })
     and (every row in rows { comparison.is_fair(row, published, end) })
-    and review.discrepancy_count == rows.count(row => row.verdict(end, tolerance).is_discrepancy)
+    and review.discrepancy_count == rows.count(row => row.verdict(end, tolerance).is_discrepancy())
 }
 
 spec fn has_own_halts(
@@ -70,6 +72,13 @@ pub spec fn Session.compares_with(self, published: List<PublishedHalt>?) -> Bool
           and (any halt in halts { halt.symbol == symbol })
           and every review in @reviews { review.instrument.symbol != symbol })
     }
+}
+
+// Whether the session's rows have each row of each comparison, and each published halt of an
+// unknown symbol.
+pub spec fn Session.is_reconciled_with(self, published: List<PublishedHalt>?) -> Bool {
+  strays = (published else []).filter(halt => @unknown_symbols.has(halt.symbol))
+  @reconciliation.is_of(@reviews, strays, @end.time(), @tolerance)
 }
 
 pub type Replay {
@@ -125,6 +134,7 @@ pub fn Replay.finish(
   }
 
   claim result.compares_with(old published)
+  claim result.is_reconciled_with(old published)
 
   by_symbol = (published else []).group_by(halt => halt.symbol)
   var reviews = List<Review>()
@@ -145,12 +155,10 @@ pub fn Replay.finish(
     reviews.push(review_of(instrument, @timelines[position], end.time(), given, tolerance))
   }
 
-  Session {
-    reviews,
-    end,
-    tolerance,
-    unknown_symbols: unknown_symbols(published else [], @instruments),
-  }
+  unknown = unknown_symbols(published else [], @instruments)
+  strays = halts_of(unknown, published else [])
+  reconciled = reconcile(reviews, strays, end.time(), tolerance)
+  Session { reviews, end, tolerance, unknown_symbols: unknown, reconciliation: reconciled }
 }
 
 fn unknown_symbols(published: [PublishedHalt], instruments: [Instrument]) -> List<Text> {
@@ -181,6 +189,13 @@ fn unknown_symbols(published: [PublishedHalt], instruments: [Instrument]) -> Lis
   symbols
 }
 
+fn halts_of(symbols: [Text], published: [PublishedHalt]) -> List<PublishedHalt> {
+  claim result == published.filter(halt => symbols.has(halt.symbol))
+
+  wanted = Set.of(symbols)
+  published.filter(halt => wanted.has(halt.symbol))
+}
+
 fn review_of(
   take instrument: Instrument,
   take timeline: Timeline,
@@ -202,7 +217,7 @@ fn review_of(
     instrument,
     limit_count: timeline.states.count(state => state.phase is :limit(_)),
     discrepancy_count: if rows is some(all) {
-      all.count(row => row.verdict(end, tolerance).is_discrepancy)
+      all.count(row => row.verdict(end, tolerance).is_discrepancy())
     } else {
       0
     },

@@ -23,6 +23,7 @@ table verdict_name(verdict: Verdict) -> Str {
   :not_rebuilt      => "Not rebuilt"
   :other_kind       => "Other kind"
   :after_tape       => "After the tape"
+  :not_on_tape      => "Not on the tape"
 }
 
 table explanation(verdict: Verdict) -> Str {
@@ -35,12 +36,14 @@ table explanation(verdict: Verdict) -> Str {
   :not_rebuilt      => "The exchange published this halt, but no rebuilt halt pairs with it."
   :other_kind       => "This halt wasn't for a limit, so bands and quotes can't show it."
   :after_tape       => "This halt starts after the tape ends."
+  :not_on_tape      => "The tape has no instrument with this symbol."
 }
 
 fn style_of(verdict: Verdict) -> Style {
-  if verdict.is_discrepancy { return Style { color: :red, bold: true } }
-  Style {
-    color: if verdict is :matches | :matches_so_far | :within_tolerance { :green } else { :usual },
+  match verdict.standing {
+    :agreed => Style { color: :green }
+    :discrepancy => Style { color: :red, bold: true }
+    :unchecked => Style {}
   }
 }
 
