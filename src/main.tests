@@ -1,7 +1,7 @@
 // These tests run the real main on a fake terminal. Time is simulated, so waiting takes no time.
 import sockets { FakeSignals }
 import system { FakeDisk, FakeEnv, FakeLog, FakeStdin, FakeStdout }
-import unix { FakeTerminal }
+import unix { FakeStderr, FakeTerminal }
 import ./cases { day_halts, day_tape }
 
 fn disk_with_inputs() -> FakeDisk {
@@ -21,6 +21,7 @@ with Env = FakeEnv { vars: Map(), arguments: ["tape.csv", "halts.csv"] },
   Fs, Disk = disk_with_inputs(),
   Log = FakeLog.new(),
   Signals = FakeSignals.new(),
+  Stderr = FakeStderr {},
   Stdin = FakeStdin { input: [], stays_open: true },
   Stdout, Console = FakeStdout.new(),
   Terminal = FakeTerminal.new()
@@ -115,4 +116,117 @@ test "a tape whose end is on the other clock is refused, with or without publish
   tape = day_tape.replace("end,57600000000000", "end,1799251200000000000")
   expect run_with("", tape, each(some(day_halts), none)) == 1 and Stdout.out.is_empty()
   expect Log.lines is [message] and message.starts_with(`limits: "tape.csv", line 10: this time`)
+}
+
+const report_header = "symbol,verdict,rebuilt_start,rebuilt_end,published_start,published_end,start_gap,end_gap,reason,tape_line,published_line\n"
+const halts_header = "symbol,start,end,reason\n"
+
+// The exit code, the rows below the header, and standard error.
+fn report_of(options: Str, tape: Str, halts: Str) -> (u8, Text, Text) {
+  run_as_written()
+  Terminal.attached = false
+  code = run_with("--report {options}", tape, halts)
+  printed = Stdout.out.utf8_lossy()
+  rows = printed.strip_prefix(report_header) else panic("there's no header in {printed}")
+  (code, rows, Stderr.bytes.utf8_lossy())
+}
+
+test "the report has every halt of the session, and needs no terminal" {
+  (code, rows, remarks) = report_of("--tolerance 1", day_tape, day_halts)
+  expect code == 3 and remarks == "1 agreed, 2 discrepancies, 3 unchecked, tolerance 1s\n"
+  expect rows == """
+    ACME,Within tolerance,09:30:16.400000000,09:35:16.900000000,09:30:16.000000000,09:35:16.000000000,-0.400000000,-0.900000000,LULD,7,4
+    ZZZ,Not on the tape,,,09:43:20.000000000,09:48:20.000000000,,,LULD,,5
+    BOLT,Start differs,10:00:15.000000000,,10:00:19.000000000,,4.000000000,,LUDP,9,3
+    CALM,Not rebuilt,,,10:00:15.000000000,10:05:15.000000000,,,LULD,,2
+    CALM,Other kind,,,11:06:40.000000000,,,,"News, pending",,6
+    ACME,After the tape,,,16:40:00.000000000,,,,LULD,,7
+
+    """
+}
+
+const exact_halt = "ACME,34216400000000,34516900000000,LULD\n"
+const exact_row = "ACME,Matches,09:30:16.400000000,09:35:16.900000000,09:30:16.400000000,09:35:16.900000000,0.000000000,0.000000000,LULD,7"
+
+test "a halt that's published twice is a discrepancy, though both are within the tolerance" {
+  halts = "{halts_header}ACME,34216000000000,34516000000000,LULD\n{exact_halt}"
+  (code, rows, _) = report_of("--tolerance 1", day_tape, halts)
+  expect code == 3 and rows == """
+    ACME,Not rebuilt,,,09:30:16.000000000,09:35:16.000000000,,,LULD,,2
+    {exact_row},3
+    BOLT,Not published,10:00:15.000000000,,,,,,,9,
+
+    """
+}
+
+test "a report with no discrepancy exits with 0, unless the tape may be cut off" {
+  (last_line, code, warning) = each(
+    ("end,36000000000000\n", u8(0), ""),
+    ("", u8(3), "No end line: the tape may be cut off after 10:00:00.000000000\n"),
+  )
+  tape = day_tape.replace("end,57600000000000\n", last_line)
+  expect report_of("", tape, halts_header + exact_halt)
+    == (code, "{exact_row},2\n", "1 agreed, 0 discrepancies, 0 unchecked, tolerance 0s\n{warning}")
+}
+
+test "a tape with no time in it may be cut off too" {
+  (code, rows, remarks) = report_of("", "instrument,A,\n", halts_header)
+  expect code == 3 and rows.is_empty() and remarks.ends_with("the tape may be cut off\n")
+}
+
+test "the report dates every time that has a date, and has a reason whole" {
+  tape = """
+    instrument,"A,B",
+    band,1799279900000000000,"A,B",1,2
+    quote,1799279900000000000,"A,B",2,3
+    quote,1799280215000000000,"A,B",1,2
+    end,1799280215000000000
+
+    """
+  reason = `"LULD ""pause"" ` + "é".repeat(100) + `"`
+  halts = halts_header + `"A,B",1799279915000000001,1799279999000000000,` + "{reason}\n"
+  expect report_of("", tape, halts).1
+    == `"A,B",Start differs,2027-01-06 23:58:35.000000000 UTC,2027-01-07 00:03:35.000000000 UTC,`
+      + "2027-01-06 23:58:35.000000001 UTC,2027-01-06 23:59:59.000000000 UTC,"
+      + "0.000000001,-216.000000000,{reason},3,2\n"
+}
+
+test "a halt's tape line began its limit state, even at a reopening, whatever came after" {
+  tape = """
+    instrument,A,
+    quote,0,A,2,3
+    band,0,A,1,2
+    quote,1,A,2.5,3
+    band,100000000000,A,1,1.5
+    quote,400000000000,A,2,3
+    band,401000000000,A,1,1.6
+    end,500000000000
+
+    """
+  expect report_of("", tape, halts_header).1 == """
+    A,Not published,00:00:15.000000000,00:06:40.000000000,,,,,,3,
+    A,Not published,00:06:55.000000000,,,,,,,6,
+
+    """
+}
+
+test "a report needs published halts" {
+  expect run_with("--report", day_tape, none) == 2 and Stdout.out.is_empty()
+}
+
+test "a refused file gives no report" {
+  expect run_with("--report", day_tape, day_halts.trim_suffix("\n")) == 1
+  expect Stdout.out.is_empty() and Stderr.bytes.is_empty()
+}
+
+test "a report whose counts can't be written exits with 1" {
+  Stderr.fails = true
+  expect run_with("--report") == 1
+}
+
+test "whatever fails, the exit code is 1 or the report is whole" {
+  simulate(() => {
+    code = run_with("--report")
+    expect code == 1 or (code == 3 and Stdout.out.ends_with("16:40:00.000000000,,,,LULD,,7\n"))
+  })
 }

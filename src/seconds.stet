@@ -1,12 +1,15 @@
-// The tolerance, as the command line gives it.
+// Lengths of time in seconds, as the command line gives the tolerance and the report gives a gap.
 import market { Tolerance }
 
 type Exact = Decimal(9)
 
+// With all nine decimals.
+pub fn text_of(nanos: Int) -> Text { Exact.units(nanos).text() }
+
 pub data Seconds { nanos: Tolerance }
 
 pub Seconds is Shown {
-  fn text(self) -> Text { Exact.units(@nanos).text() }
+  fn text(self) -> Text { text_of(@nanos) }
 }
 
 pub Seconds is FromText {

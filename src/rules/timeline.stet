@@ -22,6 +22,11 @@ pub fn Book.is_at_limit(self, side: Side) -> Bool {
   }
 }
 
+// The line of the record that left this book in force, which is the later of its two.
+pub fn Book.line(self) -> Size {
+  if @band is some(band) { max(band.line, @quote.line) } else { @quote.line }
+}
+
 // The phase that trading begins in with this book.
 fn Book.phase(self) -> Phase {
   if @is_at_limit(:up) {

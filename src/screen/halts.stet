@@ -4,7 +4,7 @@ import extra/term_ui as ui
 import extra/tui { Style }
 import rules/comparison { Row, Verdict }
 import ./facts
-import ./wording { clock, clock_width, instant, instant_beside }
+import ./wording { clock, clock_width, instant, instant_beside, verdict_name }
 
 const columns = [
   ui.TableColumn { title: "Verdict", width: :fixed(16) },
@@ -12,19 +12,6 @@ const columns = [
   ui.TableColumn { title: "Published start", width: :fixed(clock_width) },
   ui.TableColumn { title: "Published reason" },
 ]
-
-table verdict_name(verdict: Verdict) -> Str {
-  :matches          => "Matches"
-  :matches_so_far   => "Matches so far"
-  :within_tolerance => "Within tolerance"
-  :start_differs    => "Start differs"
-  :end_differs      => "End differs"
-  :not_published    => "Not published"
-  :not_rebuilt      => "Not rebuilt"
-  :other_kind       => "Other kind"
-  :after_tape       => "After the tape"
-  :not_on_tape      => "Not on the tape"
-}
 
 table explanation(verdict: Verdict) -> Str {
   :matches          => "The rebuilt and published halts agree to the nanosecond."

@@ -1,12 +1,11 @@
 // The list of instruments, ranked by what the user has typed.
-import market { TapeEnd }
 import text_search
 import unicode
 import extra/fuzzy
 import extra/term_ui as ui
 import extra/tui { Run, Style }
 import rules/session { Review, Session }
-import ./wording { instant }
+import ./wording { cut_off_warning }
 
 // `labels` has each instrument's symbol and name. It's frozen since each key copies the state.
 // `ranked` has the positions of those that match, best first, and `selected` is a row of that.
@@ -73,16 +72,6 @@ pub fn Picker.show(edit self, session: Session) -> Size? {
 }
 
 const warning_style = Style { color: :yellow }
-
-// This fits in 80 columns, even with a date.
-fn cut_off_warning(end: TapeEnd) -> Text? {
-  warning = "No end line: the tape may be cut off"
-  match end {
-    :end_line(_) => none
-    :latest_record(time) => "{warning} after {instant(time)}"
-    :no_time => warning
-  }
-}
 
 const columns = [
   ui.TableColumn { title: "Symbol", width: :at_most(24) },

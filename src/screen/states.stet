@@ -79,8 +79,7 @@ fn show_detail(timeline: Timeline, index: Size) {
 
 fn explanation(timeline: Timeline, index: Size) -> Text {
   state = timeline.states[index]
-  is_from_band = state.cause.band is some(band) and band.line > state.cause.quote.line
-  record = if is_from_band { "band" } else { "quote" }
+  record = if state.cause.line() == state.cause.quote.line { "quote" } else { "band" }
   outcome = match state.phase {
     :halted => return "The limit state that this {record} began was unresolved for 15 seconds."
     :limit(:up) => "the bid at or above the upper band"

@@ -1,7 +1,11 @@
-// How times, prices and states are written on the screen.
-import market { Nanos, Price, minute, second }
+// How times, prices, states and verdicts are written, on the screen and in the report.
+pub module
+
+import market { Nanos, Price, TapeEnd, minute, second }
 import time
 import extra/tui { Style }
+import rules/comparison { Verdict }
+import rules/session { Session }
 import rules/timeline { Phase }
 
 const hour = 60 * minute
@@ -62,6 +66,39 @@ pub table phase_style(phase: Phase) -> Style {
   :normal   => Style {}
   :limit(_) => Style { color: :yellow }
   :halted   => Style { color: :red, bold: true }
+}
+
+pub table verdict_name(verdict: Verdict) -> Str {
+  :matches          => "Matches"
+  :matches_so_far   => "Matches so far"
+  :within_tolerance => "Within tolerance"
+  :start_differs    => "Start differs"
+  :end_differs      => "End differs"
+  :not_published    => "Not published"
+  :not_rebuilt      => "Not rebuilt"
+  :other_kind       => "Other kind"
+  :after_tape       => "After the tape"
+  :not_on_tape      => "Not on the tape"
+}
+
+// This fits in 80 columns, even with a date.
+pub fn cut_off_warning(end: TapeEnd) -> Text? {
+  warning = "No end line: the tape may be cut off"
+  match end {
+    :end_line(_) => none
+    :latest_record(time) => "{warning} after {instant(time)}"
+    :no_time => warning
+  }
+}
+
+pub fn summary(session: Session) -> Text {
+  counts = session.reconciliation.counts
+  [
+    "{counts.agreed.with_commas()} agreed",
+    counts.discrepancies.with_noun("discrepancy", "discrepancies"),
+    "{counts.unchecked.with_commas()} unchecked",
+    "tolerance {exact_length(session.tolerance)}",
+  ].join(", ")
 }
 
 expect clock(570 * minute + 7) == "09:30:00.000000007"

@@ -1,0 +1,65 @@
+// The session's rows as CSV, and the exit code that goes with them.
+import csv
+import market { Nanos }
+import rules/reconciliation { SessionRow }
+import rules/session { Session }
+import screen/wording { cut_off_warning, instant, summary, verdict_name }
+import ./seconds
+
+const header = "symbol,verdict,rebuilt_start,rebuilt_end,published_start,published_end,"
+  + "start_gap,end_gap,reason,tape_line,published_line\n"
+
+pub fn text(loaded: Session) -> Text {
+  var out = Text(header)
+  for row in loaded.reconciliation.rows {
+    csv.add_exact_row(edit out, cells(row, loaded), ',', line_ending: :lf)
+  }
+
+  out
+}
+
+fn cells(row: SessionRow, loaded: Session) -> List<Text> {
+  (ours, theirs) = (row.halts.rebuilt(), row.halts.published())
+  [
+    row.symbol,
+    verdict_name(row.verdict),
+    time_cell(ours?.start),
+    time_cell(ours?.end),
+    time_cell(theirs?.start),
+    time_cell(theirs?.end),
+    gap(ours?.start, theirs?.start) else "",
+    gap(ours?.end, theirs?.end) else "",
+    theirs?.reason else "",
+    line_cell(tape_line(row, loaded)),
+    line_cell(theirs?.line),
+  ]
+}
+
+fn time_cell(time: Nanos?) -> Text { time.map(at => instant(at)) else "" }
+
+fn line_cell(line: Size?) -> Text { line.map(number => "{number}") else "" }
+
+fn gap(rebuilt: Nanos?, published: Nanos?) -> Text? {
+  seconds.text_of((try published) - (try rebuilt))
+}
+
+// A halt has the cause of its limit state.
+fn tape_line(row: SessionRow, loaded: Session) -> Size? {
+  (place, halt) = (try row.place, try row.halts.rebuilt())
+  loaded.reviews[place.review].timeline.states[halt.state].cause.line()
+}
+
+// The lines for standard error.
+pub fn remarks(loaded: Session) -> Text {
+  warning = cut_off_warning(loaded.end).map(line => "{line}\n") else ""
+  "{summary(loaded)}\n{warning}"
+}
+
+pub fn exit_code(loaded: Session) -> u8 {
+  claim result == 0 or result == 3
+  claim (result == 0)
+    == (loaded.end is :end_line(_) and loaded.reconciliation.counts.discrepancies == 0)
+
+  may_be_cut_off = loaded.end is not :end_line(_)
+  if may_be_cut_off or loaded.reconciliation.counts.discrepancies > 0 { 3 } else { 0 }
+}
