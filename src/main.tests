@@ -230,3 +230,10 @@ test "whatever fails, the exit code is 1 or the report is whole" {
     expect code == 1 or (code == 3 and Stdout.out.ends_with("16:40:00.000000000,,,,LULD,,7\n"))
   })
 }
+
+test "q or Ctrl-Q quits from the session page" {
+  run_as_written()
+  Stdin.after(1s, "\t")
+  Stdin.after(2s, each("q", "\x11"))
+  expect main() == 0 and Stdout.out.contains("There are no discrepancies.")
+}

@@ -26,7 +26,7 @@ table explanation(verdict: Verdict) -> Str {
   :not_on_tape      => "The tape has no instrument with this symbol."
 }
 
-fn style_of(verdict: Verdict) -> Style {
+pub fn style_of(verdict: Verdict) -> Style {
   match verdict.standing {
     :agreed => Style { color: :green }
     :discrepancy => Style { color: :red, bold: true }
@@ -48,13 +48,19 @@ pub fn show(rows: [Row], tape_end: Nanos, tolerance: Tolerance, edit selected: S
     ui.label(text, style: style_of(verdict))
   })
 
-  if ui.is_pressed(:left, help: "previous") and selected > 0 { selected -= 1 }
-  if ui.is_pressed(:right, help: "next") and selected + 1 < rows.size { selected += 1 }
-
+  step(edit selected, rows.size)
   row = rows[selected]
-  verdict = row.verdict(tape_end, tolerance)
-  title =
-    "{verdict_name(verdict)}, halt {(selected + 1).with_commas()} of {rows.size.with_commas()}"
+  show_detail(row, row.verdict(tape_end, tolerance), selected, rows.size)
+}
+
+// Left and Right step too, as Up and Down do in the table.
+pub fn step(edit selected: Size, count: Size) {
+  if ui.is_pressed(:left, help: "previous") and selected > 0 { selected -= 1 }
+  if ui.is_pressed(:right, help: "next") and selected + 1 < count { selected += 1 }
+}
+
+pub fn show_detail(row: Row, verdict: Verdict, index: Size, count: Size) {
+  title = "{verdict_name(verdict)}, halt {(index + 1).with_commas()} of {count.with_commas()}"
   (start, end) = if row is :both(ours, theirs) {
     (difference(ours.start, theirs.start), difference(ours.end, theirs.end))
   } else {

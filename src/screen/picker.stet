@@ -5,7 +5,7 @@ import extra/fuzzy
 import extra/term_ui as ui
 import extra/tui { Run, Style }
 import rules/session { Review, Session }
-import ./wording { cut_off_warning }
+import ./wording { cut_off_warning, warning_style }
 
 // `labels` has each instrument's symbol and name. It's frozen since each key copies the state.
 // `ranked` has the positions of those that match, best first, and `selected` is a row of that.
@@ -70,8 +70,6 @@ pub fn Picker.show(edit self, session: Session) -> Size? {
 
   if is_picked { @ranked.get(@selected) } else { none }
 }
-
-const warning_style = Style { color: :yellow }
 
 const columns = [
   ui.TableColumn { title: "Symbol", width: :at_most(24) },

@@ -364,3 +364,51 @@ test "the strip marks the selected state or halt" {
   expect screen_after("acme\rh").contains(" 09:30:00 {" ".repeat(11)}^")
   expect screen_after("acme\rc{down}").contains(" 09:30:00 {" ".repeat(29)}^")
 }
+
+test "Tab or Esc leaves the session page for the list as it was" {
+  expect screen_after("a{down}\t{each("\t", escape)}") == screen_after("a{down}")
+  expect screen_after("zzz\t\t") == screen_after("zzz")
+  expect screen_after("bo\t\tl") == screen_after("bol")
+  expect screen_after("\ta{right}\t\t") == screen_after("\t")
+}
+
+test "the arrows step through the session page, and stop at the ends" {
+  session = session_with_every_verdict()
+  expect screen_after("\t{left}", session).contains("Start differs, halt 1 of 4")
+  expect screen_after("\t{down}{right}{right}{left}", session)
+    .contains("Not published, halt 3 of 4")
+  expect screen_after("\t{end_key}{right}", session).contains("Not rebuilt, halt 4 of 4")
+}
+
+test "if a hides the selected row, the next discrepancy is selected, or else the last" {
+  session = session_with_every_verdict()
+  expect screen_after("\ta{left}a", session).contains("Start differs, halt 1 of 4")
+  expect screen_after("\ta{right}a", session).contains("End differs, halt 2 of 4")
+  expect screen_after("\ta{end_key}a", session).contains("Not rebuilt, halt 4 of 4")
+}
+
+test "Esc returns to the session page from what was opened there, and / starts afresh" {
+  expect screen_after("\ta{left}\r{each("", right, "c", "\r")}{escape}")
+    == screen_after("\ta{left}")
+  expect screen_after("bo\t\r/") == screen_after("")
+  expect screen_after("\t\r/\r{escape}") == screen_after("")
+}
+
+test "the session page says why it's empty" {
+  expect screen_after("\t{each("", "a", "\r")}", small_session(false))
+    .contains("No published halts were given.")
+  expect screen_after("\t\r", acme_session([], [])).contains("There are no discrepancies.")
+  expect screen_after("\ta", acme_session([], [])).contains("No halts were rebuilt or published.")
+}
+
+test "the selected row stays in sight in a long session" {
+  // Every tenth halt is a discrepancy.
+  published =
+    List.filled_by(600, n => halt("ACME", n, n + 1, if n % 10 == 0 { "LULD" } else { "T1" }))
+  session = acme_session([], published)
+  var app = App.new(session), terminal = ui.Session.new((80, 24))
+  for keys in ["\t{end_key}", "a", "\r", escape, "a"] {
+    terminal.send_keys(keys, uses_alt: false)
+    expect ui.highlighted_text(render(edit terminal, edit app, session)).contains("09:39:50")
+  }
+}

@@ -8,6 +8,7 @@ import rules/timeline { Timeline }
 import ./halts
 import ./states
 import ./strip
+import ./wording { none_published }
 
 // With fewer rows than this, the table needs the room that the strip would take.
 const rows_for_strip = 18
@@ -16,6 +17,9 @@ const rows_for_strip = 18
 pub type Viewer { is_comparing: Bool = false, state: Size = 0, halt: Size = 0 }
 
 pub fn Viewer.new() -> Viewer { Viewer {} }
+
+// Opens on this row of the comparison.
+pub fn Viewer.comparing(halt: Size) -> Viewer { Viewer { is_comparing: true, halt } }
 
 pub fn Viewer.show(edit self, review: Review, tolerance: Tolerance) {
   ui.with_size((_, rows) => {
@@ -55,7 +59,7 @@ fn Viewer.show_comparison(edit self, review: Review, tolerance: Tolerance) {
   } else {
     ui.text(
       if review.comparison is none {
-        "No published halts were given. Name their file after the tape on the command line."
+        none_published
       } else {
         "No halts were rebuilt or published for this instrument."
       }

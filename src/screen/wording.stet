@@ -81,6 +81,11 @@ pub table verdict_name(verdict: Verdict) -> Str {
   :not_on_tape      => "Not on the tape"
 }
 
+pub const warning_style: Style = Style { color: :yellow }
+
+pub const none_published =
+  "No published halts were given. Name their file after the tape on the command line."
+
 // This fits in 80 columns, even with a date.
 pub fn cut_off_warning(end: TapeEnd) -> Text? {
   warning = "No end line: the tape may be cut off"
