@@ -67,8 +67,28 @@ pub fn reconcile(
 
   var rows = List<SessionRow>()
   for position, review in reviews {
+    invariant every row in rows {
+      row.place is not none and is_faithful(row, reviews, end, tolerance)
+    }
+
+    invariant every place: Place {
+      rows.count(row => row.place == place)
+        == Int(row_at(reviews, place) is not none and place.review < position)
+    }
+
     compared = review.comparison else continue
     for index, halts in compared {
+      invariant every row in rows {
+        row.place is not none and is_faithful(row, reviews, end, tolerance)
+      }
+
+      invariant every place: Place {
+        rows.count(row => row.place == place) == Int(
+          row_at(reviews, place) is not none
+            and (place.review < position or (place.review == position and place.row < index))
+        )
+      }
+
       rows.push(SessionRow {
         symbol: review.instrument.symbol,
         halts,
@@ -78,7 +98,17 @@ pub fn reconcile(
     }
   }
 
-  for halt in strays {
+  for at, halt in strays {
+    invariant every row in rows { is_faithful(row, reviews, end, tolerance) }
+    invariant every place: Place {
+      rows.count(row => row.place == place) == Int(row_at(reviews, place) is not none)
+    }
+
+    invariant every stray: PublishedHalt {
+      rows.count(row => row.place is none and row.halts.published() == stray)
+        == strays[..at].count(each => each == stray)
+    }
+
     rows.push(SessionRow {
       symbol: halt.symbol,
       halts: :only_published(halt),
