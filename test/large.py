@@ -1,5 +1,5 @@
 #!/usr/bin/env python3
-"""Reviews a large session in the built program, on a terminal of its own.
+"""Reviews a large session in the built program, on a terminal of its own, and then reports on it.
 
 The tape has 10,000 instruments. BUSY halts 3,000 times and FLAP changes state 200,000 times.
 An argument sets the number of ordinary quotes, for timing by hand.
@@ -51,9 +51,20 @@ try:
     expect("/busy\rh", "Halted, state 2 of 9,000")
     expect("c", "Matches, halt 1 of 3,000")
     expect("\x1b[F", "published 0.000000001s later than rebuilt")
+    expect("/\t", "Start differs, halt 1 of 1")
+    expect("a", "Start differs, halt 3,000 of 3,000")
+    expect("\x1b[H", "Matches, halt 1 of 3,000")
     os.write(terminal, b"q")
     while child.poll() is None and select.select([terminal], [], [], 1)[0]:
         os.read(terminal, 1 << 16)
     assert child.wait(30) == 0
 finally:
     child.kill()
+
+for tolerance, verdict in [("0", "Start differs"), ("0.000000001", "Within tolerance")]:
+    report = subprocess.run(
+        [os.environ["PROGRAM"], "--report", "--tolerance", tolerance, "tape.csv", "halts.csv"],
+        capture_output=True, text=True, timeout=300,
+    )
+    assert [row.split(",")[1] for row in report.stdout.splitlines()[1:]] == ["Matches"] * 2999 + [verdict]
+    assert report.returncode == 3 and "may be cut off" in report.stderr, report.stderr
