@@ -4,24 +4,50 @@ A full-screen tool that replays a tape of price bands and quotes, rebuilds each 
     stet build
     tmp/main sample/tape.csv sample/halts.csv
 
-The second file is optional. Type `acme` and Enter, then `h` and `c`. It's laid out for 80 columns or more.
+The second file is optional. Type `acme` and Enter, then `h` and `c`, or press Tab for the whole session. It's laid out for 80 columns or more.
 
 | Where | Key | What it does |
 |-|-|-|
 | List | letters, Up, Down, Enter | Finds an instrument by symbol or name, and picks it |
+| | Tab | Opens the session page |
 | | Esc, Ctrl-Q | Clears the search, quits |
+| Session | arrows, Page Up, Page Down, Home, End | Steps between the halts of all instruments |
+| | `a` | Switches between the discrepancies and all rows |
+| | Enter | Opens the instrument's comparison on that row |
+| | Tab or Esc, `q` | Goes back to the list, quits |
 | Instrument | arrows, Page Up, Page Down, Home, End | Steps between transitions, or between compared halts |
 | | `c` | Switches between the timeline and the comparison |
 | | `h` | In the timeline, goes to the next halt |
 | | Enter | In the comparison, goes to that point in the timeline |
-| | Esc, `/`, `q` | Goes back to the list, starts a new search, quits |
+| | Esc, `/`, `q` | Goes back to the list or the session page, starts a new search, quits |
 
 The strip at the top shows the whole session: ▲ is limit up, ▼ limit down, █ a halt for a limit, ░ a halt of another kind, and ^ the selected row. Where both kinds of halt fall in a column, it shows █.
+
+## Reconciling a session
+    tmp/main --tolerance 1 sample/tape.csv sample/halts.csv
+    tmp/main --tolerance 1 --report sample/tape.csv sample/halts.csv > report.csv
+
+`--tolerance SECONDS` is how far a published start or end may be from the rebuilt one. It takes 0 to 10, with up to nine decimals and no sign or exponent, and the default is 0. Each row of the session counts as one of these:
+
+| Counts as | Verdicts |
+|-|-|
+| Agreed | Matches, Matches so far, Within tolerance |
+| A discrepancy | Start differs, End differs, Not published, Not rebuilt |
+| Unchecked | Other kind, After the tape, Not on the tape |
+
+`--report` needs no terminal. It prints every row as CSV, and then the counts, the tolerance and any warning that the tape may be cut off on standard error. Its columns are:
+- `symbol` and `verdict`.
+- `rebuilt_start`, `rebuilt_end`, `published_start` and `published_end`, each with its UTC date if it has one.
+- `start_gap` and `end_gap`, which are the published time less the rebuilt one, in seconds.
+- `reason`, just as it was published.
+- `tape_line`, which has the quote or band that began the halt's limit state, and `published_line`.
+
+Whatever is missing is left empty. The exit code is 0 if all is well, 3 if there's a discrepancy or the tape may be cut off, 1 if a file is refused or a write fails, and 2 for a mistake in the command line, such as `--report` with no published halts. Unchecked rows don't affect it.
 
 ## The files
 Both are CSV in UTF-8, with a row on each line. Blank lines and lines that begin with # are skipped. Prices have up to four decimals. A damaged file is refused with its line number, and exit code 1. So is one whose last line has no line ending (LF or CR LF), since it may be cut off. A published file that's cut at a line's end can't be detected.
 
-Times are whole nanoseconds. A time of 365 days (31536000000000000) or more counts from 1970, and a smaller one from midnight. The published file is refused at its first row whose start or end counts the other way from the tape's end, whatever its symbol or reason. A tape with no time in it clashes with nothing.
+Times are whole nanoseconds. A time of 365 days (31536000000000000) or more counts from 1970, and a smaller one from midnight. A tape is refused at its first line whose time counts the other way from its first time. The published file is refused at its first row whose start or end counts the other way from the tape's end, whatever its symbol or reason. A tape with no time in it clashes with nothing.
 
 A tape has four kinds of line:
 
@@ -33,7 +59,7 @@ A tape has four kinds of line:
 - `instrument,SYMBOL,NAME` comes before that symbol's other lines. A symbol can't begin with #.
 - `band,TIME,SYMBOL,LOWER,UPPER` holds until the instrument's next band.
 - `quote,TIME,SYMBOL,BID,ASK` is the best bid and ask. Leave a missing side empty, since 0 is refused.
-- `end,TIME` is optional, and comes last. Without it, the tape ends at its latest record, and the list of instruments warns that it may be cut off, with that record's time.
+- `end,TIME` is optional, and comes last. Without it, the tape ends at its latest record, and the list of instruments, the session page and the report warn that it may be cut off, with that record's time.
 
 Each instrument's records have to be in time order. The tape is read once, before the screen opens, and only the states are kept. 40 million quotes took about 20 seconds and 53 MB.
 
@@ -43,12 +69,13 @@ The published halts have a header, and may be in any order. `end` is empty if tr
     ACME,34216000000000,,LULD
 
 ## What's proved
-The proofs start at the rows that the CSV library finds, and stop at the session that's handed to the screen. They cover the files that are accepted.
+The proofs start at the rows that the CSV library finds, and stop at the session that's handed to the screen or the report, apart from the exit code. They cover the files that are accepted.
 
 From the files to the timelines:
 - No row is skipped. Each instrument's timeline is replayed from just the bands and quotes that name its symbol, in the tape's order, with their own times, prices and lines.
 - The tape ends at its latest time, and every timeline runs on to there. No tape can take a timeline backward in time.
 - The session says truly whether the tape has an `end` line, and whether it has any time in it.
+- All the tape's times count the same way, and no two instruments have the same symbol.
 
 In each timeline:
 - Every halt comes straight after a limit state, and begins exactly fifteen seconds after that did. No limit state lasts fifteen seconds without becoming a halt.
@@ -60,19 +87,29 @@ In the comparison:
 - Every published start and end counts the same way as the tape's end, unless the tape has no time in it.
 - Each rebuilt halt is in exactly one row. So is each published halt, in its own instrument's comparison, unless the tape lacks its symbol, which is then listed as unknown. No halt is made up, and the rows are in order of start.
 - Only a published limit halt that overlaps a rebuilt one is paired with it, and "Matches" means the same start and end.
-- A rebuilt halt is a discrepancy just if its partner is missing, or disagrees with what the tape shows. A published limit halt that overlaps it and does agree is never passed over for one that doesn't.
+- A rebuilt halt is a discrepancy just if its partner is missing, or disagrees by more than the tolerance with what the tape shows. A published limit halt that overlaps it and agrees exactly is never passed over for one that doesn't.
+- A pair reads "Matches" or "Matches so far" just if it agrees exactly, and "Start differs" just if its starts are more than the tolerance apart.
+- A tolerance never excuses a halt with no partner, or a difference larger than itself. Raising it never turns a row into a discrepancy.
 - A published halt with no partner is a discrepancy just if it's for a limit, and starts by the tape's end.
 - An instrument's counts of limit states and discrepancies agree with its timeline and its rows.
+
+In the session's rows:
+- Each row of each comparison is there exactly once, with its symbol and the same verdict. So is each published halt of a symbol that the tape lacks, as "Not on the tape". There are no others.
+- They're in order of start, and the three counts agree with them.
+- A report gives exit code 0 only if its write succeeded, no row is a discrepancy and the tape has an `end` line.
 
 ## What's only tested
 - Opening the files that the command line names, passing on each of their lines, and splitting those into rows, which leaves out comments and blank lines.
 - That a sound file is accepted, and that a damaged one is refused with its line, as is one that stops in the middle of a line, or can't be read to its end.
-- Which line is named when the files count time differently.
+- Which line is named when the files count time differently, or a tape mixes the clocks.
 - That a crossed quote at both limits begins limit up. The whole rebuild is also tested against a plain version that ticks through each second.
 - Which reasons mean a halt for a limit.
 - Which halts are paired when none agrees or several do, and that the published file's order doesn't decide. The pairs are tested against a plain version.
-- Which kind of discrepancy a row is, and which of "Matches so far", "Other kind" and "After the tape".
+- Which kind of discrepancy a row is, apart from "Start differs", and which of "Within tolerance", "Other kind" and "After the tape".
+- Reading the tolerance from the command line, and that it changes no pair.
+- The order of the session's rows that start at the same time.
+- The report's text, including `tape_line`, and that the page, the report and the comparison each show the verdict that they're given.
 - The search and the screen, including the warning that a tape may be cut off, the cause that the panel names, and that the order of review changes no timeline.
 
 ## The code
-src/tape reads lines, src/rules rebuilds and compares, and src/screen draws. src/market has the types that they share, and src/load.stet joins the first two to the files. Each folder is a layer in package.stet, and the program can read only the files that it's given.
+src/tape reads lines, src/rules rebuilds and compares, and src/screen draws. src/market has the types that they share, and src/load.stet joins the first two to the files. src/report.stet writes the report. Each folder is a layer in package.stet, and the program can read only the files that it's given.
