@@ -2,8 +2,7 @@
 
 ## Open questions
 Each has the answer that the program uses today.
-- **Should the tolerance help to pair halts?** It changes no pairing. So of two published halts, the nearer start is paired even if only the other is within the tolerance. And a published start that's rounded up past the tape's end reads "After the tape", which leaves its rebuilt halt "Not published". Both flag too much, and hide nothing.
-- **What are the session's rows without published halts?** There are none, since nothing is compared. The page says that none were given, and its counts are 0.
+- **What if several rebuilt halts begin during one published halt of another kind?** The ticket shows each beside it, but rule 11 has it in the rows just once. So they all read "Already halted", and only the first is shown beside it. The later ones have no published halt in the tables or the report, though their panels give its times. They don't take another halt that's in force instead.
 
 ## Rules that must always hold
 1. A limit state becomes a halt only after fifteen seconds pass with the limit unresolved, and the halt begins at exactly that instant.
@@ -18,6 +17,8 @@ Each has the answer that the program uses today.
 10. A halt never ends on a quote with no price, and always ends on the first one with a price once five minutes have passed.
 11. Every rebuilt halt and every published one is in the session's rows exactly once, and the page, the report and the instrument's comparison give it the same verdict.
 12. A tolerance never excuses a halt with no partner, or a difference larger than itself. Raising it never adds a discrepancy.
+13. A rebuilt halt that has no partner, and begins with no halt of another kind in force, is always a discrepancy.
+14. "Already halted" never counts as agreed, and never takes the place of a pair of limit halts.
 
 ## Other rules
 - Limit up is a bid at or above the upper band. Limit down is an ask at or below the lower band. It's resolved when that stops being true, whether the quote or the band moved. There's no straddle state, and no special rule near the close.
@@ -30,11 +31,15 @@ Each has the answer that the program uses today.
 - A limit state halts with no further record of its own, if the tape runs that far. The last state is shown as open.
 - Bands that arrive during a halt count at the reopening, which can go straight into a limit state.
 - A halt's cause is the quote or the band that began its limit state. When a band causes a transition, the quote shown is the one that was standing.
-- A rebuilt and a published limit halt are paired if they overlap, and each has the nearest start to the other. Of published halts that are as near, one with the same end wins, then the latest to end, and then the first to start, so the file's order doesn't matter. Of rebuilt ones, it's one with the same end, and then the earlier. Any that's left over is a discrepancy, even one that was published twice, or that's from before the tape begins.
+- A rebuilt and a published limit halt are paired if they overlap, and each has the nearest start to the other. Of published halts that are as near, one with the same end wins, then the latest to end, and then the first to start, so the file's order doesn't matter. Of rebuilt ones, it's one with the same end, and then the earlier. Any that's left over is a discrepancy, even one that was published twice, or that's from before the tape begins, unless it's "Already halted".
+- A rebuilt halt with no partner reads "Already halted" if it begins while a published halt of another kind is in force for its symbol. That's from its start up to, but not including, its end, and for good if its end is empty, whatever the tolerance. The two share a row, which is unchecked, and has no differences in the panel or gaps in the report.
+- Of several halts of another kind that are in force, it's the one that began last, then the one that ends last (an empty end is latest), then the one on the earlier line. The others keep their own rows.
 - A published halt that starts after the tape ends, on the same clock, isn't a discrepancy, and nor is a published end after it, if the rebuilt halt is still open.
 - The tolerance changes no timeline and no pairing, and "Matches" and "Matches so far" are exact at any tolerance. Any other pair reads "Start differs" if its starts are more than the tolerance apart, or else "Within tolerance" if its ends agree, or else "End differs".
+- Since the tolerance doesn't help to pair halts, the nearer of two published starts is paired even if only the other halt is within it. And a published start that's rounded up past the tape's end reads "After the tape", which leaves its rebuilt halt with no partner.
 - Ends agree if they're at most the tolerance apart. An open rebuilt halt agrees with an empty published end, or one that's after the tape's end once the tolerance is added. A rebuilt halt that ended never agrees with an empty end.
 - The session's rows are ordered by start (the rebuilt one, if any), then by the symbol's bytes, then rebuilt halts first, then by published line.
+- Without published halts the session has no rows. The page says that none were given, and its counts are 0.
 - The session page opens afresh at each Tab, on its first discrepancy. If `a` hides the selected row, the next discrepancy is selected, or else the last.
 - Esc returns to the session page from an instrument that was opened there, even from its timeline. `/` leaves both for a new search.
 - The report's counts go to standard error after its last row. If either write fails, even to a pipe that was closed early, the exit code is 1.
