@@ -24,3 +24,26 @@ pub const day_halts = """
   ACME,60000000000000,,LULD
 
   """
+
+// ACME is halted for news during a limit state. Its rebuilt halt runs from 09:30:16 to 10:00:00.
+pub const news_tape = """
+  instrument,ACME,Acme Industries
+  instrument,BOLT,Bolt Motors
+  band,34200000000000,ACME,95,105
+  quote,34201000000000,ACME,105,105.04
+  quote,36000000000000,ACME,101,101.04
+  end,57600000000000
+
+  """
+
+pub const news_halts = """
+  symbol,start,end,reason
+  ACME,34210000000000,36000000000000,T1
+
+  """
+
+// ACME is quoted at its limit again during the news, so a second halt is rebuilt from 09:40:15.
+pub const requoted_tape = news_tape.replace(
+  "quote,36000000000000",
+  "quote,34800000000000,ACME,105,105.04\nquote,36000000000000",
+)

@@ -2,7 +2,7 @@
 import sockets { FakeSignals }
 import system { FakeDisk, FakeEnv, FakeLog, FakeStdin, FakeStdout }
 import unix { FakeStderr, FakeTerminal }
-import ./cases { day_halts, day_tape }
+import ./cases { day_halts, day_tape, news_halts, news_tape, requoted_tape }
 
 fn disk_with_inputs() -> FakeDisk {
   var disk = FakeDisk.new()
@@ -125,6 +125,8 @@ const halts_header = "symbol,start,end,reason\n"
 fn report_of(options: Str, tape: Str, halts: Str) -> (u8, Text, Text) {
   run_as_written()
   Terminal.attached = false
+  Stdout.out.clear()
+  Stderr.bytes.clear()
   code = run_with("--report {options}", tape, halts)
   printed = Stdout.out.utf8_lossy()
   rows = printed.strip_prefix(report_header) else panic("there's no header in {printed}")
@@ -206,6 +208,69 @@ test "a halt's tape line began its limit state, even at a reopening, whatever ca
   expect report_of("", tape, halts_header).1 == """
     A,Not published,00:00:15.000000000,00:06:40.000000000,,,,,,3,
     A,Not published,00:06:55.000000000,,,,,,,6,
+
+    """
+}
+
+test "a halt that begins during one for news shares its row, unchecked and with no gaps" {
+  (code, rows, remarks) = report_of("", news_tape, news_halts)
+  expect code == 0 and remarks == "0 agreed, 0 discrepancies, 1 unchecked, tolerance 0s\n"
+  expect rows
+    == "ACME,Already halted,09:30:16.000000000,10:00:00.000000000,09:30:10.000000000,10:00:00.000000000,,,T1,4,2\n"
+}
+
+// The exit code for the news tape, and each row's symbol, verdict and published line.
+fn news_outline(halts: Str, options: Str = "") -> (u8, List<Text>) {
+  (code, rows, _) = report_of(options, news_tape, halts)
+  outline = rows.lines().map(row => {
+    cells = row.split(',').list()
+    "{cells[0]},{cells[1]},{cells[10]}"
+  })
+
+  (code, outline)
+}
+
+test "a halt for news is in force from its very start, whatever the tolerance" {
+  options = each("", "--tolerance 10")
+  expect news_outline(news_halts.replace("34210000000000", "34216000000000"), options)
+    == (0, ["ACME,Already halted,2"])
+  expect news_outline(news_halts.replace("34210000000000", "34216000000001"), options)
+    == (3, ["ACME,Not published,", "ACME,Other kind,2"])
+}
+
+test "a halt for news is in force until just before its end, whatever the tolerance" {
+  options = each("", "--tolerance 10")
+  expect news_outline(news_halts.replace("36000000000000", each("", "34216000000001")), options)
+    == (0, ["ACME,Already halted,2"])
+  expect news_outline(news_halts.replace("36000000000000", "34216000000000"), options)
+    == (3, ["ACME,Other kind,2", "ACME,Not published,"])
+}
+
+test "another symbol's halt for news excuses nothing" {
+  expect news_outline(news_halts.replace("ACME", "BOLT"))
+    == (3, ["BOLT,Other kind,2", "ACME,Not published,"])
+}
+
+test "limit halts still pair during a halt for news, even if they differ" {
+  (start, code, verdict) =
+    each(("34216000000000", u8(0), "Matches"), ("34220000000000", u8(3), "Start differs"))
+  expect news_outline("{news_halts}ACME,{start},36000000000000,LULD\n")
+    == (code, ["ACME,Other kind,2", "ACME,{verdict},3"])
+}
+
+test "of two halts in force, the row has the one that began last, or else that ends last" {
+  (start, left, taken) = each(("34212000000000", 2, 3), ("34210000000000", 3, 2))
+  expect news_outline("{news_halts}ACME,{start},35100000000000,MWC1\n")
+    == (0, ["ACME,Other kind,{left}", "ACME,Already halted,{taken}"])
+  expect Stderr.bytes.utf8_lossy() == "0 agreed, 0 discrepancies, 2 unchecked, tolerance 0s\n"
+}
+
+test "two halts that begin during one for news are both excused, and it's reported once" {
+  (code, rows, remarks) = report_of("", requoted_tape, news_halts)
+  expect code == 0 and remarks == "0 agreed, 0 discrepancies, 2 unchecked, tolerance 0s\n"
+  expect rows == """
+    ACME,Already halted,09:30:16.000000000,09:40:00.000000000,09:30:10.000000000,10:00:00.000000000,,,T1,4,2
+    ACME,Already halted,09:40:15.000000000,10:00:00.000000000,,,,,,5,
 
     """
 }

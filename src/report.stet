@@ -20,6 +20,9 @@ pub fn text(loaded: Session) -> Text {
 
 fn cells(row: SessionRow, loaded: Session) -> List<Text> {
   (ours, theirs) = (row.halts.rebuilt(), row.halts.published())
+
+  // Only a pair is the same halt, so no other row has gaps.
+  partner = if row.halts is :both(_, _) { theirs } else { none }
   [
     row.symbol,
     verdict_name(row.verdict),
@@ -27,8 +30,8 @@ fn cells(row: SessionRow, loaded: Session) -> List<Text> {
     time_cell(ours?.end),
     time_cell(theirs?.start),
     time_cell(theirs?.end),
-    gap(ours?.start, theirs?.start) else "",
-    gap(ours?.end, theirs?.end) else "",
+    gap(ours?.start, partner?.start) else "",
+    gap(ours?.end, partner?.end) else "",
     theirs?.reason else "",
     line_cell(tape_line(row, loaded)),
     line_cell(theirs?.line),

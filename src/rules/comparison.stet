@@ -42,22 +42,27 @@ pub fn rebuilt_halts(timeline: Timeline) -> List<RebuiltHalt> {
   halts
 }
 
+// `both` is a pair of limit halts. In `during` and `later_during`, the rebuilt halt has no partner,
+// and began while a published halt of another kind was in force. That's listed just once, beside
+// the first such halt, so a `later_during` row only refers to it.
 pub type Row =
   | both(RebuiltHalt, PublishedHalt)
+  | during(RebuiltHalt, PublishedHalt)
+  | later_during(RebuiltHalt, PublishedHalt)
   | only_rebuilt(RebuiltHalt)
   | only_published(PublishedHalt)
 
 pub fn Row.rebuilt(self) -> RebuiltHalt? {
   match self {
-    :both(halt, _) | :only_rebuilt(halt) => halt
+    :both(halt, _) | :during(halt, _) | :later_during(halt, _) | :only_rebuilt(halt) => halt
     :only_published(_) => none
   }
 }
 
 pub fn Row.published(self) -> PublishedHalt? {
   match self {
-    :both(_, halt) | :only_published(halt) => halt
-    :only_rebuilt(_) => none
+    :both(_, halt) | :during(_, halt) | :only_published(halt) => halt
+    :later_during(_, _) | :only_rebuilt(_) => none
   }
 }
 
@@ -65,7 +70,7 @@ pub fn Row.start(self) -> Nanos {
   claim result == (@rebuilt()?.start else @published()?.start)
 
   match self {
-    :both(halt, _) | :only_rebuilt(halt) => halt.start
+    :both(halt, _) | :during(halt, _) | :later_during(halt, _) | :only_rebuilt(halt) => halt.start
     :only_published(halt) => halt.start
   }
 }
@@ -83,6 +88,7 @@ pub table Verdict  | standing: Standing {
   end_differs      | :discrepancy
   not_published    | :discrepancy
   not_rebuilt      | :discrepancy
+  already_halted   | :unchecked
   other_kind       | :unchecked
   after_tape       | :unchecked
   not_on_tape      | :unchecked
@@ -124,16 +130,20 @@ pub fn Row.verdict(self, tape_end: Nanos, tolerance: Tolerance) -> Verdict {
   claim (result is :start_differs)
     == (self is :both(ours, theirs) and not is_near(ours.start, theirs.start, tolerance))
 
-  // A rebuilt halt is flagged unless the exchange agrees with all that the tape shows of it, to
-  // within the tolerance.
-  claim if @rebuilt() is some(ours) {
+  claim (result is :already_halted) == (self is :during(_, _) | :later_during(_, _))
+
+  // Any other rebuilt halt is flagged unless the exchange agrees with all that the tape shows of
+  // it, to within the tolerance.
+  claim if @rebuilt() is some(ours) and result is not :already_halted {
     result.is_discrepancy()
       == not (@published() is some(theirs) and nearly_agrees(ours, theirs, tape_end, tolerance))
   }
 
-  // Only a pair is agreed, and a rebuilt halt is never left unchecked.
+  // Only a pair is agreed, and a rebuilt halt is left unchecked just if trading was already halted.
   claim if result.standing is :agreed { self is :both(_, _) }
-  claim if result.standing is :unchecked { self is :only_published(_) }
+  claim if @rebuilt() is not none {
+    (result.standing is :unchecked) == (result is :already_halted)
+  }
 
   // A published halt with no partner is flagged just if the tape should have shown it.
   claim if self is :only_published(theirs) {
@@ -147,6 +157,7 @@ pub fn Row.verdict(self, tape_end: Nanos, tolerance: Tolerance) -> Verdict {
       if ours.start != theirs.start or not ends_agree(ours.end, theirs.end, tape_end, 0) =>
         :within_tolerance
     :both(ours, theirs) => if ours.end == theirs.end { :matches } else { :matches_so_far }
+    :during(_, _) | :later_during(_, _) => :already_halted
     :only_rebuilt(_) => :not_published
     :only_published(theirs) if not theirs.is_for_limit() => :other_kind
     :only_published(theirs) if theirs.start > tape_end => :after_tape
@@ -250,7 +261,7 @@ pub fn compare(rebuilt: [RebuiltHalt], published: [PublishedHalt], tape_end: Nan
       and (row.published() is not some(theirs) or published.has(theirs))
   }
 
-  var rows = List<Row>(), paired = Set<Int>()
+  var rows = List<Row>(), listed = Set<Int>()
 
   // The published halts, with none in place of each that has its row.
   spec var waiting = published.map(halt => some(halt))
@@ -262,7 +273,7 @@ pub fn compare(rebuilt: [RebuiltHalt], published: [PublishedHalt], tape_end: Nan
     invariant accounts_for(rows, waiting, rebuilt[..at], published)
     invariant waiting.size == published.size
     invariant every index in 0..published.size {
-      if paired.has(index) {
+      if listed.has(index) {
         waiting[index] is none
           and nearest_rebuilt(published[index], rebuilt, tape_end) is some(earlier)
           and earlier < at
@@ -273,7 +284,12 @@ pub fn compare(rebuilt: [RebuiltHalt], published: [PublishedHalt], tape_end: Nan
 
     if partner_of(at, rebuilt, published, tape_end) is some(index) {
       rows.push(:both(ours, published[index]))
-      paired.add(index)
+      listed.add(index)
+      spec waiting = waiting.with_item_at(index, none)
+    } else if other_kind_in_force(ours.start, published) is some(index) {
+      theirs = published[index]
+      rows.push(if listed.has(index) { :later_during(ours, theirs) } else { :during(ours, theirs) })
+      listed.add(index)
       spec waiting = waiting.with_item_at(index, none)
     } else {
       rows.push(:only_rebuilt(ours))
@@ -288,14 +304,14 @@ pub fn compare(rebuilt: [RebuiltHalt], published: [PublishedHalt], tape_end: Nan
     invariant accounts_for(rows, waiting, rebuilt, published)
     invariant waiting.size == published.size
     invariant every other in 0..published.size {
-      if other < index or paired.has(other) {
+      if other < index or listed.has(other) {
         waiting[other] is none
       } else {
         waiting[other] == published[other]
       }
     }
 
-    if not paired.has(index) {
+    if not listed.has(index) {
       rows.push(:only_published(theirs))
       spec waiting = waiting.with_item_at(index, none)
     }
@@ -338,6 +354,19 @@ fn tie_break(theirs: PublishedHalt) -> (Int, Int) {
 fn may_pair(ours: RebuiltHalt, theirs: PublishedHalt, tape_end: Nanos) -> Bool {
   overlaps = not has_ended(ours.end, theirs.start) and not has_ended(theirs.end, ours.start)
   overlaps and theirs.start <= tape_end and theirs.is_for_limit()
+}
+
+// Of several, it's the one that began last, then the one that ends last, then the earlier line.
+fn other_kind_in_force(now: Nanos, published: [PublishedHalt]) -> Int? {
+  index = try published.find_max_by(halt => {
+    (is_other_kind_in_force(halt, now), halt.start, halt.end is none, halt.end else 0, -halt.line)
+  })
+
+  if is_other_kind_in_force(published[index], now) { index } else { none }
+}
+
+fn is_other_kind_in_force(halt: PublishedHalt, now: Nanos) -> Bool {
+  halt.start <= now and not has_ended(halt.end, now) and not halt.is_for_limit()
 }
 
 fn has_ended(end: Nanos?, now: Nanos) -> Bool { end is some(time) and time <= now }

@@ -71,9 +71,10 @@ test "halts that only touch don't pair, and the rows are in order" {
     == [:not_rebuilt, :not_published, :not_rebuilt]
 }
 
-test "a halt for news doesn't account for a rebuilt one" {
-  expect verdicts([rebuilt_at(100, 200)], [published_at(100, 200, "T1")])
-    == [:not_published, :other_kind]
+test "a halt for news never matches a rebuilt one, and accounts for it only if it came first" {
+  ours = [rebuilt_at(100, 200)]
+  expect verdicts(ours, [published_at(100, 200, "T1")]) == [:already_halted]
+  expect verdicts(ours, [published_at(101, 200, "T1")]) == [:not_published, :other_kind]
 }
 
 test "what happened after the tape ends isn't held against the exchange" {

@@ -21,6 +21,7 @@ table explanation(verdict: Verdict) -> Str {
   :end_differs      => "The starts agree, but the ends don't."
   :not_published    => "The tape shows this halt, but no published limit halt pairs with it."
   :not_rebuilt      => "The exchange published this halt, but no rebuilt halt pairs with it."
+  :already_halted   => "Trading was already halted for another reason when the rebuilt halt began."
   :other_kind       => "This halt wasn't for a limit, so bands and quotes can't show it."
   :after_tape       => "This halt starts after the tape ends."
   :not_on_tape      => "The tape has no instrument with this symbol."
