@@ -77,6 +77,32 @@ test "a halt for news never matches a rebuilt one, and accounts for it only if i
   expect verdicts(ours, [published_at(101, 200, "T1")]) == [:not_published, :other_kind]
 }
 
+test "of halts in force that began together, an empty end is latest, and then the earlier line wins" {
+  news = published_at(50, none, "T1")
+  loser =
+    each(PublishedHalt { ..news, line: 2, end: Int.max_value() }, PublishedHalt { ..news, line: 4 })
+  (ours, winner) = (rebuilt_at(100, 200), PublishedHalt { ..news, line: 3 })
+  expect compare([ours], each([winner, loser], [loser, winner]), last_time)
+    == [:only_published(loser), :during(ours, winner)]
+}
+
+test "a halt in force is listed beside the first that has no partner, and no other stands in for it" {
+  rebuilt = [rebuilt_at(100, 200), rebuilt_at(300, 400), rebuilt_at(500, none)]
+  (older, news) = (published_at(10, none, "MWC1"), published_at(20, none, "T1"))
+  limit = published_at(100, 200)
+  expect compare(rebuilt, [older, news, limit], last_time) == [
+    :only_published(older),
+    :both(rebuilt[0], limit),
+    :during(rebuilt[1], news),
+    :later_during(rebuilt[2], news),
+  ]
+}
+
+test "a published limit halt that's still in force excuses nothing" {
+  expect verdicts([rebuilt_at(100, 200), rebuilt_at(300, 400)], [published_at(100, none)])
+    == [:end_differs, :not_published]
+}
+
 test "what happened after the tape ends isn't held against the exchange" {
   ours = [rebuilt_at(900, none)]
   expect verdicts(ours, [published_at(900, none)]) == [:matches]
@@ -208,4 +234,46 @@ test "the pairs agree with a plain version" {
         == model_pairs(rebuilt, [a, b], 9)
     }
   }
+}
+
+// A plain version of "Already halted", which narrows the halts down by each rule in turn.
+fn model_halt_in_force(now: Nanos, published: [PublishedHalt]) -> PublishedHalt? {
+  var left =
+    published.filter(halt => halt.reason == "T1" and halt.start <= now < (halt.end else 99))
+  last_start = try left.map(halt => halt.start).max()
+  left.retain(halt => halt.start == last_start)
+  last_end = try left.map(halt => halt.end else 99).max()
+  left.first_where(halt => (halt.end else 99) == last_end)
+}
+
+fn model_rows(rebuilt: [RebuiltHalt], published: [PublishedHalt], tape_end: Nanos) -> List<Row> {
+  var rows = model_pairs(rebuilt, published.filter(halt => halt.reason == "LULD"), tape_end)
+  for ours in rebuilt {
+    if rows.any(row => row.rebuilt() == ours) { continue }
+    rows.push(match model_halt_in_force(ours.start, published) {
+      some(news) if rows.any(row => row.published() == news) => :later_during(ours, news)
+      some(news) => :during(ours, news)
+      none => :only_rebuilt(ours)
+    })
+  }
+
+  for theirs in published {
+    if not rows.any(row => row.published() == theirs) { rows.push(:only_published(theirs)) }
+  }
+
+  rows.sorted_by(row => row.start())
+}
+
+test "with halts for news among them, all the rows agree with a plain version" (
+  drawn: List<(Few, Few?, Bool)>,
+) {
+  rebuilt = [rebuilt_at(3, 5), rebuilt_at(6, 8), rebuilt_at(10, each(some(12), none))]
+  var published = List<PublishedHalt>()
+  for line, (start, length, is_news) in drawn {
+    halt =
+      published_at(start, length.map(more => start + more), if is_news { "T1" } else { "LULD" })
+    published.push(PublishedHalt { ..halt, line })
+  }
+
+  expect compare(rebuilt, published, 12) == model_rows(rebuilt, published, 12)
 }
