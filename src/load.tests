@@ -2,7 +2,7 @@ import market { second }
 import screen { App }
 import system { FakeDisk }
 import extra/term_ui as ui
-import ./cases { day_halts, day_tape }
+import ./cases { day_halts, day_tape, news_halts, news_tape, requoted_tape }
 import ./report
 
 with Fs, Disk = FakeDisk.new()
@@ -530,17 +530,67 @@ test "a full page with dates fits 80 by 24, with its counts, warning, panel and 
   }
 }
 
+test "a halt during one for news is no discrepancy, from the list through to the timeline" {
+  loaded = session_of(news_tape, news_halts)
+  expect screen_after("", loaded)
+    .contains("│ ACME   Acme Industries                                1     1                │")
+  expect screen_after("\t", loaded).contains("There are no discrepancies.")
+  expect screen_after("\ta", loaded).starts_with("""
+    Session  All rows
+    0 agreed, 0 discrepancies, 1 unchecked, tolerance 0s
+    Symbol Verdict          Start              Published reason
+    ACME   Already halted   09:30:16.000000000 T1
+
+
+    """)
+  expect screen_after(each("\ta", "\ta\r"), loaded).contains("""
+    ╭ Already halted, halt 1 of 1 ─────────────────────────────────────────────────╮
+    │ Trading was already halted for another reason when the rebuilt halt began.   │
+    │ Rebuilt    09:30:16.000000000 to 10:00:00.000000000                          │
+    │ Published  09:30:10.000000000 to 10:00:00.000000000                          │
+    │ Start      -                                                                 │
+    │ End        -                                                                 │
+    """)
+
+  compared = screen_after("\ta\r", loaded)
+  expect compared.lines()[0].ends_with("1 limit state, 1 halt")
+  expect compared.contains("Published ░░░░░░·")
+  expect compared.contains("Already halted   09:30:16.000000000 09:30:10.000000000 T1")
+
+  expect screen_after("\ta\r\r", loaded).contains("Halted, state 2 of 3")
+  expect phases(loaded)
+    == [(:limit(:up), 34_201 * second), (:halted, 34_216 * second), (:normal, 36_000 * second)]
+}
+
+test "a second halt during one for news doesn't list it again, but its panel has both times" {
+  loaded = session_of(requoted_tape, news_halts)
+  expect screen_after("acme\rc", loaded).contains("""
+    Already halted   09:30:16.000000000 09:30:10.000000000 T1
+    Already halted   09:40:15.000000000 -                  -
+    """)
+  expect screen_after(each("acme\rc", "\ta") + "\x1b[B", loaded).contains("""
+    ╭ Already halted, halt 2 of 2 ─────────────────────────────────────────────────╮
+    │ Trading was already halted for another reason when the rebuilt halt began.   │
+    │ The published halt is listed on an earlier row.                              │
+    │ Rebuilt    09:40:15.000000000 to 10:00:00.000000000                          │
+    │ Published  09:30:10.000000000 to 10:00:00.000000000                          │
+    │ Start      -                                                                 │
+    │ End        -                                                                 │
+    """)
+}
+
 type Moved = Int where -3 <= it <= 3
 
 test "the page, the report and the comparison give each halt one verdict" (
-  drawn: List<(Moved, Moved?, Bool)>,
+  drawn: List<(Moved, Moved?, Bool, Bool)>,
   tolerance: Gap,
 ) {
   var halts = Text(header)
-  for (start, end, is_bolt) in drawn.first_items(4) {
+  for (start, end, is_bolt, is_news) in drawn.first_items(4) {
     (symbol, from, to) = if is_bolt { ("BOLT", 36_015, 57_600) } else { ("ACME", 34_216, 34_516) }
     end_cell = end.map(moved => "{(to + moved) * second}") else ""
-    halts.add("{symbol},{(from + start) * second},{end_cell},LULD\n")
+    reason = if is_news { "T1" } else { "LULD" }
+    halts.add("{symbol},{(from + start) * second},{end_cell},{reason}\n")
   }
 
   loaded = session_of(day_tape, some(halts[..]), tolerance * second / 5)

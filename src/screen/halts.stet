@@ -68,11 +68,13 @@ pub fn show_detail(row: Row, verdict: Verdict, index: Size, count: Size) {
     (Text("-"), Text("-"))
   }
 
+  published = if row is :later_during(_, halt) { some(halt) } else { row.published() }
   ui.panel(title, padding: (1, 0), () => {
     ui.label(explanation(verdict))
+    if row is :later_during(_, _) { ui.label("The published halt is listed on an earlier row.") }
     facts.show([
       ("Rebuilt", if row.rebuilt() is some(halt) { span(halt.start, halt.end) } else { "-" }),
-      ("Published", if row.published() is some(halt) { span(halt.start, halt.end) } else { "-" }),
+      ("Published", if published is some(halt) { span(halt.start, halt.end) } else { "-" }),
       ("Start", start),
       ("End", end),
     ])
