@@ -356,17 +356,21 @@ fn may_pair(ours: RebuiltHalt, theirs: PublishedHalt, tape_end: Nanos) -> Bool {
   overlaps and theirs.start <= tape_end and theirs.is_for_limit()
 }
 
-// Of several, it's the one that began last, then the one that ends last, then the earlier line.
+// Returns the position of the halt of another kind that's in force, if there is one.
 fn other_kind_in_force(now: Nanos, published: [PublishedHalt]) -> Int? {
-  index = try published.find_max_by(halt => {
-    (is_other_kind_in_force(halt, now), halt.start, halt.end is none, halt.end else 0, -halt.line)
-  })
+  var chosen: Int? = none
+  for index, halt in published {
+    if halt.start > now or has_ended(halt.end, now) { continue }
+    if chosen is some(best) and precedence(halt) <= precedence(published[best]) { continue }
+    if not halt.is_for_limit() { chosen = index }
+  }
 
-  if is_other_kind_in_force(published[index], now) { index } else { none }
+  chosen
 }
 
-fn is_other_kind_in_force(halt: PublishedHalt, now: Nanos) -> Bool {
-  halt.start <= now and not has_ended(halt.end, now) and not halt.is_for_limit()
+// The greatest is the halt that began last, then the one that ends last, then the earlier line.
+fn precedence(halt: PublishedHalt) -> (Int, Bool, Int, Int) {
+  (halt.start, halt.end is none, halt.end else 0, -halt.line)
 }
 
 fn has_ended(end: Nanos?, now: Nanos) -> Bool { end is some(time) and time <= now }
