@@ -228,14 +228,76 @@ spec fn could_be_same(ours: RebuiltHalt, theirs: PublishedHalt, tape_end: Nanos)
     and (theirs.end is not some(their_end) or ours.start < their_end)
 }
 
-// Whether a row's pair could be the same halt, and no published halt that agrees was passed over.
+// Whether a published halt of another kind has trading stopped at this time.
+spec fn stops_trading(halt: PublishedHalt, now: Nanos) -> Bool {
+  not halt.is_for_limit() and halt.start <= now and (halt.end is not some(end) or now < end)
+}
+
+// Whether `a` began later than `b`, or else ends later, or else is on the same or an earlier line.
+spec fn is_preferred(a: PublishedHalt, b: PublishedHalt) -> Bool {
+  if a.start != b.start { return a.start > b.start }
+  if a.end == b.end { return a.line <= b.line }
+  a.end is not some(a_end) or (b.end is some(b_end) and a_end > b_end)
+}
+
+// Whether a rebuilt halt with no partner has the right halt of another kind, or none is in force.
+spec fn has_halt_in_force(row: Row, published: [PublishedHalt]) -> Bool {
+  match row {
+    :during(ours, theirs) | :later_during(ours, theirs) => published.has(theirs)
+      and stops_trading(theirs, ours.start)
+      and every other in published {
+        if stops_trading(other, ours.start) { is_preferred(theirs, other) }
+      }
+    :only_rebuilt(ours) => every other in published { not stops_trading(other, ours.start) }
+    :both(_, _) | :only_published(_) => true
+  }
+}
+
+// Whether a row's pair could be the same halt, no published halt that agrees was passed over, and
+// a rebuilt halt with no partner is excused just if trading was already halted.
 pub spec fn is_fair(row: Row, published: [PublishedHalt], tape_end: Nanos) -> Bool {
   (row is not :both(ours, theirs) or could_be_same(ours, theirs, tape_end))
     and (row.rebuilt() is not some(halt) or every other in published {
       if could_be_same(halt, other, tape_end) and agrees(halt, other, tape_end) {
-        row.published() is some(partner) and agrees(halt, partner, tape_end)
+        row is :both(_, partner) and agrees(halt, partner, tape_end)
       }
     })
+    and has_halt_in_force(row, published)
+}
+
+// Only a partner, or a halt of another kind that had already begun and not yet ended, clears a
+// halt.
+pub proof fn unexplained_halt_is_flagged(
+  row: Row,
+  published: [PublishedHalt],
+  tape_end: Nanos,
+  tolerance: Tolerance,
+) {
+  require is_fair(row, published, tape_end)
+
+  claim if row.rebuilt() is some(ours) and not row.verdict(tape_end, tolerance).is_discrepancy() {
+    (row is :both(_, partner) and partner.is_for_limit()) or any other in published {
+      not other.is_for_limit()
+        and other.start <= ours.start
+        and (other.end is not some(end) or end > ours.start)
+    }
+  }
+}
+
+// Whether a rebuilt halt is paired, if it overlaps a published limit halt and has no rival for any.
+pub spec fn is_paired_if_alone(
+  row: Row,
+  rebuilt: [RebuiltHalt],
+  published: [PublishedHalt],
+  tape_end: Nanos,
+) -> Bool {
+  ours = row.rebuilt() else return true
+  row is :both(_, _)
+    or (every theirs in published { not could_be_same(ours, theirs, tape_end) })
+    or any theirs in published {
+      could_be_same(ours, theirs, tape_end)
+        and any rival in rebuilt { rival != ours and could_be_same(rival, theirs, tape_end) }
+    }
 }
 
 // Returns a row for each halt, or pair of halts, in order of start.
@@ -243,6 +305,11 @@ pub fn compare(rebuilt: [RebuiltHalt], published: [PublishedHalt], tape_end: Nan
   claim has_each_once(result, rebuilt, published)
   claim if starts_rise(rebuilt) {
     every row in result { is_fair(row, published, tape_end) }
+  }
+
+  // No halt of another kind takes a partner's place, even if that partner's times are wrong.
+  claim if starts_rise(rebuilt) {
+    every row in result { is_paired_if_alone(row, rebuilt, published, tape_end) }
   }
 
   claim every i in 1..result.size { result[i - 1].start() <= result[i].start() }
@@ -270,13 +337,18 @@ pub fn compare(rebuilt: [RebuiltHalt], published: [PublishedHalt], tape_end: Nan
       every row in rows { is_fair(row, published, tape_end) }
     }
 
+    invariant if starts_rise(rebuilt) {
+      every row in rows { is_paired_if_alone(row, rebuilt, published, tape_end) }
+    }
+
     invariant accounts_for(rows, waiting, rebuilt[..at], published)
     invariant waiting.size == published.size
     invariant every index in 0..published.size {
       if listed.has(index) {
         waiting[index] is none
-          and nearest_rebuilt(published[index], rebuilt, tape_end) is some(earlier)
-          and earlier < at
+          and (not published[index].is_for_limit()
+            or (nearest_rebuilt(published[index], rebuilt, tape_end) is some(earlier)
+              and earlier < at))
       } else {
         waiting[index] == published[index]
       }
@@ -299,6 +371,10 @@ pub fn compare(rebuilt: [RebuiltHalt], published: [PublishedHalt], tape_end: Nan
   for index, theirs in published {
     invariant if starts_rise(rebuilt) {
       every row in rows { is_fair(row, published, tape_end) }
+    }
+
+    invariant if starts_rise(rebuilt) {
+      every row in rows { is_paired_if_alone(row, rebuilt, published, tape_end) }
     }
 
     invariant accounts_for(rows, waiting, rebuilt, published)
@@ -356,10 +432,22 @@ fn may_pair(ours: RebuiltHalt, theirs: PublishedHalt, tape_end: Nanos) -> Bool {
   overlaps and theirs.start <= tape_end and theirs.is_for_limit()
 }
 
+// Whether this is the position of the preferred halt of those in force, or none if there's none.
+spec fn is_choice_among(chosen: Int?, halts: [PublishedHalt], now: Nanos) -> Bool {
+  index = chosen else return every halt in halts { not stops_trading(halt, now) }
+  0 <= index < halts.size and stops_trading(halts[index], now) and every halt in halts {
+    if stops_trading(halt, now) { is_preferred(halts[index], halt) }
+  }
+}
+
 // Returns the position of the halt of another kind that's in force, if there is one.
 fn other_kind_in_force(now: Nanos, published: [PublishedHalt]) -> Int? {
+  claim is_choice_among(result, published, now)
+
   var chosen: Int? = none
   for index, halt in published {
+    invariant is_choice_among(chosen, published[..index], now)
+
     if halt.start > now or has_ended(halt.end, now) { continue }
     if chosen is some(best) and precedence(halt) <= precedence(published[best]) { continue }
     if not halt.is_for_limit() { chosen = index }
