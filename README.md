@@ -33,12 +33,14 @@ The strip at the top shows the whole session: ▲ is limit up, ▼ limit down, �
 |-|-|
 | Agreed | Matches, Matches so far, Within tolerance |
 | A discrepancy | Start differs, End differs, Not published, Not rebuilt |
-| Unchecked | Other kind, After the tape, Not on the tape |
+| Unchecked | Already halted, Other kind, After the tape, Not on the tape |
+
+"Already halted" is a rebuilt halt with no partner that begins while a published halt of another kind, such as one for news, is in force. The exchange declares no limit halt then, since trading has stopped. The two share a row. If more rebuilt halts begin during that published one, they get the same verdict, but it's listed only beside the first.
 
 `--report` needs no terminal. It prints every row as CSV, and then the counts, the tolerance and any warning that the tape may be cut off on standard error. Its columns are:
 - `symbol` and `verdict`.
 - `rebuilt_start`, `rebuilt_end`, `published_start` and `published_end`, each with its UTC date if it has one.
-- `start_gap` and `end_gap`, which are the published time less the rebuilt one, in seconds.
+- `start_gap` and `end_gap`, which are the published time less the rebuilt one, in seconds. Only a pair of limit halts has them.
 - `reason`, just as it was published.
 - `tape_line`, which has the quote or band that began the halt's limit state, and `published_line`.
 
@@ -63,7 +65,7 @@ A tape has four kinds of line:
 
 Each instrument's records have to be in time order. The tape is read once, before the screen opens, and only the states are kept. 40 million quotes took about 20 seconds and 53 MB.
 
-The published halts have a header, and may be in any order. `end` is empty if trading hadn't resumed. A reason means a halt for a limit if its first word, up to a space, is LULD or LUDP, in any case, as in `LULD Pause`. Any other is shown, but isn't compared.
+The published halts have a header, and may be in any order. `end` is empty if trading hadn't resumed. A reason means a halt for a limit if its first word, up to a space, is LULD or LUDP, in any case, as in `LULD Pause`. Any other is of another kind, which is shown, but is never paired.
 
     symbol,start,end,reason
     ACME,34216000000000,,LULD
@@ -87,10 +89,12 @@ In the comparison:
 - Every published start and end counts the same way as the tape's end, unless the tape has no time in it.
 - Each rebuilt halt is in exactly one row. So is each published halt, in its own instrument's comparison, unless the tape lacks its symbol, which is then listed as unknown. No halt is made up, and the rows are in order of start.
 - Only a published limit halt that overlaps a rebuilt one is paired with it, and "Matches" means the same start and end.
-- A rebuilt halt is a discrepancy just if its partner is missing, or disagrees by more than the tolerance with what the tape shows. A published limit halt that overlaps it and agrees exactly is never passed over for one that doesn't.
+- A rebuilt halt with no partner reads "Already halted" just if it begins while a published halt of another kind is in force for its symbol, whatever the tolerance. Otherwise it's a discrepancy. Of several in force, it's given the one that began last, then that ends last, then on the earlier line.
+- "Already halted" always counts as unchecked. A rebuilt halt that overlaps a published limit halt is paired, whatever else is in force, unless a published limit halt overlaps both it and another rebuilt one.
+- A rebuilt halt with a partner is a discrepancy just if that disagrees by more than the tolerance with what the tape shows. A published limit halt that overlaps it and agrees exactly is never passed over for one that doesn't.
 - A pair reads "Matches" or "Matches so far" just if it agrees exactly, and "Start differs" just if its starts are more than the tolerance apart.
 - A tolerance never excuses a halt with no partner, or a difference larger than itself. Raising it never turns a row into a discrepancy.
-- A published halt with no partner is a discrepancy just if it's for a limit, and starts by the tape's end.
+- A published halt that's alone in its row is a discrepancy just if it's for a limit, and starts by the tape's end.
 - An instrument's counts of limit states and discrepancies agree with its timeline and its rows.
 
 In the session's rows:
@@ -104,11 +108,12 @@ In the session's rows:
 - Which line is named when the files count time differently, or a tape mixes the clocks.
 - That a crossed quote at both limits begins limit up. The whole rebuild is also tested against a plain version that ticks through each second.
 - Which reasons mean a halt for a limit.
-- Which halts are paired when none agrees or several do, and that the published file's order doesn't decide. The pairs are tested against a plain version.
+- Which halts are paired when none agrees or several do, and that the published file's order doesn't decide. The pairs are tested against a plain version, with and without halts of another kind.
+- That a published halt of another kind is listed beside the first rebuilt halt that it excuses.
 - Which kind of discrepancy a row is, apart from "Start differs", and which of "Within tolerance", "Other kind" and "After the tape".
 - Reading the tolerance from the command line, and that it changes no pair.
 - The order of the session's rows that start at the same time.
-- The report's text, including `tape_line`, and that the page, the report and the comparison each show the verdict that they're given.
+- The report's text, including `tape_line` and which gaps are empty, and that the page, the report and the comparison each show the verdict that they're given.
 - The search and the screen, including the warning that a tape may be cut off, the cause that the panel names, and that the order of review changes no timeline.
 
 ## The code
