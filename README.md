@@ -71,7 +71,7 @@ The published halts have a header, and may be in any order. `end` is empty if tr
     ACME,34216000000000,,LULD
 
 ## What's proved
-The proofs start at the rows that the CSV library finds, and stop at the session that's handed to the screen or the report, apart from the exit code. They cover the files that are accepted.
+The proofs cover files that are accepted, from when their lines have been split into rows until the results are handed to the screen or the report. Telling a published limit halt from one of another kind, by its reason, is only tested, and the rules for the comparison rely on it.
 
 From the files to the timelines:
 - No row is skipped. Each instrument's timeline is replayed from just the bands and quotes that name its symbol, in the tape's order, with their own times, prices and lines.
@@ -87,33 +87,36 @@ In each timeline:
 
 In the comparison:
 - Every published start and end counts the same way as the tape's end, unless the tape has no time in it.
-- Each rebuilt halt is in exactly one row. So is each published halt, in its own instrument's comparison, unless the tape lacks its symbol, which is then listed as unknown. No halt is made up, and the rows are in order of start.
-- Only a published limit halt that overlaps a rebuilt one is paired with it, and "Matches" means the same start and end.
-- A rebuilt halt with no partner reads "Already halted" just if it begins while a published halt of another kind is in force for its symbol, whatever the tolerance. Otherwise it's a discrepancy. Of several in force, it's given the one that began last, then that ends last, then on the earlier line.
-- "Already halted" always counts as unchecked. A rebuilt halt that overlaps a published limit halt is paired, whatever else is in force, unless a published limit halt overlaps both it and another rebuilt one.
-- A rebuilt halt with a partner is a discrepancy just if that disagrees by more than the tolerance with what the tape shows. A published limit halt that overlaps it and agrees exactly is never passed over for one that doesn't.
-- A pair reads "Matches" or "Matches so far" just if it agrees exactly, and "Start differs" just if its starts are more than the tolerance apart.
+- Each of an instrument's halts, rebuilt or published, is in exactly one row of its comparison. No halt is made up, and the rows are in order of start.
+- A published symbol that the tape lacks is listed as unknown. Its halts aren't compared, so the rest of this list doesn't apply to them.
+- A rebuilt halt is only ever paired with a published limit halt that overlaps it and starts by the tape's end. One that agrees exactly is never passed over for one that doesn't.
+- A rebuilt halt that can be paired gets a partner, even during a halt of another kind, unless another rebuilt halt competes for one.
+- A pair with the same start and end reads "Matches". One with the same start reads "Matches so far" if the rebuilt halt is still open and the published end is after the tape's. No other row reads either.
+- A pair is a discrepancy if the published times are more than the tolerance from what the tape shows, and otherwise isn't. It reads "Start differs" when, and only when, its starts are that far apart.
+- A rebuilt halt with no partner reads "Already halted", and counts as unchecked, if it begins while a published halt of another kind is in force for its symbol. Otherwise it's a discrepancy.
+- Of several halts in force, it's given the one that began last, then the one that ends last, then the one on the earlier line.
+- A published halt that's alone in its row is a discrepancy if it's for a limit and starts by the tape's end, and otherwise isn't.
 - A tolerance never excuses a halt with no partner, or a difference larger than itself. Raising it never turns a row into a discrepancy.
-- A published halt that's alone in its row is a discrepancy just if it's for a limit, and starts by the tape's end.
 - An instrument's counts of limit states and discrepancies agree with its timeline and its rows.
 
 In the session's rows:
 - Each row of each comparison is there exactly once, with its symbol and the same verdict. So is each published halt of a symbol that the tape lacks, as "Not on the tape". There are no others.
-- They're in order of start, and the three counts agree with them.
-- A report gives exit code 0 only if its write succeeded, no row is a discrepancy and the tape has an `end` line.
+- They're in order of start, and the counts of agreed rows, discrepancies and unchecked rows agree with them.
+- A report chooses exit code 0 only if it was written, no row is a discrepancy and the tape has an `end` line. Code 0 doesn't mean that every halt was checked.
 
 ## What's only tested
 - Opening the files that the command line names, passing on each of their lines, and splitting those into rows, which leaves out comments and blank lines.
 - That a sound file is accepted, and that a damaged one is refused with its line, as is one that stops in the middle of a line, or can't be read to its end.
 - Which line is named when the files count time differently, or a tape mixes the clocks.
 - That a crossed quote at both limits begins limit up. The whole rebuild is also tested against a plain version that ticks through each second.
-- Which reasons mean a halt for a limit.
-- Which halts are paired when none agrees or several do, and that the published file's order doesn't decide. The pairs are tested against a plain version, with and without halts of another kind.
+- Which halts are paired when there's a choice that no single exact match settles, and that the published file's order doesn't decide. The pairs are tested against a plain version, with and without halts of another kind.
 - That a published halt of another kind is listed beside the first rebuilt halt that it excuses.
-- Which kind of discrepancy a row is, apart from "Start differs", and which of "Within tolerance", "Other kind" and "After the tape".
+- That a row gets the right name, where that's "End differs", "Not published", "Not rebuilt", "Within tolerance", "Other kind" or "After the tape".
+- That "Not on the tape" counts as unchecked.
 - Reading the tolerance from the command line, and that it changes no pair.
 - The order of the session's rows that start at the same time.
-- The report's text, including `tape_line` and which gaps are empty, and that the page, the report and the comparison each show the verdict that they're given.
+- The report's text, including `tape_line` and which gaps are empty, and that the program exits with the code that the report chose.
+- That the session page, the report and the comparison each show the verdict that they're given.
 - The search and the screen, including the warning that a tape may be cut off, the cause that the panel names, and that the order of review changes no timeline.
 
 ## The code
