@@ -1,8 +1,7 @@
 # Notes
 
 ## Open questions
-Each has the answer that the program uses today.
-- **What if several rebuilt halts begin during one published halt of another kind?** The ticket shows each beside it, but rule 11 has it in the rows just once. So they all read "Already halted", and only the first is shown beside it. The later ones have no published halt in the tables or the report, though their panels give its times. They don't take another halt that's in force instead.
+There are none.
 
 ## Rules that must always hold
 1. A limit state becomes a halt only after fifteen seconds pass with the limit unresolved, and the halt begins at exactly that instant.
@@ -34,6 +33,7 @@ Each has the answer that the program uses today.
 - A rebuilt and a published limit halt are paired if they overlap, and each has the nearest start to the other. Of published halts that are as near, one with the same end wins, then the latest to end, and then the first to start, so the file's order doesn't matter. Of rebuilt ones, it's one with the same end, and then the earlier. Any that's left over is a discrepancy, even one that was published twice, or that's from before the tape begins, unless it's "Already halted".
 - A rebuilt halt with no partner reads "Already halted" if it begins while a published halt of another kind is in force for its symbol. That's from its start up to, but not including, its end, and for good if its end is empty, whatever the tolerance. The two share a row, which is unchecked, and has no differences in the panel or gaps in the report.
 - Of several halts of another kind that are in force, it's the one that began last, then the one that ends last (an empty end is latest), then the one on the earlier line. The others keep their own rows.
+- When one published halt excuses several rebuilt ones, only the first lists it. The later ones have no published halt in the tables or the report, though their panels give its times. They don't take another halt instead.
 - A published halt that starts after the tape ends, on the same clock, isn't a discrepancy, and nor is a published end after it, if the rebuilt halt is still open.
 - The tolerance changes no timeline and no pairing, and "Matches" and "Matches so far" are exact at any tolerance. Any other pair reads "Start differs" if its starts are more than the tolerance apart, or else "Within tolerance" if its ends agree, or else "End differs".
 - Since the tolerance doesn't help to pair halts, the nearer of two published starts is paired even if only the other halt is within it. And a published start that's rounded up past the tape's end reads "After the tape", which leaves its rebuilt halt with no partner.
