@@ -47,3 +47,6 @@ pub const requoted_tape = news_tape.replace(
   "quote,36000000000000",
   "quote,34800000000000,ACME,105,105.04\nquote,36000000000000",
 )
+
+// ACME alone. Its limit state begins at 09:30:01, and its halt runs from 09:30:16 to 10:00:00.
+pub const acme_tape = news_tape.replace("instrument,BOLT,Bolt Motors\n", "")

@@ -2,7 +2,7 @@
 import sockets { FakeSignals }
 import system { FakeDisk, FakeEnv, FakeLog, FakeStdin, FakeStdout }
 import unix { FakeStderr, FakeTerminal }
-import ./cases { day_halts, day_tape, news_halts, news_tape, requoted_tape }
+import ./cases { acme_tape, day_halts, day_tape, news_halts, news_tape, requoted_tape }
 
 fn disk_with_inputs() -> FakeDisk {
   var disk = FakeDisk.new()
@@ -273,6 +273,29 @@ test "two halts that begin during one for news are both excused, and it's report
     ACME,Already halted,09:40:15.000000000,10:00:00.000000000,,,,,,5,
 
     """
+}
+
+test "a limit halt that's published under another name doesn't excuse itself" {
+  reason = each("M", "LULD-Pause")
+  halt = "{halts_header}ACME,34216000000000,34516000000000"
+  (code, rows, remarks) = report_of("", acme_tape, "{halt},{reason}\n")
+  expect code == 3 and remarks == "0 agreed, 1 discrepancy, 1 unchecked, tolerance 0s\n"
+  expect rows == """
+    ACME,Not published,09:30:16.000000000,10:00:00.000000000,,,,,,3,
+    ACME,Other kind,,,09:30:16.000000000,09:35:16.000000000,,,{reason},,2
+
+    """
+  expect news_outline("{halt},LULD Pause\n") == (3, ["ACME,End differs,2"])
+}
+
+test "a halt for news excuses only if it began more than a second earlier, whatever the tolerance" {
+  options = each("", "--tolerance 10")
+  expect news_outline(news_halts.replace("34210000000000", "34215000000000"), options)
+    == (3, ["ACME,Other kind,2", "ACME,Not published,"])
+
+  start = each("34214999999999", "30000000000000")
+  expect news_outline(news_halts.replace("34210000000000", start), options)
+    == (0, ["ACME,Already halted,2"])
 }
 
 test "a report needs published halts" {
