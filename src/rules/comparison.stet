@@ -233,6 +233,12 @@ spec fn stops_trading(halt: PublishedHalt, now: Nanos) -> Bool {
   not halt.is_for_limit() and halt.start <= now and (halt.end is not some(end) or now < end)
 }
 
+// Whether a published halt can stand for a limit halt that was due at this time, and wasn't
+// declared.
+spec fn may_excuse(halt: PublishedHalt, due: Nanos) -> Bool {
+  stops_trading(halt, due) and due - halt.start > 1_000_000_000
+}
+
 // Whether `a` began later than `b`, or else ends later, or else is on the same or an earlier line.
 spec fn is_preferred(a: PublishedHalt, b: PublishedHalt) -> Bool {
   if a.start != b.start { return a.start > b.start }
@@ -240,21 +246,21 @@ spec fn is_preferred(a: PublishedHalt, b: PublishedHalt) -> Bool {
   a.end is not some(a_end) or (b.end is some(b_end) and a_end > b_end)
 }
 
-// Whether a rebuilt halt with no partner has the right halt of another kind, or none is in force.
-spec fn has_halt_in_force(row: Row, published: [PublishedHalt]) -> Bool {
+// Whether a rebuilt halt with no partner has the right halt of another kind, or none can excuse it.
+spec fn has_right_excuse(row: Row, published: [PublishedHalt]) -> Bool {
   match row {
     :during(ours, theirs) | :later_during(ours, theirs) => published.has(theirs)
-      and stops_trading(theirs, ours.start)
+      and may_excuse(theirs, ours.start)
       and every other in published {
-        if stops_trading(other, ours.start) { is_preferred(theirs, other) }
+        if may_excuse(other, ours.start) { is_preferred(theirs, other) }
       }
-    :only_rebuilt(ours) => every other in published { not stops_trading(other, ours.start) }
+    :only_rebuilt(ours) => every other in published { not may_excuse(other, ours.start) }
     :both(_, _) | :only_published(_) => true
   }
 }
 
 // Whether a row's pair could be the same halt, no published halt that agrees was passed over, and
-// a rebuilt halt with no partner is excused just if trading was already halted.
+// a rebuilt halt with no partner is excused just if a halt of another kind may excuse it.
 pub spec fn is_fair(row: Row, published: [PublishedHalt], tape_end: Nanos) -> Bool {
   (row is not :both(ours, theirs) or could_be_same(ours, theirs, tape_end))
     and (row.rebuilt() is not some(halt) or every other in published {
@@ -262,7 +268,7 @@ pub spec fn is_fair(row: Row, published: [PublishedHalt], tape_end: Nanos) -> Bo
         row is :both(_, partner) and agrees(halt, partner, tape_end)
       }
     })
-    and has_halt_in_force(row, published)
+    and has_right_excuse(row, published)
 }
 
 // Only a partner, or a halt of another kind that had already begun and not yet ended, clears a
@@ -281,6 +287,22 @@ pub proof fn unexplained_halt_is_flagged(
         and other.start <= ours.start
         and (other.end is not some(end) or end > ours.start)
     }
+  }
+}
+
+// No choice of reasons hides wrong times. Unless some halt began more than a second before a
+// rebuilt one, only a halt with the same times, to within the tolerance, clears it.
+pub proof fn no_halt_excuses_itself(
+  row: Row,
+  published: [PublishedHalt],
+  tape_end: Nanos,
+  tolerance: Tolerance,
+) {
+  require is_fair(row, published, tape_end)
+
+  claim if row.rebuilt() is some(ours) and not row.verdict(tape_end, tolerance).is_discrepancy() {
+    (row.published() is some(theirs) and nearly_agrees(ours, theirs, tape_end, tolerance))
+      or any other in published { other.start + 1_000_000_000 < ours.start }
   }
 }
 
@@ -432,11 +454,11 @@ fn may_pair(ours: RebuiltHalt, theirs: PublishedHalt, tape_end: Nanos) -> Bool {
   overlaps and theirs.start <= tape_end and theirs.is_for_limit()
 }
 
-// Whether this is the position of the preferred halt of those in force, or none if there's none.
-spec fn is_choice_among(chosen: Int?, halts: [PublishedHalt], now: Nanos) -> Bool {
-  index = chosen else return every halt in halts { not stops_trading(halt, now) }
-  0 <= index < halts.size and stops_trading(halts[index], now) and every halt in halts {
-    if stops_trading(halt, now) { is_preferred(halts[index], halt) }
+// Whether this is the position of the preferred halt of those that may excuse, or none if none may.
+spec fn is_choice_among(chosen: Int?, halts: [PublishedHalt], due: Nanos) -> Bool {
+  index = chosen else return every halt in halts { not may_excuse(halt, due) }
+  0 <= index < halts.size and may_excuse(halts[index], due) and every halt in halts {
+    if may_excuse(halt, due) { is_preferred(halts[index], halt) }
   }
 }
 
