@@ -16,7 +16,7 @@ There are none.
 10. A halt never ends on a quote with no price, and always ends on the first one with a price once five minutes have passed.
 11. Every rebuilt halt and every published one is in the session's rows exactly once, and the page, the report and the instrument's comparison give it the same verdict.
 12. A tolerance never excuses a halt with no partner, or a difference larger than itself. Raising it never adds a discrepancy.
-13. A rebuilt halt that has no partner, and begins with no halt of another kind in force, is always a discrepancy.
+13. A rebuilt halt with no partner is a discrepancy unless a halt of another kind excuses it by README.md's rules.
 14. "Already halted" never counts as agreed, and never takes the place of a pair of limit halts.
 
 ## Other rules
@@ -31,8 +31,8 @@ There are none.
 - Bands that arrive during a halt count at the reopening, which can go straight into a limit state.
 - A halt's cause is the quote or the band that began its limit state. When a band causes a transition, the quote shown is the one that was standing.
 - A rebuilt and a published limit halt are paired if they overlap, and each has the nearest start to the other. Of published halts that are as near, one with the same end wins, then the latest to end, and then the first to start, so the file's order doesn't matter. Of rebuilt ones, it's one with the same end, and then the earlier. Any that's left over is a discrepancy, even one that was published twice, or that's from before the tape begins, unless it's "Already halted".
-- A rebuilt halt with no partner reads "Already halted" if it begins while a published halt of another kind is in force for its symbol. That's from its start up to, but not including, its end, and for good if its end is empty, whatever the tolerance. The two share a row, which is unchecked, and has no differences in the panel or gaps in the report.
-- Of several halts of another kind that are in force, it's the one that began last, then the one that ends last (an empty end is latest), then the one on the earlier line. The others keep their own rows.
+- A halt is in force from its start up to, but not including, its end. A rebuilt halt and the one that excuses it share a row, which has no differences in the panel or gaps in the report.
+- Of several halts that can excuse a rebuilt one, it's the one that began last, then the one that ends last (an empty end is latest), then the one on the earlier line. One that can't is passed over, and the others keep their own rows.
 - When one published halt excuses several rebuilt ones, only the first lists it. The later ones have no published halt in the tables or the report, though their panels give its times. They don't take another halt instead.
 - A published halt that starts after the tape ends, on the same clock, isn't a discrepancy, and nor is a published end after it, if the rebuilt halt is still open.
 - The tolerance changes no timeline and no pairing, and "Matches" and "Matches so far" are exact at any tolerance. Any other pair reads "Start differs" if its starts are more than the tolerance apart, or else "Within tolerance" if its ends agree, or else "End differs".

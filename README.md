@@ -35,7 +35,10 @@ The strip at the top shows the whole session: ▲ is limit up, ▼ limit down, �
 | A discrepancy | Start differs, End differs, Not published, Not rebuilt |
 | Unchecked | Already halted, Other kind, After the tape, Not on the tape |
 
-"Already halted" is a rebuilt halt with no partner that begins while a published halt of another kind, such as one for news, is in force. The exchange declares no limit halt then, since trading has stopped. The two share a row. If more rebuilt halts begin during that published one, they get the same verdict, but it's listed only beside the first.
+"Already halted" is a rebuilt halt with no partner that's excused by a published halt of another kind, such as one for news. The exchange declares no limit halt then, since trading has stopped. The published halt has to be in force at the rebuilt start, and these rules are exact, whatever the tolerance:
+- It began more than one second before the rebuilt halt did. Otherwise it may be the limit halt itself, under another name. A limit halt under an unknown name can still excuse itself if it's published more than a second early.
+
+If no halt can excuse the rebuilt one, that reads "Not published". Otherwise the two share a row. If one published halt excuses several rebuilt ones, it's listed only beside the first.
 
 `--report` needs no terminal. It prints every row as CSV, and then the counts, the tolerance and any warning that the tape may be cut off on standard error. Its columns are:
 - `symbol` and `verdict`.
@@ -93,8 +96,8 @@ In the comparison:
 - A rebuilt halt that can be paired gets a partner, even during a halt of another kind, unless another rebuilt halt competes for one.
 - A pair with the same start and end reads "Matches". One with the same start reads "Matches so far" if the rebuilt halt is still open and the published end is after the tape's. No other row reads either.
 - A pair is a discrepancy if the published times are more than the tolerance from what the tape shows, and otherwise isn't. It reads "Start differs" when, and only when, its starts are that far apart.
-- A rebuilt halt with no partner reads "Already halted", and counts as unchecked, if it begins while a published halt of another kind is in force for its symbol. Otherwise it's a discrepancy.
-- Of several halts in force, it's given the one that began last, then the one that ends last, then the one on the earlier line.
+- A rebuilt halt with no partner reads "Already halted", and counts as unchecked, if a published halt of another kind for its symbol excuses it by the rules above. Otherwise it's a discrepancy.
+- Of several halts that can excuse it, it's given the one that began last, then the one that ends last, then the one on the earlier line.
 - A published halt that's alone in its row is a discrepancy if it's for a limit and starts by the tape's end, and otherwise isn't.
 - A tolerance never excuses a halt with no partner, or a difference larger than itself. Raising it never turns a row into a discrepancy.
 - An instrument's counts of limit states and discrepancies agree with its timeline and its rows.

@@ -417,7 +417,8 @@ test "a halt for LULD Pause is compared, and shown with its whole reason" {
 
 test "a reason that only has LULD in it is of another kind" {
   halts = paused_halts.replace("LULD", each("LULDX", "Not LULD"))
-  expect outcomes(session_of(paused_tape, some(halts[..]))) == ["ACME already_halted"]
+  expect outcomes(session_of(paused_tape, some(halts[..])))
+    == ["ACME not_published", "ACME other_kind"]
 }
 
 test "a halt that was published in whole seconds agrees once the tolerance covers both its times" {

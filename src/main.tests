@@ -230,11 +230,9 @@ fn news_outline(halts: Str, options: Str = "") -> (u8, List<Text>) {
   (code, outline)
 }
 
-test "a halt for news is in force from its very start, whatever the tolerance" {
-  options = each("", "--tolerance 10")
-  expect news_outline(news_halts.replace("34210000000000", "34216000000000"), options)
-    == (0, ["ACME,Already halted,2"])
-  expect news_outline(news_halts.replace("34210000000000", "34216000000001"), options)
+test "a halt for news that begins with a rebuilt one, or later, has its own row after it" {
+  start = each("34216000000000", "34216000000001")
+  expect news_outline(news_halts.replace("34210000000000", start), each("", "--tolerance 10"))
     == (3, ["ACME,Not published,", "ACME,Other kind,2"])
 }
 

@@ -1,7 +1,7 @@
 // Sets one instrument's rebuilt halts beside those that the exchange published.
 pub module
 
-import market { Nanos, PublishedHalt, Tolerance }
+import market { Nanos, PublishedHalt, Tolerance, second }
 import ./timeline { Timeline }
 
 // `state` is the halt's position in its timeline. `end` is none if the tape ends first.
@@ -43,7 +43,7 @@ pub fn rebuilt_halts(timeline: Timeline) -> List<RebuiltHalt> {
 }
 
 // `both` is a pair of limit halts. In `during` and `later_during`, the rebuilt halt has no partner,
-// and began while a published halt of another kind was in force. That's listed just once, beside
+// and a published halt of another kind excuses it. That's listed just once, beside
 // the first such halt, so a `later_during` row only refers to it.
 pub type Row =
   | both(RebuiltHalt, PublishedHalt)
@@ -380,7 +380,7 @@ pub fn compare(rebuilt: [RebuiltHalt], published: [PublishedHalt], tape_end: Nan
       rows.push(:both(ours, published[index]))
       listed.add(index)
       spec waiting = waiting.with_item_at(index, none)
-    } else if other_kind_in_force(ours.start, published) is some(index) {
+    } else if excuse_for(ours.start, published) is some(index) {
       theirs = published[index]
       rows.push(if listed.has(index) { :later_during(ours, theirs) } else { :during(ours, theirs) })
       listed.add(index)
@@ -462,20 +462,25 @@ spec fn is_choice_among(chosen: Int?, halts: [PublishedHalt], due: Nanos) -> Boo
   }
 }
 
-// Returns the position of the halt of another kind that's in force, if there is one.
-fn other_kind_in_force(now: Nanos, published: [PublishedHalt]) -> Int? {
-  claim is_choice_among(result, published, now)
+// Returns the position of the halt that excuses a rebuilt one with this start, if there is one.
+fn excuse_for(due: Nanos, published: [PublishedHalt]) -> Int? {
+  claim is_choice_among(result, published, due)
 
   var chosen: Int? = none
   for index, halt in published {
-    invariant is_choice_among(chosen, published[..index], now)
+    invariant is_choice_among(chosen, published[..index], due)
 
-    if halt.start > now or has_ended(halt.end, now) { continue }
+    if not has_times_to_excuse(halt, due) { continue }
     if chosen is some(best) and precedence(halt) <= precedence(published[best]) { continue }
     if not halt.is_for_limit() { chosen = index }
   }
 
   chosen
+}
+
+fn has_times_to_excuse(halt: PublishedHalt, due: Nanos) -> Bool {
+  // One that began any later may be the limit halt itself, under another name.
+  halt.start < due - second and not has_ended(halt.end, due)
 }
 
 // The greatest is the halt that began last, then the one that ends last, then the earlier line.

@@ -1,4 +1,4 @@
-import market { Band, Quote, second }
+import market { Band, Quote, minute }
 
 const last_time = 1000
 
@@ -71,26 +71,41 @@ test "halts that only touch don't pair, and the rows are in order" {
     == [:not_rebuilt, :not_published, :not_rebuilt]
 }
 
+// The rules for halts of another kind need times of a real size.
+const close = 1000 * minute
+
+fn rebuilt_in_minutes(start: Int, end: Int?) -> RebuiltHalt {
+  rebuilt_at(start * minute, end.map(at => at * minute))
+}
+
 test "a halt for news never matches a rebuilt one, and accounts for it only if it came first" {
-  ours = [rebuilt_at(100, 200)]
-  expect verdicts(ours, [published_at(100, 200, "T1")]) == [:already_halted]
-  expect verdicts(ours, [published_at(101, 200, "T1")]) == [:not_published, :other_kind]
+  ours = rebuilt_in_minutes(100, 200)
+  early = published_at(ours.start - second - 1, ours.end, "T1")
+  expect compare([ours], [early], close) == [:during(ours, early)]
+
+  late = published_at(ours.start + each(0, 1), ours.end, "T1")
+  expect compare([ours], [late], close) == [:only_rebuilt(ours), :only_published(late)]
 }
 
 test "of halts in force that began together, an empty end is latest, and then the earlier line wins" {
-  news = published_at(50, none, "T1")
+  ours = rebuilt_in_minutes(100, 200)
+  news = published_at(ours.start - 5 * second, none, "T1")
   loser =
     each(PublishedHalt { ..news, line: 2, end: Int.max_value() }, PublishedHalt { ..news, line: 4 })
-  (ours, winner) = (rebuilt_at(100, 200), PublishedHalt { ..news, line: 3 })
-  expect compare([ours], each([winner, loser], [loser, winner]), last_time)
+  winner = PublishedHalt { ..news, line: 3 }
+  expect compare([ours], each([winner, loser], [loser, winner]), close)
     == [:only_published(loser), :during(ours, winner)]
 }
 
 test "a halt in force is listed beside the first that has no partner, and no other stands in for it" {
-  rebuilt = [rebuilt_at(100, 200), rebuilt_at(300, 400), rebuilt_at(500, none)]
-  (older, news) = (published_at(10, none, "MWC1"), published_at(20, none, "T1"))
-  limit = published_at(100, 200)
-  expect compare(rebuilt, [older, news, limit], last_time) == [
+  rebuilt = [
+    rebuilt_in_minutes(100, 200),
+    rebuilt_in_minutes(300, 400),
+    rebuilt_in_minutes(500, none),
+  ]
+  (older, news) = (published_at(10 * minute, none, "MWC1"), published_at(20 * minute, none, "T1"))
+  limit = published_at(100 * minute, 200 * minute)
+  expect compare(rebuilt, [older, news, limit], close) == [
     :only_published(older),
     :both(rebuilt[0], limit),
     :during(rebuilt[1], news),
@@ -99,7 +114,9 @@ test "a halt in force is listed beside the first that has no partner, and no oth
 }
 
 test "a published limit halt that's still in force excuses nothing" {
-  expect verdicts([rebuilt_at(100, 200), rebuilt_at(300, 400)], [published_at(100, none)])
+  rebuilt = [rebuilt_in_minutes(100, 200), rebuilt_in_minutes(300, 400)]
+  limit = published_at(100 * minute, each(none, some(close)))
+  expect compare(rebuilt, [limit], close).map(row => row.verdict(close, 0))
     == [:end_differs, :not_published]
 }
 
@@ -185,31 +202,28 @@ test "the order of the published halts changes no pair" {
   }
 }
 
-// A plain version of the pairing, for small times. It tries every instant for an overlap.
-fn shares_an_instant(ours: RebuiltHalt, theirs: PublishedHalt, tape_end: Nanos) -> Bool {
-  for now in 0..=tape_end {
-    if ours.start <= now < (ours.end else 99) and theirs.start <= now < (theirs.end else 99) {
-      return true
-    }
-  }
+// What the plain versions take an empty end for.
+const no_end = Int.max_value()
 
-  false
+// A plain version of the pairing. It tries each of the tape's `instants` for an overlap, so they
+// have to include every start that's on the tape.
+fn shares_an_instant(ours: RebuiltHalt, theirs: PublishedHalt, instants: [Nanos]) -> Bool {
+  instants.any(now => {
+    ours.start <= now < (ours.end else no_end) and theirs.start <= now < (theirs.end else no_end)
+  })
 }
 
 // Lower is better. Each of NOTES.md's preferences outweighs all those that follow it.
-fn penalty(ours: RebuiltHalt, theirs: PublishedHalt) -> Int {
+fn penalty(ours: RebuiltHalt, theirs: PublishedHalt) -> (Int, Bool, Int, Int) {
   gap = max(ours.start, theirs.start) - min(ours.start, theirs.start)
-  gap * 1_000_000
-    + Int(ours.end != theirs.end) * 100_000
-    + (99 - (theirs.end else 99)) * 100
-    + theirs.start
+  (gap, ours.end != theirs.end, no_end - (theirs.end else no_end), theirs.start)
 }
 
-fn model_pairs(rebuilt: [RebuiltHalt], published: [PublishedHalt], tape_end: Nanos) -> List<Row> {
+fn model_pairs(rebuilt: [RebuiltHalt], published: [PublishedHalt], instants: [Nanos]) -> List<Row> {
   var candidates = List<(RebuiltHalt, PublishedHalt)>()
   for ours in rebuilt {
     for theirs in published {
-      if shares_an_instant(ours, theirs, tape_end) { candidates.push((ours, theirs)) }
+      if shares_an_instant(ours, theirs, instants) { candidates.push((ours, theirs)) }
     }
   }
 
@@ -231,26 +245,27 @@ test "the pairs agree with a plain version" {
   for a in halts {
     for b in halts {
       expect compare(rebuilt, [a, b], 9).filter(row => row is :both(_, _))
-        == model_pairs(rebuilt, [a, b], 9)
+        == model_pairs(rebuilt, [a, b], [0, 1, 2, 3, 4, 5, 6, 7, 8, 9])
     }
   }
 }
 
 // A plain version of "Already halted", which narrows the halts down by each rule in turn.
-fn model_halt_in_force(now: Nanos, published: [PublishedHalt]) -> PublishedHalt? {
+fn model_excuse(now: Nanos, published: [PublishedHalt]) -> PublishedHalt? {
   var left =
-    published.filter(halt => halt.reason == "T1" and halt.start <= now < (halt.end else 99))
+    published.filter(halt => halt.reason == "T1" and halt.start <= now < (halt.end else no_end))
+  left.retain(halt => now - halt.start > second)
   last_start = try left.map(halt => halt.start).max()
   left.retain(halt => halt.start == last_start)
-  last_end = try left.map(halt => halt.end else 99).max()
-  left.first_where(halt => (halt.end else 99) == last_end)
+  last_end = try left.map(halt => halt.end else no_end).max()
+  left.first_where(halt => (halt.end else no_end) == last_end)
 }
 
-fn model_rows(rebuilt: [RebuiltHalt], published: [PublishedHalt], tape_end: Nanos) -> List<Row> {
-  var rows = model_pairs(rebuilt, published.filter(halt => halt.reason == "LULD"), tape_end)
+fn model_rows(rebuilt: [RebuiltHalt], published: [PublishedHalt], instants: [Nanos]) -> List<Row> {
+  var rows = model_pairs(rebuilt, published.filter(halt => halt.reason == "LULD"), instants)
   for ours in rebuilt {
     if rows.any(row => row.rebuilt() == ours) { continue }
-    rows.push(match model_halt_in_force(ours.start, published) {
+    rows.push(match model_excuse(ours.start, published) {
       some(news) if rows.any(row => row.published() == news) => :later_during(ours, news)
       some(news) => :during(ours, news)
       none => :only_rebuilt(ours)
@@ -264,16 +279,30 @@ fn model_rows(rebuilt: [RebuiltHalt], published: [PublishedHalt], tape_end: Nano
   rows.sorted_by(row => row.start())
 }
 
+// How far from a rebuilt halt's start a published time is drawn.
+const leads = [-minute, -second - 1, -second, 0, 1, 10 * minute]
+
 test "with halts for news among them, all the rows agree with a plain version" (
-  drawn: List<(Few, Few?, Bool)>,
+  drawn: List<(u8, u8?, Bool)>,
 ) {
-  rebuilt = [rebuilt_at(3, 5), rebuilt_at(6, 8), rebuilt_at(10, each(some(12), none))]
+  tape_end = 70 * minute
+  rebuilt = [
+    rebuilt_in_minutes(20, 30),
+    rebuilt_in_minutes(40, 50),
+    rebuilt_in_minutes(60, each(some(70), none)),
+  ]
+  times = rebuilt.flat_map(ours => leads.map(lead => Nanos(ours.start + lead)))
   var published = List<PublishedHalt>()
-  for line, (start, length, is_news) in drawn {
-    halt =
-      published_at(start, length.map(more => start + more), if is_news { "T1" } else { "LULD" })
-    published.push(PublishedHalt { ..halt, line })
+  for line, (from, to, is_news) in drawn {
+    start = times[from % times.size]
+    ends = times.filter(time => time > start) + [close]
+    end = to.map(at => ends[at % ends.size])
+    published.push(PublishedHalt {
+      ..published_at(start, end, if is_news { "T1" } else { "LULD" }),
+      line,
+    })
   }
 
-  expect compare(rebuilt, published, 12) == model_rows(rebuilt, published, 12)
+  expect compare(rebuilt, published, tape_end)
+    == model_rows(rebuilt, published, times.filter(time => time <= tape_end))
 }
