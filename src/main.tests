@@ -296,6 +296,33 @@ test "a halt for news excuses only if it began more than a second earlier, whate
     == (0, ["ACME,Already halted,2"])
 }
 
+test "a halt for news with an empty end doesn't excuse the rest of the day" {
+  afternoon = "quote,50000000000000,ACME,94,95\nquote,50400000000000,ACME,100,101\n"
+  tape = acme_tape.replace("end,", "{afternoon}end,")
+  (code, rows, _) = report_of("", tape, "{halts_header}ACME,34210000000000,,T1\n")
+  expect code == 3 and rows == """
+    ACME,Already halted,09:30:16.000000000,10:00:00.000000000,09:30:10.000000000,,,,T1,3,2
+    ACME,Not published,13:53:35.000000000,14:00:00.000000000,,,,,,5,
+
+    """
+
+  // It does if it was published as lasting until the close.
+  all_day = report_of("", tape, "{halts_header}ACME,34210000000000,57600000000000,T1\n")
+  expect all_day.0 == 0 and all_day.1 == """
+    ACME,Already halted,09:30:16.000000000,10:00:00.000000000,09:30:10.000000000,16:00:00.000000000,,,T1,3,2
+    ACME,Already halted,13:53:35.000000000,14:00:00.000000000,,,,,,5,
+
+    """
+}
+
+test "a halt with an empty end excuses only if it began in the limit state, whatever the tolerance" {
+  options = each("", "--tolerance 10")
+  expect news_outline("{halts_header}ACME,34201000000000,,T1\n", options)
+    == (0, ["ACME,Already halted,2"])
+  expect news_outline("{halts_header}ACME,{each("34200999999999", "50000")},,T1\n", options)
+    == (3, ["ACME,Other kind,2", "ACME,Not published,"])
+}
+
 test "a report needs published halts" {
   expect run_with("--report", day_tape, none) == 2 and Stdout.out.is_empty()
 }
