@@ -236,7 +236,9 @@ spec fn stops_trading(halt: PublishedHalt, now: Nanos) -> Bool {
 // Whether a published halt can stand for a limit halt that was due at this time, and wasn't
 // declared.
 spec fn may_excuse(halt: PublishedHalt, due: Nanos) -> Bool {
-  stops_trading(halt, due) and due - halt.start > 1_000_000_000
+  stops_trading(halt, due)
+    and due - halt.start > 1_000_000_000
+    and (halt.end is not none or due - halt.start <= 15_000_000_000)
 }
 
 // Whether `a` began later than `b`, or else ends later, or else is on the same or an earlier line.
@@ -303,6 +305,25 @@ pub proof fn no_halt_excuses_itself(
   claim if row.rebuilt() is some(ours) and not row.verdict(tape_end, tolerance).is_discrepancy() {
     (row.published() is some(theirs) and nearly_agrees(ours, theirs, tape_end, tolerance))
       or any other in published { other.start + 1_000_000_000 < ours.start }
+  }
+}
+
+// A halt with no end never excuses one that came after the tape showed trading to have resumed.
+// From its start to the rebuilt one, the timeline has nothing but a single limit state.
+pub proof fn open_halt_spans_no_trading(
+  row: Row,
+  timeline: Timeline,
+  rebuilt: [RebuiltHalt],
+  published: [PublishedHalt],
+  tape_end: Nanos,
+) {
+  require are_halts_of(rebuilt, timeline) and is_fair(row, published, tape_end)
+  require row.rebuilt() is some(halt) and rebuilt.has(halt)
+
+  claim if row is :during(ours, theirs) | :later_during(ours, theirs) and theirs.end is none {
+    timeline.states.get(ours.state - 1) is some(state)
+      and state.phase is :limit(_)
+      and state.start <= theirs.start
   }
 }
 
