@@ -2,12 +2,14 @@
 """Has the built program report on a market-wide halt that finds every instrument in a limit state.
 
 BUSY goes on being quoted at its limit, so 3,000 halts are rebuilt during its one published halt.
+That lasts until the tape's end, and the others have an empty end.
 An argument sets the number of instruments, for timing by hand.
 """
 import os, subprocess, sys
 
 SECOND = 10**9
 START = 34_200 * SECOND
+END = START + 3000 * 400 * SECOND
 COUNT = int(sys.argv[1]) if len(sys.argv) > 1 else 10_000
 symbols = ["BUSY"] + [f"S{n}" for n in range(COUNT - 1)]
 
@@ -15,10 +17,10 @@ with open("tape.csv", "w") as tape, open("halts.csv", "w") as halts:
     halts.write("symbol,start,end,reason\n")
     for symbol in symbols:
         tape.write(f"instrument,{symbol},\nband,{START},{symbol},95,105\nquote,{START},{symbol},94,95\n")
-        halts.write(f"{symbol},{START + 10 * SECOND},,MWC3\n")
+        halts.write(f"{symbol},{START + 10 * SECOND},{END if symbol == 'BUSY' else ''},MWC3\n")
     for n in range(1, 3000):
         tape.write(f"quote,{START + n * 400 * SECOND},BUSY,94,95\n")
-    tape.write(f"end,{START + 3000 * 400 * SECOND}\n")
+    tape.write(f"end,{END}\n")
 
 report = subprocess.run(
     [os.environ["PROGRAM"], "--report", "tape.csv", "halts.csv"],

@@ -2,7 +2,7 @@
 pub module
 
 import market { Nanos, PublishedHalt, Tolerance, second }
-import ./timeline { Timeline }
+import ./timeline { Timeline, limit_time }
 
 // `state` is the halt's position in its timeline. `end` is none if the tape ends first.
 pub data RebuiltHalt { state: Size, start: Nanos, end: Nanos? }
@@ -501,7 +501,11 @@ fn excuse_for(due: Nanos, published: [PublishedHalt]) -> Int? {
 
 fn has_times_to_excuse(halt: PublishedHalt, due: Nanos) -> Bool {
   // One that began any later may be the limit halt itself, under another name.
-  halt.start < due - second and not has_ended(halt.end, due)
+  if halt.start >= due - second { return false }
+
+  // With no end to go by, only one that began in the limit state is known to be still going on.
+  end = halt.end else return halt.start >= due - limit_time
+  end > due
 }
 
 // The greatest is the halt that began last, then the one that ends last, then the earlier line.

@@ -103,7 +103,7 @@ test "a halt in force is listed beside the first that has no partner, and no oth
     rebuilt_in_minutes(300, 400),
     rebuilt_in_minutes(500, none),
   ]
-  (older, news) = (published_at(10 * minute, none, "MWC1"), published_at(20 * minute, none, "T1"))
+  (older, news) = (published_at(10 * minute, close, "MWC1"), published_at(20 * minute, close, "T1"))
   limit = published_at(100 * minute, 200 * minute)
   expect compare(rebuilt, [older, news, limit], close) == [
     :only_published(older),
@@ -255,6 +255,8 @@ fn model_excuse(now: Nanos, published: [PublishedHalt]) -> PublishedHalt? {
   var left =
     published.filter(halt => halt.reason == "T1" and halt.start <= now < (halt.end else no_end))
   left.retain(halt => now - halt.start > second)
+  limit_began = now - 15 * second
+  left.retain(halt => halt.end is not none or halt.start >= limit_began)
   last_start = try left.map(halt => halt.start).max()
   left.retain(halt => halt.start == last_start)
   last_end = try left.map(halt => halt.end else no_end).max()
@@ -280,7 +282,7 @@ fn model_rows(rebuilt: [RebuiltHalt], published: [PublishedHalt], instants: [Nan
 }
 
 // How far from a rebuilt halt's start a published time is drawn.
-const leads = [-minute, -second - 1, -second, 0, 1, 10 * minute]
+const leads = [-minute, -15 * second - 1, -15 * second, -second - 1, -second, 0, 1, 10 * minute]
 
 test "with halts for news among them, all the rows agree with a plain version" (
   drawn: List<(u8, u8?, Bool)>,
