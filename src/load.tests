@@ -2,7 +2,7 @@ import market { second }
 import screen { App }
 import system { FakeDisk }
 import extra/term_ui as ui
-import ./cases { day_halts, day_tape, news_halts, news_tape, requoted_tape }
+import ./cases { acme_tape, day_halts, day_tape, news_halts, news_tape, requoted_tape }
 import ./report
 
 with Fs, Disk = FakeDisk.new()
@@ -577,6 +577,32 @@ test "a second halt during one for news doesn't list it again, but its panel has
     │ Published  09:30:10.000000000 to 10:00:00.000000000                          │
     │ Start      -                                                                 │
     │ End        -                                                                 │
+    """)
+}
+
+test "halts that can't excuse are passed over, in the report, the page and the comparison" {
+  halts = header + """
+    ACME,34205000000000,36000000000000,T1
+    ACME,34212000000000,34240000000000,MWC1
+    ACME,34216000000000,36000000000000,M
+
+    """
+  loaded = session_of(acme_tape, some(halts[..]))
+  expect report.exit_code(loaded) == 0
+    and report.text(loaded).lines()[1..] == [
+      "ACME,Other kind,,,09:30:12.000000000,09:30:40.000000000,,,MWC1,,3",
+      "ACME,Already halted,09:30:16.000000000,10:00:00.000000000,09:30:05.000000000,10:00:00.000000000,,,T1,3,2",
+      "ACME,Other kind,,,09:30:16.000000000,10:00:00.000000000,,,M,,4",
+    ]
+  expect screen_after("\ta", loaded).contains("""
+    ACME   Other kind       09:30:12.000000000 MWC1
+    ACME   Already halted   09:30:16.000000000 T1
+    ACME   Other kind       09:30:16.000000000 M
+    """)
+  expect screen_after("\rc", loaded).contains("""
+    Other kind       -                  09:30:12.000000000 MWC1
+    Already halted   09:30:16.000000000 09:30:05.000000000 T1
+    Other kind       -                  09:30:16.000000000 M
     """)
 }
 

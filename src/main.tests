@@ -323,6 +323,31 @@ test "a halt with an empty end excuses only if it began in the limit state, what
     == (3, ["ACME,Other kind,2", "ACME,Not published,"])
 }
 
+// The exit code for this tape, and each row's verdict, given one halt for news from 09:30:10.
+fn verdicts_with_news_until(end: Str, tape: Str, options: Str = "") -> (u8, List<Text>) {
+  (code, rows, _) = report_of(options, tape, "{halts_header}ACME,34210000000000,{end},T1\n")
+  (code, rows.lines().map(row => Text(row.split(',').list()[1])))
+}
+
+test "a short halt for news doesn't excuse a long rebuilt one, whatever the tolerance" {
+  resumed = "quote,34250000000000,ACME,100,101\nquote,34300000000000,ACME,94,95\n"
+  tape = acme_tape.replace("quote,36000000000000", "{resumed}quote,36000000000000")
+  options = each("", "--tolerance 10")
+  expect verdicts_with_news_until(each("34240000000000", "34515999999999"), tape, options)
+    == (3, ["Other kind", "Not published"])
+  expect verdicts_with_news_until("34516000000000", tape, options) == (0, ["Already halted"])
+}
+
+// ACME is still halted when this tape ends.
+fn tape_until(end: Str) -> Text { "{acme_tape.lines()[..3].join("\n")}\nend,{end}\n" }
+
+test "a short halt for news does excuse if it lasts until the tape's end" {
+  (tape, options) = (tape_until("34240000000000"), each("", "--tolerance 10"))
+  expect verdicts_with_news_until("34240000000000", tape, options) == (0, ["Already halted"])
+  expect verdicts_with_news_until("34239999999999", tape, options)
+    == (3, ["Other kind", "Not published"])
+}
+
 test "a report needs published halts" {
   expect run_with("--report", day_tape, none) == 2 and Stdout.out.is_empty()
 }
