@@ -606,6 +606,33 @@ test "halts that can't excuse are passed over, in the report, the page and the c
     """)
 }
 
+test "an excused halt hides no quote from after trading resumed" (
+  quotes: List<(Gap, Bid)>,
+  news: List<(Gap, Gap)>,
+) {
+  // The first limit state begins at 0, and the tape runs on past its last quote.
+  var text = "instrument,A,\nband,0,A,2,5\nquote,0,A,5,6\n", now = 15 * second, times = List<Int>()
+  for (gap, bid) in quotes {
+    now += gap * gap * second
+    text.add("quote,{now},A,{bid},{bid + 1}\n")
+    times.push(now)
+  }
+
+  text.add("end,{now + second}\n")
+  var halts = Text(header)
+  for (start, length) in news {
+    from = start * start * second
+    halts.add("A,{from},{from + (length * length + 16) * second},T1\n")
+  }
+
+  for row in session_of(text, some(halts[..])).reconciliation.rows {
+    if row.halts is :during(ours, theirs) | :later_during(ours, theirs)
+        and theirs.end is some(resumed) {
+      expect not times.any(time => resumed <= time < (ours.end else Int.max_value()))
+    }
+  }
+}
+
 type Moved = Int where -3 <= it <= 3
 
 test "the page, the report and the comparison give each halt one verdict" (

@@ -235,10 +235,11 @@ spec fn stops_trading(halt: PublishedHalt, now: Nanos) -> Bool {
 
 // Whether a published halt can stand for a limit halt that was due at this time, and wasn't
 // declared.
-spec fn may_excuse(halt: PublishedHalt, due: Nanos) -> Bool {
-  stops_trading(halt, due)
-    and due - halt.start > 1_000_000_000
-    and (halt.end is not none or due - halt.start <= 15_000_000_000)
+spec fn may_excuse(halt: PublishedHalt, due: Nanos, tape_end: Nanos) -> Bool {
+  stops_trading(halt, due) and due - halt.start > 1_000_000_000 and match halt.end {
+    some(end) => end - due >= 300_000_000_000 or end >= tape_end
+    none => due - halt.start <= 15_000_000_000
+  }
 }
 
 // Whether `a` began later than `b`, or else ends later, or else is on the same or an earlier line.
@@ -249,14 +250,14 @@ spec fn is_preferred(a: PublishedHalt, b: PublishedHalt) -> Bool {
 }
 
 // Whether a rebuilt halt with no partner has the right halt of another kind, or none can excuse it.
-spec fn has_right_excuse(row: Row, published: [PublishedHalt]) -> Bool {
+spec fn has_right_excuse(row: Row, published: [PublishedHalt], tape_end: Nanos) -> Bool {
   match row {
     :during(ours, theirs) | :later_during(ours, theirs) => published.has(theirs)
-      and may_excuse(theirs, ours.start)
+      and may_excuse(theirs, ours.start, tape_end)
       and every other in published {
-        if may_excuse(other, ours.start) { is_preferred(theirs, other) }
+        if may_excuse(other, ours.start, tape_end) { is_preferred(theirs, other) }
       }
-    :only_rebuilt(ours) => every other in published { not may_excuse(other, ours.start) }
+    :only_rebuilt(ours) => every other in published { not may_excuse(other, ours.start, tape_end) }
     :both(_, _) | :only_published(_) => true
   }
 }
@@ -270,7 +271,7 @@ pub spec fn is_fair(row: Row, published: [PublishedHalt], tape_end: Nanos) -> Bo
         row is :both(_, partner) and agrees(halt, partner, tape_end)
       }
     })
-    and has_right_excuse(row, published)
+    and has_right_excuse(row, published, tape_end)
 }
 
 // Only a partner, or a halt of another kind that had already begun and not yet ended, clears a
@@ -401,7 +402,7 @@ pub fn compare(rebuilt: [RebuiltHalt], published: [PublishedHalt], tape_end: Nan
       rows.push(:both(ours, published[index]))
       listed.add(index)
       spec waiting = waiting.with_item_at(index, none)
-    } else if excuse_for(ours.start, published) is some(index) {
+    } else if excuse_for(ours.start, published, tape_end) is some(index) {
       theirs = published[index]
       rows.push(if listed.has(index) { :later_during(ours, theirs) } else { :during(ours, theirs) })
       listed.add(index)
@@ -476,20 +477,20 @@ fn may_pair(ours: RebuiltHalt, theirs: PublishedHalt, tape_end: Nanos) -> Bool {
 }
 
 // Whether this is the position of the preferred halt of those that may excuse, or none if none may.
-spec fn is_choice_among(chosen: Int?, halts: [PublishedHalt], due: Nanos) -> Bool {
-  index = chosen else return every halt in halts { not may_excuse(halt, due) }
-  0 <= index < halts.size and may_excuse(halts[index], due) and every halt in halts {
-    if may_excuse(halt, due) { is_preferred(halts[index], halt) }
+spec fn is_choice_among(chosen: Int?, halts: [PublishedHalt], due: Nanos, tape_end: Nanos) -> Bool {
+  index = chosen else return every halt in halts { not may_excuse(halt, due, tape_end) }
+  0 <= index < halts.size and may_excuse(halts[index], due, tape_end) and every halt in halts {
+    if may_excuse(halt, due, tape_end) { is_preferred(halts[index], halt) }
   }
 }
 
 // Returns the position of the halt that excuses a rebuilt one with this start, if there is one.
-fn excuse_for(due: Nanos, published: [PublishedHalt]) -> Int? {
-  claim is_choice_among(result, published, due)
+fn excuse_for(due: Nanos, published: [PublishedHalt], tape_end: Nanos) -> Int? {
+  claim is_choice_among(result, published, due, tape_end)
 
   var chosen: Int? = none
   for index, halt in published {
-    invariant is_choice_among(chosen, published[..index], due)
+    invariant is_choice_among(chosen, published[..index], due, tape_end)
 
     if not has_times_to_excuse(halt, due) { continue }
     if chosen is some(best) and precedence(halt) <= precedence(published[best]) { continue }
