@@ -38,6 +38,7 @@ The strip at the top shows the whole session: ▲ is limit up, ▼ limit down, �
 "Already halted" is a rebuilt halt with no partner that's excused by a published halt of another kind, such as one for news. The exchange declares no limit halt then, since trading has stopped. The published halt has to be in force at the rebuilt start, and these rules are exact, whatever the tolerance:
 - It began more than one second before the rebuilt halt did. Otherwise it may be the limit halt itself, under another name. A limit halt under an unknown name can still excuse itself if it's published more than a second early.
 - If its end is empty, it began at or after the start of the rebuilt halt's limit state.
+- If it has an end, that's at least five minutes after the rebuilt start, or is at or after the tape's end.
 
 If no halt can excuse the rebuilt one, that reads "Not published". Otherwise the two share a row. If one published halt excuses several rebuilt ones, it's listed only beside the first.
 

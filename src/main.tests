@@ -237,11 +237,11 @@ test "a halt for news that begins with a rebuilt one, or later, has its own row 
 }
 
 test "a halt for news is in force until just before its end, whatever the tolerance" {
-  options = each("", "--tolerance 10")
-  expect news_outline(news_halts.replace("36000000000000", each("", "34216000000001")), options)
-    == (0, ["ACME,Already halted,2"])
-  expect news_outline(news_halts.replace("36000000000000", "34216000000000"), options)
-    == (3, ["ACME,Other kind,2", "ACME,Not published,"])
+  (tape, options) = (tape_until("34216000000000"), each("", "--tolerance 10"))
+  expect verdicts_with_news_until(each("", "34216000000001"), tape, options)
+    == (0, ["Already halted"])
+  expect verdicts_with_news_until("34216000000000", each(tape, Text(acme_tape)), options)
+    == (3, ["Other kind", "Not published"])
 }
 
 test "another symbol's halt for news excuses nothing" {

@@ -2,7 +2,7 @@
 pub module
 
 import market { Nanos, PublishedHalt, Tolerance, second }
-import ./timeline { Timeline, limit_time }
+import ./timeline { Timeline, limit_time, shortest_halt }
 
 // `state` is the halt's position in its timeline. `end` is none if the tape ends first.
 pub data RebuiltHalt { state: Size, start: Nanos, end: Nanos? }
@@ -492,7 +492,7 @@ fn excuse_for(due: Nanos, published: [PublishedHalt], tape_end: Nanos) -> Int? {
   for index, halt in published {
     invariant is_choice_among(chosen, published[..index], due, tape_end)
 
-    if not has_times_to_excuse(halt, due) { continue }
+    if not has_times_to_excuse(halt, due, tape_end) { continue }
     if chosen is some(best) and precedence(halt) <= precedence(published[best]) { continue }
     if not halt.is_for_limit() { chosen = index }
   }
@@ -500,13 +500,15 @@ fn excuse_for(due: Nanos, published: [PublishedHalt], tape_end: Nanos) -> Int? {
   chosen
 }
 
-fn has_times_to_excuse(halt: PublishedHalt, due: Nanos) -> Bool {
+fn has_times_to_excuse(halt: PublishedHalt, due: Nanos, tape_end: Nanos) -> Bool {
   // One that began any later may be the limit halt itself, under another name.
   if halt.start >= due - second { return false }
 
   // With no end to go by, only one that began in the limit state is known to be still going on.
   end = halt.end else return halt.start >= due - limit_time
-  end > due
+
+  // No quote can end a rebuilt halt early, so it would hide any trading that resumed sooner.
+  end > due and (end - due >= shortest_halt or end >= tape_end)
 }
 
 // The greatest is the halt that began last, then the one that ends last, then the earlier line.

@@ -251,12 +251,13 @@ test "the pairs agree with a plain version" {
 }
 
 // A plain version of "Already halted", which narrows the halts down by each rule in turn.
-fn model_excuse(now: Nanos, published: [PublishedHalt]) -> PublishedHalt? {
+fn model_excuse(now: Nanos, published: [PublishedHalt], tape_end: Nanos) -> PublishedHalt? {
   var left =
     published.filter(halt => halt.reason == "T1" and halt.start <= now < (halt.end else no_end))
   left.retain(halt => now - halt.start > second)
   limit_began = now - 15 * second
   left.retain(halt => halt.end is not none or halt.start >= limit_began)
+  left.retain(halt => (halt.end else no_end) >= min(now + 5 * minute, tape_end))
   last_start = try left.map(halt => halt.start).max()
   left.retain(halt => halt.start == last_start)
   last_end = try left.map(halt => halt.end else no_end).max()
@@ -264,10 +265,11 @@ fn model_excuse(now: Nanos, published: [PublishedHalt]) -> PublishedHalt? {
 }
 
 fn model_rows(rebuilt: [RebuiltHalt], published: [PublishedHalt], instants: [Nanos]) -> List<Row> {
+  tape_end = instants.max() else panic("a tape's end is one of its instants")
   var rows = model_pairs(rebuilt, published.filter(halt => halt.reason == "LULD"), instants)
   for ours in rebuilt {
     if rows.any(row => row.rebuilt() == ours) { continue }
-    rows.push(match model_excuse(ours.start, published) {
+    rows.push(match model_excuse(ours.start, published, tape_end) {
       some(news) if rows.any(row => row.published() == news) => :later_during(ours, news)
       some(news) => :during(ours, news)
       none => :only_rebuilt(ours)
@@ -282,16 +284,29 @@ fn model_rows(rebuilt: [RebuiltHalt], published: [PublishedHalt], instants: [Nan
 }
 
 // How far from a rebuilt halt's start a published time is drawn.
-const leads = [-minute, -15 * second - 1, -15 * second, -second - 1, -second, 0, 1, 10 * minute]
+const leads = [
+  -minute,
+  -15 * second - 1,
+  -15 * second,
+  -second - 1,
+  -second,
+  0,
+  1,
+  5 * minute - 1,
+  5 * minute,
+  10 * minute,
+]
 
 test "with halts for news among them, all the rows agree with a plain version" (
   drawn: List<(u8, u8?, Bool)>,
 ) {
-  tape_end = 70 * minute
+  // The tape ends as the last halt does, or else just after that begins, or just as it does.
+  (last_end, tape_end) =
+    each((some(70), 70 * minute), (none, each(70 * minute, 60 * minute + 1, 60 * minute)))
   rebuilt = [
     rebuilt_in_minutes(20, 30),
     rebuilt_in_minutes(40, 50),
-    rebuilt_in_minutes(60, each(some(70), none)),
+    rebuilt_in_minutes(60, last_end),
   ]
   times = rebuilt.flat_map(ours => leads.map(lead => Nanos(ours.start + lead)))
   var published = List<PublishedHalt>()
