@@ -348,6 +348,44 @@ test "a short halt for news does excuse if it lasts until the tape's end" {
     == (3, ["Other kind", "Not published"])
 }
 
+test "a tape in microseconds is refused, with or without a report" {
+  run_as_written()
+  tape = """
+    instrument,ACME,Acme Industries
+    band,1799245800000000,ACME,95,105
+    quote,1799245801000000,ACME,105,105.04
+    quote,1799247600000000,ACME,101,101.04
+    end,1799269200000000
+
+    """
+  Stdin.after(1s, "\x11")
+  expect run_with(each("--report", ""), tape, halts_header) == 1 and Stdout.out.is_empty()
+  expect Log.lines is [message]
+    and message.starts_with(`limits: "tape.csv", line 2: `)
+    and message.contains("nanoseconds")
+}
+
+test "a published time from 7 days up to 365 is refused, with or without a report" {
+  run_as_written()
+  times = each(
+    "1799245816000000,1799247600000000",
+    "604800000000000,",
+    "34216000000000,31535999999999999",
+  )
+  Stdin.after(1s, "\x11")
+  expect run_with(each("--report", ""), acme_tape, some("{halts_header}ACME,{times},LULD\n"[..]))
+    == 1
+  expect Stdout.out.is_empty()
+  expect Log.lines is [message]
+    and message.starts_with(`limits: "halts.csv", line 2: `)
+    and message.contains("nanoseconds")
+}
+
+test "a published time a nanosecond short of 7 days is accepted" {
+  expect news_outline("{halts_header}ACME,604799999999999,,LULD\n")
+    == (3, ["ACME,Not published,", "ACME,After the tape,2"])
+}
+
 test "a report needs published halts" {
   expect run_with("--report", day_tape, none) == 2 and Stdout.out.is_empty()
 }
