@@ -69,7 +69,9 @@ fn Loader.add_line(edit self, line: [u8]) fails Damage {
 
 fn Loader.finish(take self, take halts: List<PublishedHalt>?, tolerance: Tolerance) -> Session {
   proved require if halts is some(all) {
-    every halt in all { halt.is_on_clock_of(@reader.end()) }
+    every halt in all {
+      halt.has_times_that_fit() and halt.is_on_clock_of(@reader.end())
+    }
   }
 
   claim is_session_of(result, (old self).reader.accepted)
@@ -114,6 +116,10 @@ pub fn read_session(tape_path: Path, halts_path: Path?, tolerance: Tolerance = 0
 fn read_halts(path: Path) -> List<PublishedHalt> {
   claim if succeeds {
     last published.Reader.finish returned halts and halts == result
+  }
+
+  claim if succeeds {
+    every halt in result { halt.has_times_that_fit() }
   }
 
   var reader = published.Reader.new()

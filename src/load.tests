@@ -387,6 +387,26 @@ test "a tape is refused at just its first line that's on the other clock from it
   expect refusal(text) == (expected else "it was accepted")
 }
 
+const no_clock = "times must be in nanoseconds, and this one is too large to count from midnight, "
+  + "and too small to count from 1970"
+
+type Misfit = Int where 604_800_000_000_000 <= it < 31_536_000_000_000_000
+
+test "a time that fits neither clock is refused, wherever it is, and whatever came before" (
+  time: Misfit,
+) {
+  earlier = each("#", "quote,5,A,1,2", "quote,{Reading.today.nanos},A,1,2")
+  tape_text = "instrument,A,\n{earlier}\n"
+  for line in ["band,{time},A,1,2", "quote,{time},A,1,2", "end,{time}"] {
+    expect refusal("{tape_text}{line}\n") == `"tape.csv", line 3: ` + no_clock
+  }
+
+  for row in ["A,{time},,LULD", "A,5,{time},LULD", "Z,{time},{Reading.today.nanos},T1"] {
+    expect refusal(tape_text, some("{header}A,5,9,T1\n{row}\n"[..]))
+      == `"halts.csv", line 3: ` + no_clock
+  }
+}
+
 const paused_halts = header + "ACME,34216000000000,34816000000000,LULD\n"
 
 test "an empty quote doesn't reopen trading" {

@@ -64,6 +64,15 @@ pub fn PublishedHalt.is_for_limit(self) -> Bool {
   word.equals_no_case_ascii("LULD") or word.equals_no_case_ascii("LUDP")
 }
 
+// For the claims: whether a time is under 7 days from midnight, or 365 days or more from 1970.
+pub spec fn fits_a_clock(time: Int) -> Bool {
+  time < 604_800_000_000_000 or time >= 31_536_000_000_000_000
+}
+
+pub spec fn PublishedHalt.has_times_that_fit(self) -> Bool {
+  fits_a_clock(@start) and (@end is not some(end) or fits_a_clock(end))
+}
+
 // For the claims: whether a halt's times count the same way as the tape's end.
 pub spec fn PublishedHalt.is_on_clock_of(self, tape_end: TapeEnd) -> Bool {
   is_dated = tape_end.time() >= 31_536_000_000_000_000

@@ -18,11 +18,11 @@ spec fn spells(row: Row, halt: PublishedHalt) -> Bool {
     and halt.reason == reason
 }
 
-// Whether the rows are the header, and then one for each of these halts.
+// Whether the rows are the header, and then one for each of these halts, whose times fit a clock.
 pub spec fn are_halts_in(halts: [PublishedHalt], rows: [Row]) -> Bool {
   rows.size == halts.size + 1
     and rows[0].cells is ["symbol", "start", "end", "reason"]
-    and every index, halt in halts { spells(rows[index + 1], halt) }
+    and every index, halt in halts { spells(rows[index + 1], halt) and halt.has_times_that_fit() }
 }
 
 // `halts` is none until the header has been read. `accepted` has each row that wasn't refused.

@@ -47,10 +47,11 @@ pub spec fn ends_at(rows: [Row], end: TapeEnd) -> Bool {
   }
 }
 
-// Whether every time in these rows counts the same way as the tape's end.
+// Whether every time in these rows fits a clock, and counts the same way as the tape's end.
 pub spec fn is_on_one_clock(rows: [Row], end: TapeEnd) -> Bool {
   every row in rows {
-    time_in(row) is not some(time) or is_same_clock(time, end.time())
+    time_in(row) is not some(time)
+      or (market.fits_a_clock(time) and is_same_clock(time, end.time()))
   }
 }
 
@@ -147,7 +148,8 @@ fn Progress.add_row(edit self, cells: [Text], line: Size) -> Entry? {
   }
 
   claim if succeeds and time_in(Row { line, cells }) is some(time) {
-    @end is not :no_time
+    market.fits_a_clock(time)
+      and @end is not :no_time
       and @end.time() == max((old @end).time(), time)
       and (old @end is :no_time or is_same_clock(time, (old @end).time()))
   } else {
