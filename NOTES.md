@@ -18,6 +18,7 @@ There are none.
 12. A tolerance never excuses a halt with no partner, or a difference larger than itself. Raising it never adds a discrepancy.
 13. A rebuilt halt with no partner is a discrepancy unless a halt of another kind excuses it by README.md's rules.
 14. "Already halted" never counts as agreed, and never takes the place of a pair of limit halts.
+15. A file with a time that fits neither clock never opens.
 
 ## Other rules
 - Limit up is a bid at or above the upper band. Limit down is an ask at or below the lower band. It's resolved when that stops being true, whether the quote or the band moved. There's no straddle state, and no special rule near the close.
@@ -48,4 +49,5 @@ There are none.
 - The search ignores case and accents, and a whole symbol ranks first.
 - Tables show the time of day, and round lengths down. The panel below them is exact, and adds the UTC date to a time of 24 hours or more. A quote, a band or a compared halt's end has its date only if that differs from the start's.
 - The two files' clocks are compared once both have been read, so any other damage in either is reported first, including a tape that mixes the clocks. A line on the other clock is refused for that, even if it's also out of order.
+- The published file is read first, so if both files are damaged, as when both are in microseconds, it's the one that's named.
 - A tape with no instruments is refused, and so is a line over 1 MiB, even a comment. Such a line is refused for its length, even if it also has no ending.

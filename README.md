@@ -54,7 +54,7 @@ Whatever is missing is left empty. The exit code is 0 if all is well, 3 if there
 ## The files
 Both are CSV in UTF-8, with a row on each line. Blank lines and lines that begin with # are skipped. Prices have up to four decimals. A damaged file is refused with its line number, and exit code 1. So is one whose last line has no line ending (LF or CR LF), since it may be cut off. A published file that's cut at a line's end can't be detected.
 
-Times are whole nanoseconds. A time of 365 days (31536000000000000) or more counts from 1970, and a smaller one from midnight. A tape is refused at its first line whose time counts the other way from its first time. The published file is refused at its first row whose start or end counts the other way from the tape's end, whatever its symbol or reason. A tape with no time in it clashes with nothing.
+Times are whole nanoseconds. A time of 365 days (31536000000000000) or more counts from 1970, and one under 7 days (604800000000000) from midnight. One between them fits neither clock, and makes a damaged line in either file. That catches microseconds since 1970, but other wrong units, such as seconds or milliseconds, can't be detected. A tape is refused at its first line whose time counts the other way from its first time. The published file is refused at its first row whose start or end counts the other way from the tape's end, whatever its symbol or reason. A tape with no time in it clashes with nothing.
 
 A tape has four kinds of line:
 
@@ -82,7 +82,7 @@ From the files to the timelines:
 - No row is skipped. Each instrument's timeline is replayed from just the bands and quotes that name its symbol, in the tape's order, with their own times, prices and lines.
 - The tape ends at its latest time, and every timeline runs on to there. No tape can take a timeline backward in time.
 - The session says truly whether the tape has an `end` line, and whether it has any time in it.
-- All the tape's times count the same way, and no two instruments have the same symbol.
+- All the tape's times fit a clock and count the same way, and no two instruments have the same symbol.
 
 In each timeline:
 - Every halt comes straight after a limit state, and begins exactly fifteen seconds after that did. No limit state lasts fifteen seconds without becoming a halt.
@@ -91,7 +91,7 @@ In each timeline:
 - States are ordered by start and never overlap.
 
 In the comparison:
-- Every published start and end counts the same way as the tape's end, unless the tape has no time in it.
+- Every published start and end fits a clock. It counts the same way as the tape's end, unless the tape has no time in it.
 - Each of an instrument's halts, rebuilt or published, is in exactly one row of its comparison. No halt is made up, and the rows are in order of start.
 - A published symbol that the tape lacks is listed as unknown. Its halts aren't compared, so the rest of this list doesn't apply to them.
 - A rebuilt halt is only ever paired with a published limit halt that overlaps it and starts by the tape's end. One that agrees exactly is never passed over for one that doesn't.
@@ -112,7 +112,7 @@ In the session's rows:
 ## What's only tested
 - Opening the files that the command line names, passing on each of their lines, and splitting those into rows, which leaves out comments and blank lines.
 - That a sound file is accepted, and that a damaged one is refused with its line, as is one that stops in the middle of a line, or can't be read to its end.
-- Which line is named when the files count time differently, or a tape mixes the clocks.
+- Which line is named when a time fits neither clock, the files count time differently, or a tape mixes the clocks.
 - That a crossed quote at both limits begins limit up. The whole rebuild is also tested against a plain version that ticks through each second.
 - Which halts are paired when there's a choice that no single exact match settles, and that the published file's order doesn't decide. The pairs are tested against a plain version, with and without halts of another kind.
 - That a published halt of another kind is listed beside the first rebuilt halt that it excuses.

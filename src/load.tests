@@ -317,8 +317,8 @@ test "halts that count from 1970 are refused beside a tape that counts from midn
   expect refusal(paused_tape, some("{header}{row}\n"[..])) == `"halts.csv", line 2: ` + other_clock
 }
 
-test "a halt that starts a nanosecond short of 365 days still counts from midnight" {
-  loaded = session_of(paused_tape, some("{header}ACME,31535999999999999,,LULD\n"[..]))
+test "a halt that starts a nanosecond short of 7 days still counts from midnight" {
+  loaded = session_of(paused_tape, some("{header}ACME,604799999999999,,LULD\n"[..]))
   expect outcomes(loaded) == ["ACME not_published", "ACME after_tape"]
 }
 
@@ -331,7 +331,7 @@ test "halts that count from midnight are refused beside a tape that counts from 
 table Reading   | nanos: Int                | is_from_1970: Bool {
   zero          | 0                         | false
   opening       | 34_200_000_000_000        | false
-  almost_a_year | 31_535_999_999_999_999    | false
+  almost_a_week | 604_799_999_999_999       | false
   a_year        | 31_536_000_000_000_000    | true
   today         | 1_799_245_800_000_000_000 | true
 }
@@ -377,7 +377,7 @@ test "a tape is refused at just its first line that's on the other clock from it
   }
 
   if has_end {
-    at = each(Reading.almost_a_year, Reading.today)
+    at = each(Reading.almost_a_week, Reading.today)
     text.add("end,{at.nanos}\n")
     times.push((at, 2 * records.size + 2))
   }

@@ -8,7 +8,7 @@ An argument sets the number of instruments, for timing by hand.
 import os, subprocess, sys
 
 SECOND = 10**9
-START = 34_200 * SECOND
+START = 1_799_245_800 * SECOND
 END = START + 3000 * 400 * SECOND
 COUNT = int(sys.argv[1]) if len(sys.argv) > 1 else 10_000
 symbols = ["BUSY"] + [f"S{n}" for n in range(COUNT - 1)]

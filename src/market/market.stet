@@ -12,6 +12,11 @@ pub const minute = 60 * second
 // A time of 365 days or more counts from 1970, and a smaller one from midnight.
 pub fn counts_from_1970(time: Nanos) -> Bool { time >= 365 * 24 * 60 * minute }
 
+// No session runs for a week, so such a time is in another unit, as microseconds since 1970 are.
+pub fn fits_neither_clock(time: Nanos) -> Bool {
+  time >= 7 * 24 * 60 * minute and not counts_from_1970(time)
+}
+
 // How many nanoseconds a published time may be from the rebuilt one, and still agree with it.
 pub type Tolerance = Int where 0 <= it <= 10 * second
 

@@ -2,7 +2,7 @@
 pub module
 
 import csv
-import market { Nanos }
+import market { Nanos, fits_neither_clock }
 import unicode
 
 // The longest line, without its ending or a byte-order mark.
@@ -20,6 +20,7 @@ pub table Problem | message: Str {
   bad_quote       | "expected quote,TIME,SYMBOL,BID,ASK"
   bad_end         | "expected end,TIME"
   bad_time        | "a time has to be a whole number of nanoseconds, from 0 to 2^63 - 1"
+  no_clock        | "times must be in nanoseconds, and this one is too large to count from midnight, and too small to count from 1970"
   bad_price       | "a price has to be a number with at most four decimals, and not negative"
   zero_price      | "a bid or an ask can't be 0, so leave a missing one empty"
   empty_band      | "the lower band has to be below the upper band"
@@ -80,7 +81,9 @@ internal fn Rows.cells(self) -> [Text] { @reader.row }
 internal fn Rows.damage(self, problem: Problem) -> Damage { Damage { line: @line, problem } }
 
 internal fn parse_time(cell: Str) -> Nanos {
-  Nanos.of(cell.parse_digits(10) else fail Problem.bad_time) else fail Problem.bad_time
+  time = Nanos.of(cell.parse_digits(10) else fail Problem.bad_time) else fail Problem.bad_time
+  if fits_neither_clock(time) { fail Problem.no_clock }
+  time
 }
 
 // Symbols and reasons are compared by their spelling, so a stray space would quietly make another.
