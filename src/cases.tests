@@ -50,3 +50,13 @@ pub const requoted_tape = news_tape.replace(
 
 // ACME alone. Its limit state begins at 09:30:01, and its halt runs from 09:30:16 to 10:00:00.
 pub const acme_tape = news_tape.replace("instrument,BOLT,Bolt Motors\n", "")
+
+// A spreadsheet or a terminal would act on the last three rows' symbols and reasons.
+pub const hostile_halts = """
+  symbol,start,end,reason
+  ACME,34216000000000,34516000000000,LULD
+  ACME,40000000000000,41000000000000,=1+1
+  @X,42000000000000,43000000000000,"-SUM(1,2)"
+  ACME,44000000000000,45000000000000,a\x1b[2J=b
+
+  """

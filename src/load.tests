@@ -2,7 +2,9 @@ import market { second }
 import screen { App }
 import system { FakeDisk }
 import extra/term_ui as ui
-import ./cases { acme_tape, day_halts, day_tape, news_halts, news_tape, requoted_tape }
+import ./cases {
+  acme_tape, day_halts, day_tape, hostile_halts, news_halts, news_tape, requoted_tape,
+}
 import ./report
 
 with Fs, Disk = FakeDisk.new()
@@ -651,6 +653,14 @@ test "an excused halt hides no quote from after trading resumed" (
       expect not times.any(time => resumed <= time < (ours.end else Int.max_value()))
     }
   }
+}
+
+test "the screen shows a symbol or a reason that begins as a formula does, with no apostrophe" {
+  expect screen_after("\ta", session_of(acme_tape, hostile_halts)).contains("""
+    ACME   Other kind       11:06:40.000000000 =1+1
+    @X     Not on the tape  11:40:00.000000000 -SUM(1,2)
+    ACME   Other kind       12:13:20.000000000 a?[2J=b
+    """)
 }
 
 type Moved = Int where -3 <= it <= 3

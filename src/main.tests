@@ -2,7 +2,9 @@
 import sockets { FakeSignals }
 import system { FakeDisk, FakeEnv, FakeLog, FakeStdin, FakeStdout }
 import unix { FakeStderr, FakeTerminal }
-import ./cases { acme_tape, day_halts, day_tape, news_halts, news_tape, requoted_tape }
+import ./cases {
+  acme_tape, day_halts, day_tape, hostile_halts, news_halts, news_tape, requoted_tape,
+}
 
 fn disk_with_inputs() -> FakeDisk {
   var disk = FakeDisk.new()
@@ -384,6 +386,26 @@ test "a published time from 7 days up to 365 is refused, with or without a repor
 test "a published time a nanosecond short of 7 days is accepted" {
   expect news_outline("{halts_header}ACME,604799999999999,,LULD\n")
     == (3, ["ACME,Not published,", "ACME,After the tape,2"])
+}
+
+test "the report passes on no formula or escape, and its gaps keep their signs" {
+  expect report_of("", acme_tape, hostile_halts).1 == """
+    ACME,End differs,09:30:16.000000000,10:00:00.000000000,09:30:16.000000000,09:35:16.000000000,0.000000000,-1484.000000000,LULD,3,2
+    ACME,Other kind,,,11:06:40.000000000,11:23:20.000000000,,,'=1+1,,3
+    '@X,Not on the tape,,,11:40:00.000000000,11:56:40.000000000,,,"'-SUM(1,2)",,4
+    ACME,Other kind,,,12:13:20.000000000,12:30:00.000000000,,,a?[2J=b,,5
+
+    """
+}
+
+test "symbols are matched and ordered as they were given, and not as the report writes them" {
+  halts = halts_header + ["=A", "'=A", "0"].map(symbol => "{symbol},5,9,LULD\n").join("")
+  expect report_of("", "instrument,=A,\nend,9\n", halts).1 == """
+    '=A,Not on the tape,,,00:00:00.000000005,00:00:00.000000009,,,LULD,,3
+    0,Not on the tape,,,00:00:00.000000005,00:00:00.000000009,,,LULD,,4
+    '=A,Not rebuilt,,,00:00:00.000000005,00:00:00.000000009,,,LULD,,2
+
+    """
 }
 
 test "a report needs published halts" {
