@@ -1,3 +1,4 @@
+import csv
 import market { second }
 import screen { App }
 import system { FakeDisk }
@@ -661,6 +662,26 @@ test "the screen shows a symbol or a reason that begins as a formula does, with 
     @X     Not on the tape  11:40:00.000000000 -SUM(1,2)
     ACME   Other kind       12:13:20.000000000 a?[2J=b
     """)
+}
+
+test "whatever a symbol or a reason holds, the report has it with just its harm taken out" (
+  drawn: List<u8>,
+) {
+  // A line break would end the row, and a symbol can't begin with a space or a #.
+  first = each('=', '+', '-', '@', '\'', '"', ',', 'A', 'é', '\u{0}', '\u{1b}', '\u{7f}', '\u{9b}')
+  middle = each(drawn, List.filled_by(256, n => u8(n))).filter(byte => byte is not '\n' | '\r')
+  letters = [Char(first)] + middle.map(byte => Char(byte)) + ['€']
+  given = `"` + letters.map(letter => "{letter}").join("").replace(`"`, `""`) + `"`
+  kept =
+    letters.map(letter => if Int(letter) is 0..=8 | 10..=31 | 127..=159 { "?" } else { "{letter}" })
+  expected = (if "=+-@".contains(kept[0]) { "'" } else { "" }) + kept.join("")
+
+  // The symbol is on the tape, or else isn't.
+  tape_text = "instrument,{each(given, "B")},\nend,9\n"
+  printed = report.text(session_of(tape_text, some("{header}{given},5,9,{given}\n"[..])))
+  [_, cells] = csv.rows(printed, ',') else panic("there's a header and one row")
+  expect cells[0] == expected and cells[8] == expected
+  expect not printed.replace("\t", "").replace("\n", "").has_controls()
 }
 
 type Moved = Int where -3 <= it <= 3

@@ -18,7 +18,18 @@ pub fn text(loaded: Session) -> Text {
   out
 }
 
+// For the claims: whether a cell doesn't begin as a formula does, and has no control character but
+// a tab.
+spec fn is_harmless(cell: Str) -> Bool {
+  cell.get(0) is not some('=' | '+' | '-' | '@')
+    and every point in utf8_chars(cell) { point == 9 or 0x20 <= point < 0x7f or point >= 0xa0 }
+}
+
 fn cells(row: SessionRow, loaded: Session) -> List<Text> {
+  claim result is [symbol, _, _, _, _, _, _, _, reason, _, _]
+    and is_harmless(symbol)
+    and is_harmless(reason)
+
   (ours, theirs) = (row.halts.rebuilt(), row.halts.published())
 
   // Only a pair is the same halt, so no other row has gaps.
