@@ -19,6 +19,7 @@ There are none.
 13. A rebuilt halt with no partner is a discrepancy unless a halt of another kind excuses it by README.md's rules.
 14. "Already halted" never counts as agreed, and never takes the place of a pair of limit halts.
 15. A file with a time that fits neither clock never opens.
+16. No symbol or reason in the report begins as a formula does, or has a control character other than a tab.
 
 ## Other rules
 - Limit up is a bid at or above the upper band. Limit down is an ask at or below the lower band. It's resolved when that stops being true, whether the quote or the band moved. There's no straddle state, and no special rule near the close.
@@ -43,6 +44,7 @@ There are none.
 - Without published halts the session has no rows. The page says that none were given, and its counts are 0.
 - The session page opens afresh at each Tab, on its first discrepancy. If `a` hides the selected row, the next discrepancy is selected, or else the last.
 - Esc returns to the session page from an instrument that was opened there, even from its timeline. `/` leaves both for a new search.
+- The report's control characters are U+0000 to U+001F and U+007F to U+009F. Marks that change the direction of text are passed on. Rows are ordered, and symbols matched, by what the files have, so two symbols can read the same in the report.
 - The report's counts go to standard error after its last row. If either write fails, even to a pipe that was closed early, the exit code is 1.
 - Any kind of space ends a reason's first word, including a tab or a no-break space.
 - Symbols in the two files have to match exactly. Published symbols that the tape lacks are counted below the list of instruments, and as many are named as fit on the line. Each of their halts is a session row, "Not on the tape", whatever its reason.

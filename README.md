@@ -46,8 +46,10 @@ If no halt can excuse the rebuilt one, that reads "Not published". Otherwise the
 - `symbol` and `verdict`.
 - `rebuilt_start`, `rebuilt_end`, `published_start` and `published_end`, each with its UTC date if it has one.
 - `start_gap` and `end_gap`, which are the published time less the rebuilt one, in seconds. Only a pair of limit halts has them.
-- `reason`, just as it was published.
+- `reason`, as it was published.
 - `tape_line`, which has the quote or band that began the halt's limit state, and `published_line`.
+
+So that the report is safe to open, a symbol or a reason that begins with `=`, `+`, `-` or `@` has an apostrophe put before it, and any control character in one, except a tab, is written as `?`. The gaps keep their minus signs.
 
 Whatever is missing is left empty. The exit code is 0 if all is well, 3 if there's a discrepancy or the tape may be cut off, 1 if a file is refused or a write fails, and 2 for a mistake in the command line, such as `--report` with no published halts. Unchecked rows don't affect it.
 
@@ -76,7 +78,7 @@ The published halts have a header, and may be in any order. `end` is empty if tr
     ACME,34216000000000,,LULD
 
 ## What's proved
-The proofs cover files that are accepted, from when their lines have been split into rows until the results are handed to the screen or the report. Telling a published limit halt from one of another kind, by its reason, is only tested, and the rules for the comparison rely on it.
+The proofs cover files that are accepted, from when their lines have been split into rows until the results are handed to the screen or the report, and one rule for the report's cells. Telling a published limit halt from one of another kind, by its reason, is only tested, and the rules for the comparison rely on it.
 
 From the files to the timelines:
 - No row is skipped. Each instrument's timeline is replayed from just the bands and quotes that name its symbol, in the tape's order, with their own times, prices and lines.
@@ -108,6 +110,9 @@ In the session's rows:
 - Each row of each comparison is there exactly once, with its symbol and the same verdict. So is each published halt of a symbol that the tape lacks, as "Not on the tape". There are no others.
 - They're in order of start, and the counts of agreed rows, discrepancies and unchecked rows agree with them.
 - A report chooses exit code 0 only if it was written, no row is a discrepancy and the tape has an `end` line. Code 0 doesn't mean that every halt was checked.
+
+In the report:
+- No symbol or reason that's handed to the CSV writer begins with `=`, `+`, `-` or `@`, or has a control character other than a tab. That the rest of it is kept, and how it's quoted, are only tested.
 
 ## What's only tested
 - Opening the files that the command line names, passing on each of their lines, and splitting those into rows, which leaves out comments and blank lines.

@@ -22,8 +22,10 @@ pub fn text(loaded: Session) -> Text {
 // a tab.
 spec fn is_harmless(cell: Str) -> Bool {
   cell.get(0) is not some('=' | '+' | '-' | '@')
-    and every point in utf8_chars(cell) { point == 9 or 0x20 <= point < 0x7f or point >= 0xa0 }
+    and every point in utf8_chars(cell) { is_printable(point) }
 }
+
+spec fn is_printable(point: Int) -> Bool { point == 9 or 0x20 <= point < 0x7f or point >= 0xa0 }
 
 fn cells(row: SessionRow, loaded: Session) -> List<Text> {
   claim result is [symbol, _, _, _, _, _, _, _, reason, _, _]
@@ -35,7 +37,7 @@ fn cells(row: SessionRow, loaded: Session) -> List<Text> {
   // Only a pair is the same halt, so no other row has gaps.
   partner = if row.halts is :both(_, _) { theirs } else { none }
   [
-    row.symbol,
+    text_cell(row.symbol),
     verdict_name(row.verdict),
     time_cell(ours?.start),
     time_cell(ours?.end),
@@ -43,10 +45,25 @@ fn cells(row: SessionRow, loaded: Session) -> List<Text> {
     time_cell(theirs?.end),
     gap(ours?.start, partner?.start) else "",
     gap(ours?.end, partner?.end) else "",
-    theirs?.reason else "",
+    text_cell(theirs?.reason else ""),
     line_cell(tape_line(row, loaded)),
     line_cell(theirs?.line),
   ]
+}
+
+// Text from an input file, with nothing left for a spreadsheet to run or a terminal to obey.
+fn text_cell(given: Str) -> Text {
+  claim is_harmless(result)
+
+  var masked = ""
+  for letter in given.chars {
+    invariant every point in utf8_chars(masked) { is_printable(point) }
+
+    is_control = letter is '\u{0}'..='\u{1f}' | '\u{7f}'..='\u{9f}'
+    masked.push_char(if is_control and letter != '\t' { '?' } else { letter })
+  }
+
+  if masked.get(0) is some('=' | '+' | '-' | '@') { "'{masked}" } else { masked }
 }
 
 fn time_cell(time: Nanos?) -> Text { time.map(at => instant(at)) else "" }
