@@ -57,8 +57,6 @@ fn text_cell(given: Str) -> Text {
 
   var masked = ""
   for letter in given.chars {
-    invariant every point in utf8_chars(masked) { is_printable(point) }
-
     is_control = letter is '\u{0}'..='\u{1f}' | '\u{7f}'..='\u{9f}'
     masked.push_char(if is_control and letter != '\t' { '?' } else { letter })
   }

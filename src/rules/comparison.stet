@@ -43,8 +43,8 @@ pub fn rebuilt_halts(timeline: Timeline) -> List<RebuiltHalt> {
 }
 
 // `both` is a pair of limit halts. In `during` and `later_during`, the rebuilt halt has no partner,
-// and a published halt of another kind excuses it. That's listed just once, beside
-// the first such halt, so a `later_during` row only refers to it.
+// and a published halt of another kind excuses it. That's listed just once, beside the first such
+// halt, so a `later_during` row only refers to it.
 pub type Row =
   | both(RebuiltHalt, PublishedHalt)
   | during(RebuiltHalt, PublishedHalt)
@@ -507,7 +507,7 @@ fn has_times_to_excuse(halt: PublishedHalt, due: Nanos, tape_end: Nanos) -> Bool
   // With no end to go by, only one that began in the limit state is known to be still going on.
   end = halt.end else return halt.start >= due - limit_time
 
-  // No quote can end a rebuilt halt early, so it would hide any trading that resumed sooner.
+  // A rebuilt halt ignores the quotes of its first five minutes, so it would hide any trading then.
   end > due and (end - due >= shortest_halt or end >= tape_end)
 }
 
