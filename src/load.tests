@@ -667,9 +667,9 @@ test "the screen shows a symbol or a reason that begins as a formula does, with 
 test "whatever a symbol or a reason holds, the report has it with just its harm taken out" (
   drawn: List<u8>,
 ) {
-  // A line break would end the row, and a symbol can't begin with a space or a #.
+  // A line feed would end the row, and a symbol can't begin with a space or a #.
   first = each('=', '+', '-', '@', '\'', '"', ',', 'A', 'é', '\u{0}', '\u{1b}', '\u{7f}', '\u{9b}')
-  middle = each(drawn, List.filled_by(256, n => u8(n))).filter(byte => byte is not '\n' | '\r')
+  middle = each(drawn, List.filled_by(256, n => u8(n))).filter(byte => byte != '\n')
   letters = [Char(first)] + middle.map(byte => Char(byte)) + ['€']
   given = `"` + letters.map(letter => "{letter}").join("").replace(`"`, `""`) + `"`
   kept =
