@@ -1,7 +1,9 @@
 # Notes
 
 ## Open questions
-There are none.
+Each has the answer that the program uses today.
+- **Should a halt with an empty end excuse a rebuilt one that trading resumed inside?** It does, if it began in that halt's limit state. So a news halt from 09:30:10 with no end excuses a halt rebuilt from 09:30:16 to 10:00:00, even if quotes resume at 09:30:50 and are limit down from 09:31:40. The exit code is 0. With the end 09:30:40, it's flagged.
+- **Should the report also guard against a formula after a semicolon or a tab?** It doesn't, so a reason of `a;=1+1` is written just so. A spreadsheet that's set to split cells there, and not at commas, could run it.
 
 ## Rules that must always hold
 1. A limit state becomes a halt only after fifteen seconds pass with the limit unresolved, and the halt begins at exactly that instant.
@@ -31,6 +33,8 @@ There are none.
 - A crossed quote that's at both limits continues a limit state on either side, and otherwise begins limit up. There's one count of fifteen seconds, for the state's side. So after ten seconds at both limits and ten more at just the lower one, there's no halt.
 - A limit state halts with no further record of its own, if the tape runs that far. The last state is shown as open.
 - Bands that arrive during a halt count at the reopening, which can go straight into a limit state.
+- A quote stands until the next, however old it is, so a new band can put it at a limit.
+- Published halts change no timeline, so the fifteen seconds run even during a halt of another kind.
 - A halt's cause is the quote or the band that began its limit state. When a band causes a transition, the quote shown is the one that was standing.
 - A rebuilt and a published limit halt are paired if they overlap, and each has the nearest start to the other. Of published halts that are as near, one with the same end wins, then the latest to end, and then the first to start, so the file's order doesn't matter. Of rebuilt ones, it's one with the same end, and then the earlier. Any that's left over is a discrepancy, even one that was published twice, or that's from before the tape begins, unless it's "Already halted".
 - A halt is in force from its start up to, but not including, its end. A rebuilt halt and the one that excuses it share a row, which has no differences in the panel or gaps in the report.
@@ -52,4 +56,5 @@ There are none.
 - Tables show the time of day, and round lengths down. The panel below them is exact, and adds the UTC date to a time of 24 hours or more. A quote, a band or a compared halt's end has its date only if that differs from the start's.
 - The two files' clocks are compared once both have been read, so any other damage in either is reported first, including a tape that mixes the clocks. A line on the other clock is refused for that, even if it's also out of order.
 - The published file is read first, so if both files are damaged, as when both are in microseconds, it's the one that's named.
+- A line of only spaces isn't blank, so it's refused.
 - A tape with no instruments is refused, and so is a line over 1 MiB, even a comment. Such a line is refused for its length, even if it also has no ending.

@@ -78,7 +78,7 @@ The published halts have a header, and may be in any order. `end` is empty if tr
     ACME,34216000000000,,LULD
 
 ## What's proved
-The proofs cover files that are accepted, from when their lines have been split into rows until the results are handed to the screen or the report, and one rule for the report's cells. Telling a published limit halt from one of another kind, by its reason, is only tested, and the rules for the comparison rely on it.
+The proofs cover files that are accepted, from when their lines have been split into rows until the results are handed to the screen or the report. They also cover one rule for the report's cells. Telling a published limit halt from one of another kind, by its reason, is only tested, and the rules for the comparison rely on it.
 
 From the files to the timelines:
 - No row is skipped. Each instrument's timeline is replayed from just the bands and quotes that name its symbol, in the tape's order, with their own times, prices and lines.
@@ -121,6 +121,7 @@ In the report:
 - That a crossed quote at both limits begins limit up. The whole rebuild is also tested against a plain version that ticks through each second.
 - Which halts are paired when there's a choice that no single exact match settles, and that the published file's order doesn't decide. The pairs are tested against a plain version, with and without halts of another kind.
 - That a published halt of another kind is listed beside the first rebuilt halt that it excuses.
+- That an excused halt hides no quote with a price from after the published end, on a tape that runs on past it.
 - That a row gets the right name, where that's "End differs", "Not published", "Not rebuilt", "Within tolerance", "Other kind" or "After the tape".
 - That "Not on the tape" counts as unchecked.
 - Reading the tolerance from the command line, and that it changes no pair.
