@@ -4,7 +4,7 @@ A full-screen tool that replays a tape of price bands and quotes, rebuilds each 
     stet build
     tmp/main sample/tape.csv sample/halts.csv
 
-The second file is optional. Type `acme` and Enter, then `h` and `c`, or press Tab for the whole session. It's laid out for 80 columns or more.
+The second file is optional. Type `acme` and Enter, then `h` and `c`, or press Tab for the whole session.
 
 | Where | Key | What it does |
 |-|-|-|
@@ -36,7 +36,7 @@ The strip at the top shows the whole session: ▲ is limit up, ▼ limit down, �
 | Unchecked | Already halted, Other kind, After the tape, Not on the tape |
 
 "Already halted" is a rebuilt halt with no partner that's excused by a published halt of another kind, such as one for news. The exchange declares no limit halt then, since trading has stopped. The published halt has to be in force at the rebuilt start, and these rules are exact, whatever the tolerance:
-- It began more than one second before the rebuilt halt did. Otherwise it may be the limit halt itself, under another name. A limit halt under an unknown name can still excuse itself if it's published more than a second early.
+- It began more than one second before the rebuilt halt did. Otherwise it may be the limit halt itself, under another name.
 - If its end is empty, it began at or after the start of the rebuilt halt's limit state.
 - If it has an end, that's at least five minutes after the rebuilt start, or is at or after the tape's end.
 
@@ -54,9 +54,9 @@ So that the report is safe to open, a symbol or a reason that begins with `=`, `
 Whatever is missing is left empty. The exit code is 0 if all is well, 3 if there's a discrepancy or the tape may be cut off, 1 if a file is refused or a write fails, and 2 for a mistake in the command line, such as `--report` with no published halts. Unchecked rows don't affect it.
 
 ## The files
-Both are CSV in UTF-8, with a row on each line. Blank lines and lines that begin with # are skipped. Prices have up to four decimals. A damaged file is refused with its line number, and exit code 1. So is one whose last line has no line ending (LF or CR LF), since it may be cut off. A published file that's cut at a line's end can't be detected.
+Both are CSV in UTF-8, with a row on each line. Empty lines and lines that begin with # are skipped. Prices have up to four decimals. A damaged file is refused with its line number, and exit code 1. So is one whose last line has no line ending (LF or CR LF), since it may be cut off.
 
-Times are whole nanoseconds. A time of 365 days (31536000000000000) or more counts from 1970, and one under 7 days (604800000000000) from midnight. One between them fits neither clock, and makes a damaged line in either file. That catches microseconds since 1970, but other wrong units, such as seconds or milliseconds, can't be detected. A tape is refused at its first line whose time counts the other way from its first time. The published file is refused at its first row whose start or end counts the other way from the tape's end, whatever its symbol or reason. A tape with no time in it clashes with nothing.
+Times are whole nanoseconds. A time of 365 days (31536000000000000) or more counts from 1970, and one under 7 days (604800000000000) from midnight. One between them fits neither clock, and makes a damaged line in either file. A tape is refused at its first line whose time counts the other way from its first time. The published file is refused at its first row whose start or end counts the other way from the tape's end, whatever its symbol or reason. A tape with no time in it clashes with nothing.
 
 A tape has four kinds of line:
 
@@ -70,12 +70,35 @@ A tape has four kinds of line:
 - `quote,TIME,SYMBOL,BID,ASK` is the best bid and ask. Leave a missing side empty, since 0 is refused.
 - `end,TIME` is optional, and comes last. Without it, the tape ends at its latest record, and the list of instruments, the session page and the report warn that it may be cut off, with that record's time.
 
-Each instrument's records have to be in time order. The tape is read once, before the screen opens, and only the states are kept. 40 million quotes took about 20 seconds and 53 MB.
+Each instrument's records have to be in time order. The tape is read once, before the screen opens, and only the states are kept.
 
 The published halts have a header, and may be in any order. `end` is empty if trading hadn't resumed. A reason means a halt for a limit if its first word, up to a space, is LULD or LUDP, in any case, as in `LULD Pause`. Any other is of another kind, which is shown, but is never paired.
 
     symbol,start,end,reason
     ACME,34216000000000,,LULD
+
+## Limits
+Exit code 0 doesn't mean that every halt was checked.
+- It can come with halts that are "Not on the tape" or "After the tape". So it can come with a symbol that's spelled `acme` in one file and `ACME` in the other, or with the next day's published file.
+- It can come with an instrument that has no band. That has no limit states and no rebuilt halts, and there's no warning.
+- A published file that's cut at a line's end can't be detected, so a halt that it has lost may never be missed.
+
+"Already halted" can be wrong either way.
+- A halt of another kind that begins in the last second of a limit state doesn't excuse the halt that follows. So a market-wide halt flags about one in fifteen of the instruments that it finds in a limit state.
+- A halt with an empty end excuses the rebuilt halt whose limit state it began in, even if trading resumed inside that halt. Say that news halts an instrument at 09:30:10 with no end, and a halt is rebuilt from 09:30:16 to 10:00:00. That's excused, even if quotes resume at 09:30:50 and are limit down from 09:31:40. With the end 09:30:40, it's flagged.
+- A limit halt that's published under an unknown name, such as `LULD-Pause`, can excuse itself if it's published more than a second early.
+
+The files have to be exact.
+- The lines that are skipped are empty ones. A line of only spaces is refused, though it looks empty.
+- Times in microseconds since 1970 are refused, but other wrong units, such as seconds or milliseconds, can't be detected.
+
+The report guards against a formula only at the start of a cell. A reason of `a;=1+1` is written just so, and a spreadsheet that's set to split cells at semicolons or tabs could run it.
+
+The screen needs a terminal, and room.
+- It can't open on a tape from standard input. The program reads the whole tape, and then exits with 1 and "can't use the terminal". A pipe that's given as a file works, as in `tmp/main <(cat sample/tape.csv)`.
+- It's laid out for 80 columns or more. At 80 it cuts a long reason, and the panel doesn't give the reason. The report has it whole.
+
+Time and memory grow with the session. 40 million quotes took about 20 seconds and 53 MB, and 5 million states took 927 MB. Comparing one instrument's halts took 0.1 seconds for 2,000, but 5 seconds for 18,000. A search of 500,000 names takes about 0.3 seconds a letter.
 
 ## What's proved
 The proofs cover files that are accepted, from when their lines have been split into rows until the results are handed to the screen or the report. They also cover one rule for the report's cells. Telling a published limit halt from one of another kind, by its reason, is only tested, and the rules for the comparison rely on it.
@@ -109,13 +132,13 @@ In the comparison:
 In the session's rows:
 - Each row of each comparison is there exactly once, with its symbol and the same verdict. So is each published halt of a symbol that the tape lacks, as "Not on the tape". There are no others.
 - They're in order of start, and the counts of agreed rows, discrepancies and unchecked rows agree with them.
-- A report chooses exit code 0 only if it was written, no row is a discrepancy and the tape has an `end` line. Code 0 doesn't mean that every halt was checked.
+- A report chooses exit code 0 only if it was written, no row is a discrepancy and the tape has an `end` line.
 
 In the report:
 - No symbol or reason that's handed to the CSV writer begins with `=`, `+`, `-` or `@`, or has a control character other than a tab. That the rest of it is kept, and how it's quoted, are only tested.
 
 ## What's only tested
-- Opening the files that the command line names, passing on each of their lines, and splitting those into rows, which leaves out comments and blank lines.
+- Opening the files that the command line names, passing on each of their lines, and splitting those into rows, which leaves out comments and empty lines.
 - That a sound file is accepted, and that a damaged one is refused with its line, as is one that stops in the middle of a line, or can't be read to its end.
 - Which line is named when a time fits neither clock, the files count time differently, or a tape mixes the clocks.
 - That a crossed quote at both limits begins limit up. The whole rebuild is also tested against a plain version that ticks through each second.

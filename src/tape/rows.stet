@@ -53,7 +53,7 @@ internal fn Rows.new() -> Rows {
   Rows { reader: csv.line_reader_with(csv.Options { comment: comment_mark }) }
 }
 
-// Takes a line with its ending. Returns false for a blank line or a comment.
+// Takes a line with its ending. Returns false for an empty line or a comment.
 internal fn Rows.add_line(edit self, bytes: [u8]) -> Bool {
   claim @line == old @line + 1
   claim if succeeds { bytes.last() == '\n' }
