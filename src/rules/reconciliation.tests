@@ -1,16 +1,10 @@
-import market { Band, Instrument, Quote, second }
-import ./session { Replay, Session }
+import market { second }
+import ./listings { session_from, stuck_at_limit }
+import ./session { Session }
 
 // Each of these symbols halts at 15 seconds, and is still halted when the tape ends at 100.
 fn halted_session(symbols: [Text], take published: List<PublishedHalt>?) -> Session {
-  var replay = Replay.new()
-  for position, symbol in symbols {
-    replay.add_instrument(Instrument { symbol, name: "" })
-    replay.apply(position, :band(Band { time: 0, line: 1, lower: 1, upper: 2 }))
-    replay.apply(position, :quote(Quote { time: 0, line: 2, bid: 2, ask: 3 }))
-  }
-
-  replay.finish(:end_line(100 * second), published, second)
+  session_from(symbols.map(symbol => stuck_at_limit(symbol)), 100 * second, published, second)
 }
 
 fn halt_at(line: Size, symbol: Str, seconds: Int, reason: Str = "LULD") -> PublishedHalt {

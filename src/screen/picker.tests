@@ -1,5 +1,5 @@
-import market { Instrument, PublishedHalt }
-import rules/session { Replay }
+import market { PublishedHalt }
+import rules/listings { Listing, session_from }
 import ./fixtures { small_session }
 
 // Returns the screen after these keys, and the symbol that they picked.
@@ -57,13 +57,9 @@ test "discrepancies aren't counted without published halts" {
 
 // Silent instruments with these symbols, and a published halt for each of the others.
 fn session_with(symbols: [Text], others: [Text] = []) -> Session {
-  var replay = Replay.new()
-  for symbol in symbols {
-    replay.add_instrument(Instrument { symbol, name: "Company" })
-  }
-
-  replay.finish(
-    :end_line(0),
+  session_from(
+    symbols.map(symbol => Listing { symbol, name: "Company" }),
+    0,
     others.map(symbol => PublishedHalt { line: 0, symbol, start: 0, end: none, reason: "T1" }),
   )
 }
@@ -75,10 +71,11 @@ test "each symbol can be picked by typing it, even if another differs only in ca
 }
 
 test "a whole symbol comes first in any case, and without its accents" {
-  var replay = Replay.new()
-  replay.add_instrument(Instrument { symbol: "OBX", name: "" })
-  replay.add_instrument(Instrument { symbol: "ÖB", name: "Österreichische Bahnen" })
-  expect after_typing(each("öb\r", "ob\r", "OB\r"), replay.finish(:end_line(0), none)).1 == "ÖB"
+  session = session_from([
+    Listing { symbol: "OBX" },
+    Listing { symbol: "ÖB", name: "Österreichische Bahnen" },
+  ])
+  expect after_typing(each("öb\r", "ob\r", "OB\r"), session).1 == "ÖB"
 }
 
 test "of two symbols that differ by an accent, the one that was typed comes first" {
@@ -88,9 +85,8 @@ test "of two symbols that differ by an accent, the one that was typed comes firs
 
 test "marking the typed letters doesn't change a name" {
   (name, typed) = each(("Cafe\u{301} Morel", "cafe"), ("น้ำมัน", "น"))
-  var replay = Replay.new()
-  replay.add_instrument(Instrument { symbol: "X", name })
-  expect after_typing(typed, replay.finish(:end_line(0), none)).0.contains(name)
+  session = session_from([Listing { symbol: "X", name }])
+  expect after_typing(typed, session).0.contains(name)
 }
 
 test "a long list keeps every match" {

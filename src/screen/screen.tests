@@ -1,6 +1,6 @@
-import market { Band, Instrument, Price, Quote, Record, minute, second }
+import market { Price, Record, minute, second }
 import extra/tui { Frame }
-import rules/session { Replay }
+import rules/listings { session_from, stuck_at_limit }
 import rules/timeline { Timeline }
 import ./fixtures { acme_session, band, halt, quote, small_session }
 import ./wording { clock, instant, price }
@@ -136,11 +136,7 @@ test "every state's panel names the kind of record that began it" (
 
 test "the panel adds the date on a tape that counts from 1970" {
   start = 1_799_279_990_000_000_000
-  var replay = Replay.new()
-  replay.add_instrument(Instrument { symbol: "A", name: "" })
-  replay.apply(0, :band(Band { time: start, line: 2, lower: 1, upper: 2 }))
-  replay.apply(0, :quote(Quote { time: start, line: 3, bid: 2, ask: 3 }))
-  text = screen_after("\r", replay.finish(:end_line(start + minute), none))
+  text = screen_after("\r", session_from([stuck_at_limit("A", start)], start + minute))
   expect text.contains("Start  2027-01-06 23:59:50.000000000 UTC (1799279990000000000 ns)")
   expect text.contains("End    2027-01-07 00:00:05.000000000 UTC, after 15s")
 }

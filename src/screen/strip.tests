@@ -1,5 +1,5 @@
-import market { Band, Instrument, PublishedHalt, Quote, second }
-import rules/session { Replay }
+import market { PublishedHalt, second }
+import rules/listings { session_from, stuck_at_limit }
 import ./fixtures { small_session }
 
 fn drawn(review: Review, marked: Nanos?, columns: Int) -> Text {
@@ -24,11 +24,7 @@ test "there's no lane for published halts that weren't given" {
 
 // An instrument that's at its limit from `start` until the tape ends.
 fn stuck(start: Nanos, end: Nanos, halts: List<PublishedHalt>) -> Review {
-  var replay = Replay.new()
-  replay.add_instrument(Instrument { symbol: "A", name: "" })
-  replay.apply(0, :band(Band { time: start, line: 2, lower: 1, upper: 2 }))
-  replay.apply(0, :quote(Quote { time: start, line: 3, bid: 2, ask: none }))
-  replay.finish(:end_line(end), halts).reviews[0]
+  session_from([stuck_at_limit("A", start)], end, halts).reviews[0]
 }
 
 test "published halts are cut to the tape" {
