@@ -1,35 +1,13 @@
 import csv
 import market { second }
-import screen { App }
-import system { FakeDisk }
-import extra/term_ui as ui
+import screen { screen_after }
+import tape/published { halts_header }
 import ./cases {
-  acme_tape, day_halts, day_tape, hostile_halts, news_halts, news_tape, requoted_tape,
+  Reading, acme_tape, day_halts, day_tape, hostile_halts, news_halts, news_tape, requoted_tape,
 }
 import ./report
 
-with Fs, Disk = FakeDisk.new()
-
-fn session_of(tape_text: Str, halts_text: Str? = none, tolerance: Tolerance = 0) -> Session {
-  Fs.files["tape.csv"] = copy tape_text.bytes
-  text = halts_text else return read_session("tape.csv", none, tolerance)
-  Fs.files["halts.csv"] = copy text.bytes
-  read_session("tape.csv", "halts.csv", tolerance)
-}
-
-fn refusal(tape_text: Str, halts_text: Str? = none) -> Text {
-  _ = session_of(tape_text, halts_text) catch failure { return failure.message.unquoted() }
-  "it was accepted"
-}
-
-// The symbol and the verdict of each row in each comparison.
-fn outcomes(loaded: Session) -> List<Text> {
-  loaded.reviews.flat_map(review => {
-    (review.comparison else []).map(
-      row => "{review.instrument.symbol} {row.verdict(loaded.end.time(), loaded.tolerance)}"
-    )
-  })
-}
+with load
 
 const quiet_after_limit = """
   instrument,A,Acme
@@ -48,20 +26,22 @@ test "another instrument's record shows that the fifteen seconds have passed" {
 }
 
 test "published halts go to their own instruments, and unknown symbols are listed" {
-  loaded = session_of(quiet_after_limit, """
-    symbol,start,end,reason
-    Z,5,9,LULD
-    B,5,9,LULD
-    A,15000000001,,LULD
-    Y,5,9,T1
+  loaded = session_of(
+    quiet_after_limit,
+    halts_header + """
+      Z,5,9,LULD
+      B,5,9,LULD
+      A,15000000001,,LULD
+      Y,5,9,T1
 
-    """)
+      """,
+  )
   expect loaded.reviews.map(review => review.discrepancy_count) == [0, 1]
   expect loaded.unknown_symbols == ["Y", "Z"]
 }
 
 test "a symbol whose published halts would be taken for comments is refused" {
-  expect refusal("instrument,#A,Acme\nend,9\n", "symbol,start,end,reason\n#A,5,9,LULD\n")
+  expect refusal("instrument,#A,Acme\nend,9\n", "{halts_header}#A,5,9,LULD\n")
     .starts_with(`"tape.csv", line 1: a symbol can't`)
 }
 
@@ -72,22 +52,23 @@ test "any symbol that a tape may declare gets its published halts" {
   cell = if needs_quotes { `"` + symbol.replace(`"`, `""`) + `"` } else { symbol }
   tape_text = "instrument,{cell},Acme\nend,9\n"
   _ = session_of(tape_text) catch _ { return }
-  expect outcomes(session_of(tape_text, "symbol,start,end,reason\n{cell},5,9,LULD\n"))
+  expect outcomes(session_of(tape_text, "{halts_header}{cell},5,9,LULD\n"))
     == ["{symbol} not_rebuilt"]
 }
 
 test "a list with no halts makes a rebuilt one a discrepancy" {
-  expect session_of(quiet_after_limit, "symbol,start,end,reason\n").reviews[0].discrepancy_count
-    == 1
+  expect session_of(quiet_after_limit, halts_header).reviews[0].discrepancy_count == 1
 }
 
 test "what the exchange published about times after the tape is shown, and isn't a discrepancy" {
-  loaded = session_of(quiet_after_limit, """
-    symbol,start,end,reason
-    A,15000000001,20000000001,LULD
-    B,20000000001,,LULD
+  loaded = session_of(
+    quiet_after_limit,
+    halts_header + """
+      A,15000000001,20000000001,LULD
+      B,20000000001,,LULD
 
-    """)
+      """,
+  )
   expect outcomes(loaded) == ["A matches_so_far", "B after_tape"]
   expect loaded.reviews.map(review => review.discrepancy_count) == [0, 0]
 }
@@ -115,7 +96,7 @@ test "a damaged line refuses the whole file, wherever it is" {
 
   var halts = ["symbol,start,end,reason"] + List.filled(4, Text("A,5,9,LULD"))
   halts.insert(at, "A,5")
-  expect refusal(quiet_after_limit, some((halts.join("\n") + "\n")[..]))
+  expect refusal(quiet_after_limit, halts.join("\n") + "\n")
     == `"halts.csv", line ` + "{at + 1}: expected SYMBOL,START,END,REASON"
 }
 
@@ -197,7 +178,7 @@ const sample_tape: [u8] = embed "../sample/tape.csv"
 const sample_halts: [u8] = embed "../sample/halts.csv"
 
 test "the sample session has the outcomes that it was written to show" {
-  loaded = session_of(sample_tape.utf8_lossy(), some(sample_halts.utf8_lossy()[..]))
+  loaded = session_of(sample_tape.utf8_lossy(), sample_halts.utf8_lossy())
   expect outcomes(loaded) == [
     "ACME matches",
     "ACME start_differs",
@@ -211,7 +192,6 @@ test "the sample session has the outcomes that it was written to show" {
 }
 
 const banded = "instrument,ACME,Acme Industries\nband,34200000000000,ACME,95,105\n"
-const header = "symbol,start,end,reason\n"
 
 // ACME halts at 09:30:16. It has an empty quote five minutes later, and a priced one after ten.
 const paused_tape = banded + """
@@ -221,11 +201,6 @@ const paused_tape = banded + """
   end,57600000000000
 
   """
-
-// Each of the first instrument's states, with its start.
-fn phases(loaded: Session) -> List<(timeline.Phase, Int)> {
-  loaded.reviews[0].timeline.states.map(state => (state.phase, Int(state.start)))
-}
 
 const cut_off = "the line has no ending, so the file may be cut off. "
   + "A whole file only needs the line ending added"
@@ -238,10 +213,9 @@ test "an ask that may have lost a digit is refused, until its line is ended" {
 }
 
 test "a published file that stops in a reason or a comment is refused" {
-  cut = header + "ACME,34216000000000,34816000000000,LU"
-  expect refusal(paused_tape, some(cut[..])) == `"halts.csv", line 2: ` + cut_off
-  expect refusal(paused_tape, some("{cut}LD\n# more to co"[..]))
-    == `"halts.csv", line 3: ` + cut_off
+  cut = halts_header + "ACME,34216000000000,34816000000000,LU"
+  expect refusal(paused_tape, cut) == `"halts.csv", line 2: ` + cut_off
+  expect refusal(paused_tape, "{cut}LD\n# more to co") == `"halts.csv", line 3: ` + cut_off
 }
 
 test "wherever a file is cut, it opens just if that's at a line's end" {
@@ -254,7 +228,7 @@ test "wherever a file is cut, it opens just if that's at a line's end" {
 
   whole = mark + lines.join(ending) + ending
   (name, other) = if is_tape { ("tape.csv", "halts.csv") } else { ("halts.csv", "tape.csv") }
-  Fs.files[other] = copy (if is_tape { header } else { paused_tape }).bytes
+  Fs.files[other] = copy (if is_tape { halts_header } else { paused_tape }).bytes
   for size in 1..=whole.size {
     kept = whole.bytes[..size]
     Fs.files[name] = copy kept
@@ -266,13 +240,6 @@ test "wherever a file is cut, it opens just if that's at a line's end" {
   }
 }
 
-// What the analyst sees at 80 by 24, after these keys.
-fn screen_after(keys: Str, loaded: Session) -> Text {
-  var app = App.new(loaded), terminal = ui.Session.new((80, 24))
-  terminal.send_keys(keys, uses_alt: false)
-  terminal.render((edit provider) => with ui.View = edit provider { app.show(loaded) }).text()
-}
-
 test "a tape that stops nine seconds into a limit state has a warning, unless it goes on to an end" {
   text = banded + "quote,34201000000000,ACME,105,105.04\nquote,34210000000000,ACME,105,105.05\n"
   expect screen_after("", session_of(text)).contains("may be cut off after 09:30:10.000000000")
@@ -282,20 +249,12 @@ test "a tape that stops nine seconds into a limit state has a warning, unless it
   expect phases(whole) == [(:limit(:up), 34_201 * second), (:halted, 34_216 * second)]
 }
 
-table Stamp | nanos: Int                | shown: Str {
-  zero      | 0                         | "00:00:00.000000000"
-  opening   | 34_200_000_000_001        | "09:30:00.000000001"
-  a_year    | 31_536_000_000_000_000    | "1971-01-01 00:00:00.000000000 UTC"
-  dated     | 1_799_245_800_000_000_001 | "2027-01-06 14:30:00.000000001 UTC"
-}
-
 test "the list warns just if there's no end line, with the latest record's time, however full it is" (
-  drawn: List<(Stamp, Bool)>,
+  drawn: List<(Reading, Bool)>,
   has_end: Bool,
 ) {
   // A tape that mixes the clocks is refused.
-  records =
-    drawn.filter(record => (record.0 is :a_year | :dated) == (drawn[0].0 is :a_year | :dated))
+  records = drawn.filter(record => record.0.is_from_1970 == drawn[0].0.is_from_1970)
   (crowd, keys) = (List.filled_by(each(1, 40), n => n), each("", "zzz", "\r\x1b", "\r/"))
   var text = crowd.map(n => "instrument,S{n},Company\n").join("")
   for n, (at, is_band) in records {
@@ -305,8 +264,8 @@ test "the list warns just if there's no end line, with the latest record's time,
   latest = records.map(record => record.0).max_by(at => at.nanos)
   time = latest?.nanos else 0
   if has_end { text.add("end,{time}\n") }
-  halts = header + crowd.map(n => "LACKING{n},{time},,T1\n").join("")
-  lines = screen_after(keys, session_of(text, some(halts[..]))).lines()
+  halts = halts_header + crowd.map(n => "LACKING{n},{time},,T1\n").join("")
+  lines = screen_after(keys, session_of(text, halts)).lines()
   warning = "No end line: the tape may be cut off" + (latest.map(at => " after {at.shown}") else "")
   expect lines.filter(line => line.contains("cut off")).join("\n")
     == if has_end { "" } else { warning }
@@ -317,26 +276,18 @@ const other_clock = "the files count time differently, one from midnight and the
 
 test "halts that count from 1970 are refused beside a tape that counts from midnight" {
   row = each("ACME,1799227816000000000,1799228416000000000,LULD", "ZZZ,31536000000000000,,T1")
-  expect refusal(paused_tape, some("{header}{row}\n"[..])) == `"halts.csv", line 2: ` + other_clock
+  expect refusal(paused_tape, "{halts_header}{row}\n") == `"halts.csv", line 2: ` + other_clock
 }
 
 test "a halt that starts a nanosecond short of 7 days still counts from midnight" {
-  loaded = session_of(paused_tape, some("{header}ACME,604799999999999,,LULD\n"[..]))
+  loaded = session_of(paused_tape, "{halts_header}ACME,604799999999999,,LULD\n")
   expect outcomes(loaded) == ["ACME not_published", "ACME after_tape"]
 }
 
 test "halts that count from midnight are refused beside a tape that counts from 1970" {
   text = "instrument,ACME,Acme Industries\nend,1799251200000000000\n"
-  expect refusal(text, some("{header}ACME,34216000000000,,LULD\n"[..]))
+  expect refusal(text, "{halts_header}ACME,34216000000000,,LULD\n")
     == `"halts.csv", line 2: ` + other_clock
-}
-
-table Reading   | nanos: Int                | is_from_1970: Bool {
-  zero          | 0                         | false
-  opening       | 34_200_000_000_000        | false
-  almost_a_week | 604_799_999_999_999       | false
-  a_year        | 31_536_000_000_000_000    | true
-  today         | 1_799_245_800_000_000_000 | true
 }
 
 test "the published file is refused at just its first row that's on the other clock from the tape" (
@@ -350,7 +301,7 @@ test "the published file is refused at just its first row that's on the other cl
   }
 
   // A comment before each row keeps its line apart from its position.
-  var text = Text(header), wrong_lines = List<Int>()
+  var text = Text(halts_header), wrong_lines = List<Int>()
   for index, (start, given_end, symbol, is_news) in halts {
     end = if given_end is some(at) and at.nanos > start.nanos { given_end } else { none }
     end_cell = end.map(at => "{at.nanos}") else ""
@@ -362,7 +313,7 @@ test "the published file is refused at just its first row that's on the other cl
   }
 
   expected = wrong_lines.first().map(line => "\"halts.csv\", line {line}: {other_clock}")
-  expect refusal(tape_text, some(text[..])) == (expected else "it was accepted")
+  expect refusal(tape_text, text) == (expected else "it was accepted")
 }
 
 const mixed_clocks =
@@ -405,12 +356,12 @@ test "a time that fits neither clock is refused, wherever it is, and whatever ca
   }
 
   for row in ["A,{time},,LULD", "A,5,{time},LULD", "Z,{time},{Reading.today.nanos},T1"] {
-    expect refusal(tape_text, some("{header}A,5,9,T1\n{row}\n"[..]))
+    expect refusal(tape_text, "{halts_header}A,5,9,T1\n{row}\n")
       == `"halts.csv", line 3: ` + no_clock
   }
 }
 
-const paused_halts = header + "ACME,34216000000000,34816000000000,LULD\n"
+const paused_halts = halts_header + "ACME,34216000000000,34816000000000,LULD\n"
 
 test "an empty quote doesn't reopen trading" {
   loaded = session_of(paused_tape, paused_halts)
@@ -432,7 +383,7 @@ test "an empty quote resolves a limit state" {
 }
 
 test "a halt for LULD Pause is compared, and shown with its whole reason" {
-  loaded = session_of(paused_tape, some(paused_halts.replace("LULD", "LULD Pause")[..]))
+  loaded = session_of(paused_tape, paused_halts.replace("LULD", "LULD Pause"))
   expect outcomes(loaded) == ["ACME matches"]
   expect screen_after("\rc", loaded)
     .contains("Matches          09:30:16.000000000 09:30:16.000000000 LULD Pause")
@@ -440,8 +391,7 @@ test "a halt for LULD Pause is compared, and shown with its whole reason" {
 
 test "a reason that only has LULD in it is of another kind" {
   halts = paused_halts.replace("LULD", each("LULDX", "Not LULD"))
-  expect outcomes(session_of(paused_tape, some(halts[..])))
-    == ["ACME not_published", "ACME other_kind"]
+  expect outcomes(session_of(paused_tape, halts)) == ["ACME not_published", "ACME other_kind"]
 }
 
 test "a halt that was published in whole seconds agrees once the tolerance covers both its times" {
@@ -457,7 +407,7 @@ test "a halt that was published in whole seconds agrees once the tolerance cover
 
 test "no tolerance excuses a missing end, or a halt that wasn't rebuilt" {
   halts = day_halts.replace(",34516000000000,", ",,")
-  expect outcomes(session_of(day_tape, some(halts[..]), 10 * second))[0] == "ACME end_differs"
+  expect outcomes(session_of(day_tape, halts, 10 * second))[0] == "ACME end_differs"
   expect outcomes(session_of(day_tape, day_halts, each(0..=10) * second))[3] == "CALM not_rebuilt"
 }
 
@@ -468,7 +418,7 @@ test "a halt that's open may have been published as ending just before the tape 
     ("57596000000000", "end_differs"),
   )
   halts = day_halts.replace(",,LUDP", ",{end},LUDP")
-  expect outcomes(session_of(day_tape, some(halts[..]), 4 * second))[2] == "BOLT {verdict}"
+  expect outcomes(session_of(day_tape, halts, 4 * second))[2] == "BOLT {verdict}"
 }
 
 test "the counts follow the tolerance, and the panel still has the exact differences" {
@@ -530,7 +480,7 @@ test "the analyst goes from a search to the session page, into a comparison, and
 test "the page says that there are no discrepancies, and warns if the tape may be cut off" {
   last_line = each("end,36000000000000\n", "")
   text = day_tape.replace("end,57600000000000\n", last_line)
-  loaded = session_of(text, some("{header}ACME,34216400000000,34516900000000,LULD\n"[..]))
+  loaded = session_of(text, "{halts_header}ACME,34216400000000,34516900000000,LULD\n")
   expect screen_after("\t", loaded).contains("There are no discrepancies.")
   page = screen_after(each("\t", "\ta"), loaded)
   expect page.contains("1 agreed, 0 discrepancies, 0 unchecked, tolerance 0s")
@@ -538,10 +488,10 @@ test "the page says that there are no discrepancies, and warns if the tape may b
 }
 
 test "a full page with dates fits 80 by 24, with its counts, warning, panel and keys" {
-  at = Reading.today.nanos
+  at = 1_799_245_800 * second
   symbol = "LONG".repeat(10)
-  halts = header + "{symbol},{at},{at + 86_400 * second},LULD\n".repeat(1000)
-  loaded = session_of("instrument,{symbol},\nquote,{at},{symbol},1,2\n", some(halts[..]), 1)
+  halts = halts_header + "{symbol},{at},{at + 86_400 * second},LULD\n".repeat(1000)
+  loaded = session_of("instrument,{symbol},\nquote,{at},{symbol},1,2\n", halts, 1)
   page = screen_after("\ta", loaded)
   for part in [
     "0 agreed, 1,000 discrepancies, 0 unchecked, tolerance 0.000000001s",
@@ -555,7 +505,7 @@ test "a full page with dates fits 80 by 24, with its counts, warning, panel and 
 }
 
 test "a halt during one for news is no discrepancy, from the list through to the timeline" {
-  loaded = session_of(news_tape, news_halts)
+  loaded = session_of(news_tape, news_halts())
   expect screen_after("", loaded)
     .contains("│ ACME   Acme Industries                                1     1                │")
   expect screen_after("\t", loaded).contains("There are no discrepancies.")
@@ -587,7 +537,7 @@ test "a halt during one for news is no discrepancy, from the list through to the
 }
 
 test "a second halt during one for news doesn't list it again, but its panel has both times" {
-  loaded = session_of(requoted_tape, news_halts)
+  loaded = session_of(requoted_tape, news_halts())
   expect screen_after("acme\rc", loaded).contains("""
     Already halted   09:30:16.000000000 09:30:10.000000000 T1
     Already halted   09:40:15.000000000 -                  -
@@ -604,13 +554,13 @@ test "a second halt during one for news doesn't list it again, but its panel has
 }
 
 test "halts that can't excuse are passed over, in the report, the page and the comparison" {
-  halts = header + """
+  halts = halts_header + """
     ACME,34205000000000,36000000000000,T1
     ACME,34212000000000,34240000000000,MWC1
     ACME,34216000000000,36000000000000,M
 
     """
-  loaded = session_of(acme_tape, some(halts[..]))
+  loaded = session_of(acme_tape, halts)
   expect report.exit_code(loaded) == 0
     and report.text(loaded).lines()[1..] == [
       "ACME,Other kind,,,09:30:12.000000000,09:30:40.000000000,,,MWC1,,3",
@@ -642,13 +592,13 @@ test "an excused halt hides no quote from after trading resumed" (
   }
 
   text.add("end,{now + second}\n")
-  var halts = Text(header)
+  var halts = Text(halts_header)
   for (start, length) in news {
     from = start * start * second
     halts.add("A,{from},{from + (length * length + 16) * second},T1\n")
   }
 
-  for row in session_of(text, some(halts[..])).reconciliation.rows {
+  for row in session_of(text, halts).reconciliation.rows {
     if row.halts is :during(ours, theirs) | :later_during(ours, theirs)
         and theirs.end is some(resumed) {
       expect not times.any(time => resumed <= time < (ours.end else Int.max_value()))
@@ -678,7 +628,7 @@ test "whatever a symbol or a reason holds, the report has it with just its harm 
 
   // The symbol is on the tape, or else isn't.
   tape_text = "instrument,{each(given, "B")},\nend,9\n"
-  printed = report.text(session_of(tape_text, some("{header}{given},5,9,{given}\n"[..])))
+  printed = report.text(session_of(tape_text, "{halts_header}{given},5,9,{given}\n"))
   [_, cells] = csv.rows(printed, ',') else panic("there's a header and one row")
   expect cells[0] == expected and cells[8] == expected
   expect not printed.replace("\t", "").replace("\n", "").has_controls()
@@ -690,7 +640,7 @@ test "the page, the report and the comparison give each halt one verdict" (
   drawn: List<(Moved, Moved?, Bool, Bool)>,
   tolerance: Gap,
 ) {
-  var halts = Text(header)
+  var halts = Text(halts_header)
   for (start, end, is_bolt, is_news) in drawn.first_items(4) {
     (symbol, from, to) = if is_bolt { ("BOLT", 36_015, 57_600) } else { ("ACME", 34_216, 34_516) }
     end_cell = end.map(moved => "{(to + moved) * second}") else ""
@@ -698,7 +648,7 @@ test "the page, the report and the comparison give each halt one verdict" (
     halts.add("{symbol},{(from + start) * second},{end_cell},{reason}\n")
   }
 
-  loaded = session_of(day_tape, some(halts[..]), tolerance * second / 5)
+  loaded = session_of(day_tape, halts, tolerance * second / 5)
   lines = report.text(loaded).lines().map(line => Text(line))
   for index, line in lines[1..] {
     [symbol, verdict, ..] = line.split(',').list() else panic("a row has eleven cells")

@@ -1,32 +1,10 @@
-// These tests run the real main on a fake terminal. Time is simulated, so waiting takes no time.
-import sockets { FakeSignals }
-import system { FakeDisk, FakeEnv, FakeLog, FakeStdin, FakeStdout }
-import unix { FakeStderr, FakeTerminal }
+// These tests run the real main on a fake terminal.
+import tape/published { halts_header }
 import ./cases {
   acme_tape, day_halts, day_tape, hostile_halts, news_halts, news_tape, requoted_tape,
 }
 
-fn disk_with_inputs() -> FakeDisk {
-  var disk = FakeDisk.new()
-  disk.files["tape.csv"] = copy """
-    instrument,ACME,"Acme, Inc."
-    band,0,ACME,95,105
-    quote,1,ACME,105,
-    end,20000000000
-
-    """.bytes
-  disk.files["halts.csv"] = copy "symbol,start,end,reason\nACME,15000000001,,LULD\n".bytes
-  disk
-}
-
-with Env = FakeEnv { vars: Map(), arguments: ["tape.csv", "halts.csv"] },
-  Fs, Disk = disk_with_inputs(),
-  Log = FakeLog.new(),
-  Signals = FakeSignals.new(),
-  Stderr = FakeStderr {},
-  Stdin = FakeStdin { input: [], stays_open: true },
-  Stdout, Console = FakeStdout.new(),
-  Terminal = FakeTerminal.new()
+with main
 
 test "Ctrl-Q quits, and the terminal is put back" {
   // If the key were lost, the program would rightly keep running.
@@ -88,18 +66,6 @@ test "files on different clocks are refused before the screen opens" {
     and message.starts_with(`limits: "halts.csv", line 3: the files count time differently`)
 }
 
-// Runs the program on these files, with these options before their names.
-fn run_with(options: Str, tape: Str = day_tape, halts: Str? = day_halts) -> u8 {
-  Env.arguments = options.words().map(word => Text(word)) + ["tape.csv"]
-  Fs.files["tape.csv"] = copy tape.bytes
-  if halts is some(text) {
-    Env.arguments.push("halts.csv")
-    Fs.files["halts.csv"] = copy text.bytes
-  }
-
-  main()
-}
-
 test "the tolerance reaches the comparison, and is 0 unless it's given" {
   run_as_written()
   (options, verdict) = each(("", "Start differs"), ("--tolerance 0.9", "Within tolerance"))
@@ -116,23 +82,8 @@ test "a bad tolerance is a mistake in the command line" {
 test "a tape whose end is on the other clock is refused, with or without published halts" {
   run_as_written()
   tape = day_tape.replace("end,57600000000000", "end,1799251200000000000")
-  expect run_with("", tape, each(some(day_halts), none)) == 1 and Stdout.out.is_empty()
+  expect run_with("", tape, each(some(Text(day_halts)), none)) == 1 and Stdout.out.is_empty()
   expect Log.lines is [message] and message.starts_with(`limits: "tape.csv", line 10: this time`)
-}
-
-const report_header = "symbol,verdict,rebuilt_start,rebuilt_end,published_start,published_end,start_gap,end_gap,reason,tape_line,published_line\n"
-const halts_header = "symbol,start,end,reason\n"
-
-// The exit code, the rows below the header, and standard error.
-fn report_of(options: Str, tape: Str, halts: Str) -> (u8, Text, Text) {
-  run_as_written()
-  Terminal.attached = false
-  Stdout.out.clear()
-  Stderr.bytes.clear()
-  code = run_with("--report {options}", tape, halts)
-  printed = Stdout.out.utf8_lossy()
-  rows = printed.strip_prefix(report_header) else panic("there's no header in {printed}")
-  (code, rows, Stderr.bytes.utf8_lossy())
 }
 
 test "the report has every halt of the session, and needs no terminal" {
@@ -215,58 +166,47 @@ test "a halt's tape line began its limit state, even at a reopening, whatever ca
 }
 
 test "a halt that begins during one for news shares its row, unchecked and with no gaps" {
-  (code, rows, remarks) = report_of("", news_tape, news_halts)
+  (code, rows, remarks) = report_of("", news_tape, news_halts())
   expect code == 0 and remarks == "0 agreed, 0 discrepancies, 1 unchecked, tolerance 0s\n"
   expect rows
     == "ACME,Already halted,09:30:16.000000000,10:00:00.000000000,09:30:10.000000000,10:00:00.000000000,,,T1,4,2\n"
 }
 
-// The exit code for the news tape, and each row's symbol, verdict and published line.
-fn news_outline(halts: Str, options: Str = "") -> (u8, List<Text>) {
-  (code, rows, _) = report_of(options, news_tape, halts)
-  outline = rows.lines().map(row => {
-    cells = row.split(',').list()
-    "{cells[0]},{cells[1]},{cells[10]}"
-  })
-
-  (code, outline)
-}
-
 test "a halt for news that begins with a rebuilt one, or later, has its own row after it" {
   start = each("34216000000000", "34216000000001")
-  expect news_outline(news_halts.replace("34210000000000", start), each("", "--tolerance 10"))
+  expect outline_of(each("", "--tolerance 10"), news_tape, news_halts(start))
     == (3, ["ACME,Not published,", "ACME,Other kind,2"])
 }
 
 test "a halt for news is in force until just before its end, whatever the tolerance" {
   (tape, options) = (tape_until("34216000000000"), each("", "--tolerance 10"))
-  expect verdicts_with_news_until(each("", "34216000000001"), tape, options)
-    == (0, ["Already halted"])
-  expect verdicts_with_news_until("34216000000000", each(tape, Text(acme_tape)), options)
-    == (3, ["Other kind", "Not published"])
+  expect outline_of(options, tape, news_halts(end: each("", "34216000000001")))
+    == (0, ["ACME,Already halted,2"])
+  expect outline_of(options, each(tape, Text(acme_tape)), news_halts(end: "34216000000000"))
+    == (3, ["ACME,Other kind,2", "ACME,Not published,"])
 }
 
 test "another symbol's halt for news excuses nothing" {
-  expect news_outline(news_halts.replace("ACME", "BOLT"))
+  expect outline_of("", news_tape, "{halts_header}BOLT,34210000000000,36000000000000,T1\n")
     == (3, ["BOLT,Other kind,2", "ACME,Not published,"])
 }
 
 test "limit halts still pair during a halt for news, even if they differ" {
   (start, code, verdict) =
     each(("34216000000000", u8(0), "Matches"), ("34220000000000", u8(3), "Start differs"))
-  expect news_outline("{news_halts}ACME,{start},36000000000000,LULD\n")
+  expect outline_of("", news_tape, "{news_halts()}ACME,{start},36000000000000,LULD\n")
     == (code, ["ACME,Other kind,2", "ACME,{verdict},3"])
 }
 
 test "of two halts in force, the row has the one that began last, or else that ends last" {
   (start, left, taken) = each(("34212000000000", 2, 3), ("34210000000000", 3, 2))
-  expect news_outline("{news_halts}ACME,{start},35100000000000,MWC1\n")
+  expect outline_of("", news_tape, "{news_halts()}ACME,{start},35100000000000,MWC1\n")
     == (0, ["ACME,Other kind,{left}", "ACME,Already halted,{taken}"])
   expect Stderr.bytes.utf8_lossy() == "0 agreed, 0 discrepancies, 2 unchecked, tolerance 0s\n"
 }
 
 test "two halts that begin during one for news are both excused, and it's reported once" {
-  (code, rows, remarks) = report_of("", requoted_tape, news_halts)
+  (code, rows, remarks) = report_of("", requoted_tape, news_halts())
   expect code == 0 and remarks == "0 agreed, 0 discrepancies, 2 unchecked, tolerance 0s\n"
   expect rows == """
     ACME,Already halted,09:30:16.000000000,09:40:00.000000000,09:30:10.000000000,10:00:00.000000000,,,T1,4,2
@@ -285,23 +225,22 @@ test "a limit halt that's published under another name doesn't excuse itself" {
     ACME,Other kind,,,09:30:16.000000000,09:35:16.000000000,,,{reason},,2
 
     """
-  expect news_outline("{halt},LULD Pause\n") == (3, ["ACME,End differs,2"])
+  expect outline_of("", news_tape, "{halt},LULD Pause\n") == (3, ["ACME,End differs,2"])
 }
 
 test "a halt for news excuses only if it began more than a second earlier, whatever the tolerance" {
   options = each("", "--tolerance 10")
-  expect news_outline(news_halts.replace("34210000000000", "34215000000000"), options)
+  expect outline_of(options, news_tape, news_halts("34215000000000"))
     == (3, ["ACME,Other kind,2", "ACME,Not published,"])
 
   start = each("34214999999999", "30000000000000")
-  expect news_outline(news_halts.replace("34210000000000", start), options)
-    == (0, ["ACME,Already halted,2"])
+  expect outline_of(options, news_tape, news_halts(start)) == (0, ["ACME,Already halted,2"])
 }
 
 test "a halt for news with an empty end doesn't excuse the rest of the day" {
   afternoon = "quote,50000000000000,ACME,94,95\nquote,50400000000000,ACME,100,101\n"
   tape = acme_tape.replace("end,", "{afternoon}end,")
-  (code, rows, _) = report_of("", tape, "{halts_header}ACME,34210000000000,,T1\n")
+  (code, rows, _) = report_of("", tape, news_halts(end: ""))
   expect code == 3 and rows == """
     ACME,Already halted,09:30:16.000000000,10:00:00.000000000,09:30:10.000000000,,,,T1,3,2
     ACME,Not published,13:53:35.000000000,14:00:00.000000000,,,,,,5,
@@ -309,7 +248,7 @@ test "a halt for news with an empty end doesn't excuse the rest of the day" {
     """
 
   // It does if it was published as lasting until the close.
-  all_day = report_of("", tape, "{halts_header}ACME,34210000000000,57600000000000,T1\n")
+  all_day = report_of("", tape, news_halts(end: "57600000000000"))
   expect all_day.0 == 0 and all_day.1 == """
     ACME,Already halted,09:30:16.000000000,10:00:00.000000000,09:30:10.000000000,16:00:00.000000000,,,T1,3,2
     ACME,Already halted,13:53:35.000000000,14:00:00.000000000,,,,,,5,
@@ -319,25 +258,20 @@ test "a halt for news with an empty end doesn't excuse the rest of the day" {
 
 test "a halt with an empty end excuses only if it began in the limit state, whatever the tolerance" {
   options = each("", "--tolerance 10")
-  expect news_outline("{halts_header}ACME,34201000000000,,T1\n", options)
+  expect outline_of(options, news_tape, news_halts("34201000000000", ""))
     == (0, ["ACME,Already halted,2"])
-  expect news_outline("{halts_header}ACME,{each("34200999999999", "50000")},,T1\n", options)
+  expect outline_of(options, news_tape, news_halts(each("34200999999999", "50000"), ""))
     == (3, ["ACME,Other kind,2", "ACME,Not published,"])
-}
-
-// The exit code for this tape, and each row's verdict, given one halt for news from 09:30:10.
-fn verdicts_with_news_until(end: Str, tape: Str, options: Str = "") -> (u8, List<Text>) {
-  (code, rows, _) = report_of(options, tape, "{halts_header}ACME,34210000000000,{end},T1\n")
-  (code, rows.lines().map(row => Text(row.split(',').list()[1])))
 }
 
 test "a short halt for news doesn't excuse a long rebuilt one, whatever the tolerance" {
   resumed = "quote,34250000000000,ACME,100,101\nquote,34300000000000,ACME,94,95\n"
   tape = acme_tape.replace("quote,36000000000000", "{resumed}quote,36000000000000")
   options = each("", "--tolerance 10")
-  expect verdicts_with_news_until(each("34240000000000", "34515999999999"), tape, options)
-    == (3, ["Other kind", "Not published"])
-  expect verdicts_with_news_until("34516000000000", tape, options) == (0, ["Already halted"])
+  expect outline_of(options, tape, news_halts(end: each("34240000000000", "34515999999999")))
+    == (3, ["ACME,Other kind,2", "ACME,Not published,"])
+  expect outline_of(options, tape, news_halts(end: "34516000000000"))
+    == (0, ["ACME,Already halted,2"])
 }
 
 // ACME is still halted when this tape ends.
@@ -345,9 +279,10 @@ fn tape_until(end: Str) -> Text { "{acme_tape.lines()[..3].join("\n")}\nend,{end
 
 test "a short halt for news does excuse if it lasts until the tape's end" {
   (tape, options) = (tape_until("34240000000000"), each("", "--tolerance 10"))
-  expect verdicts_with_news_until("34240000000000", tape, options) == (0, ["Already halted"])
-  expect verdicts_with_news_until("34239999999999", tape, options)
-    == (3, ["Other kind", "Not published"])
+  expect outline_of(options, tape, news_halts(end: "34240000000000"))
+    == (0, ["ACME,Already halted,2"])
+  expect outline_of(options, tape, news_halts(end: "34239999999999"))
+    == (3, ["ACME,Other kind,2", "ACME,Not published,"])
 }
 
 test "a tape in microseconds is refused, with or without a report" {
@@ -375,8 +310,7 @@ test "a published time from 7 days up to 365 is refused, with or without a repor
     "34216000000000,31535999999999999",
   )
   Stdin.after(1s, "\x11")
-  expect run_with(each("--report", ""), acme_tape, some("{halts_header}ACME,{times},LULD\n"[..]))
-    == 1
+  expect run_with(each("--report", ""), acme_tape, "{halts_header}ACME,{times},LULD\n") == 1
   expect Stdout.out.is_empty()
   expect Log.lines is [message]
     and message.starts_with(`limits: "halts.csv", line 2: `)
@@ -384,7 +318,7 @@ test "a published time from 7 days up to 365 is refused, with or without a repor
 }
 
 test "a published time a nanosecond short of 7 days is accepted" {
-  expect news_outline("{halts_header}ACME,604799999999999,,LULD\n")
+  expect outline_of("", news_tape, "{halts_header}ACME,604799999999999,,LULD\n")
     == (3, ["ACME,Not published,", "ACME,After the tape,2"])
 }
 

@@ -15,7 +15,8 @@ fn render(edit terminal: ui.Session, edit app: App, session: Session) -> Frame {
   terminal.render((edit provider) => with ui.View = edit provider { app.show(session) })
 }
 
-fn screen_after(keys: Str, session: Session = small_session()) -> Text {
+// What the analyst sees at 80 by 24, after these keys.
+pub fn screen_after(keys: Str, session: Session = small_session()) -> Text {
   var app = App.new(session), terminal = ui.Session.new((80, 24))
   terminal.send_keys(keys, uses_alt: false)
   render(edit terminal, edit app, session).text()

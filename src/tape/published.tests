@@ -1,4 +1,4 @@
-const header = "symbol,start,end,reason\n"
+pub const halts_header = "symbol,start,end,reason\n"
 
 fn read_all(text: Str) -> List<PublishedHalt> {
   var reader = Reader.new()
@@ -7,18 +7,18 @@ fn read_all(text: Str) -> List<PublishedHalt> {
 }
 
 test "halts are read, with or without an end" {
-  expect read_all("{header}A,5,9,LULD\n\nB,7,,T1\n") == [
+  expect read_all("{halts_header}A,5,9,LULD\n\nB,7,,T1\n") == [
     PublishedHalt { line: 2, symbol: "A", start: 5, end: 9, reason: "LULD" },
     PublishedHalt { line: 4, symbol: "B", start: 7, end: none, reason: "T1" },
   ]
-  expect read_all(header) == []
+  expect read_all(halts_header) == []
 }
 
 test "only LULD and LUDP are halts for a limit" {
-  halts = read_all("{header}A,1,,LULD\nA,1,,ludp\nA,1,,T1\nA,1,,news")
+  halts = read_all("{halts_header}A,1,,LULD\nA,1,,ludp\nA,1,,T1\nA,1,,news")
   expect halts.map(halt => halt.is_for_limit()) == [true, true, false, false]
-  expect read_all("{header}A,1,,{each("luld", "LUDP")}")[0].is_for_limit()
-  expect not read_all("{header}A,1,,{each("LU", "LUDS", "LULD2", "XLUDP")}")[0].is_for_limit()
+  expect read_all("{halts_header}A,1,,{each("luld", "LUDP")}")[0].is_for_limit()
+  expect not read_all("{halts_header}A,1,,{each("LU", "LUDS", "LULD2", "XLUDP")}")[0].is_for_limit()
 }
 
 test "the first word decides, in any case, whatever follows it" (is_lower: [Bool; 6]) {
@@ -35,7 +35,7 @@ test "the first word decides, in any case, whatever follows it" (is_lower: [Bool
       })
       .join("")
     + each("", "{space}Pause", "{space}LULD", "{space}trading pause (é)")
-  [halt] = read_all("{header}A,1,,{reason}") else panic("there's one row")
+  [halt] = read_all("{halts_header}A,1,,{reason}") else panic("there's one row")
   expect halt.is_for_limit() == is_for_limit and halt.reason == reason
 }
 
@@ -47,21 +47,21 @@ test "the header is required" {
 }
 
 test "a damaged halt is refused, with its line" {
-  expect read_all("{header}A,5,9") fails Damage { line: 2, problem: :bad_halt }
-  expect read_all("{header}A,09:30,9,LULD") fails Damage { line: 2, problem: :bad_time }
-  expect read_all("{header}A,5,5,LULD") fails Damage { line: 2, problem: :empty_halt }
-  expect read_all("{header}A,5,4,LULD") fails Damage { line: 2, problem: :empty_halt }
-  expect read_all("{header}A ,5,9,LULD") fails Damage { line: 2, problem: :bad_symbol }
-  expect read_all("{header}A,5,9, LULD") fails Damage { line: 2, problem: :bad_reason }
-  expect read_all("{header},5,9,LULD") fails Damage { line: 2, problem: :bad_symbol }
+  expect read_all("{halts_header}A,5,9") fails Damage { line: 2, problem: :bad_halt }
+  expect read_all("{halts_header}A,09:30,9,LULD") fails Damage { line: 2, problem: :bad_time }
+  expect read_all("{halts_header}A,5,5,LULD") fails Damage { line: 2, problem: :empty_halt }
+  expect read_all("{halts_header}A,5,4,LULD") fails Damage { line: 2, problem: :empty_halt }
+  expect read_all("{halts_header}A ,5,9,LULD") fails Damage { line: 2, problem: :bad_symbol }
+  expect read_all("{halts_header}A,5,9, LULD") fails Damage { line: 2, problem: :bad_reason }
+  expect read_all("{halts_header},5,9,LULD") fails Damage { line: 2, problem: :bad_symbol }
 }
 
 test "a space that isn't ASCII can't make another reason or symbol" {
   space = each("\u{a0}", "\u{2009}", "\u{202f}", "\u{3000}")
-  expect read_all("{header}A,5,9,{each("LULD{space}", "{space}LULD")}") fails Damage {
+  expect read_all("{halts_header}A,5,9,{each("LULD{space}", "{space}LULD")}") fails Damage {
     line: 2,
     problem: :bad_reason,
   }
 
-  expect read_all("{header}A{space},5,9,LULD") fails Damage { line: 2, problem: :bad_symbol }
+  expect read_all("{halts_header}A{space},5,9,LULD") fails Damage { line: 2, problem: :bad_symbol }
 }
