@@ -1,7 +1,7 @@
 // A tape and its published halts, for the tests that go from the files to the screen or the report.
 import tape/published { halts_header }
 
-pub const day_tape = """
+pub const day_records = """
   instrument,ACME,Acme Industries
   instrument,BOLT,Bolt Motors
   instrument,CALM,Calm Foods
@@ -11,9 +11,10 @@ pub const day_tape = """
   quote,34201400000000,ACME,105,105.04
   quote,34516900000000,ACME,101,101.04
   band,36000000000000,BOLT,20.1,22
-  end,57600000000000
 
   """
+
+pub const day_tape = day_records + "end,57600000000000\n"
 
 pub const day_halts = halts_header + """
   CALM,36015000000000,36315000000000,LULD
@@ -25,31 +26,29 @@ pub const day_halts = halts_header + """
 
   """
 
-// ACME is halted for news during a limit state. Its rebuilt halt runs from 09:30:16 to 10:00:00.
-pub const news_tape = """
-  instrument,ACME,Acme Industries
-  instrument,BOLT,Bolt Motors
-  band,34200000000000,ACME,95,105
-  quote,34201000000000,ACME,105,105.04
-  quote,36000000000000,ACME,101,101.04
-  end,57600000000000
+// ACME alone, with a band from 95 to 105 and no quotes yet.
+pub const acme_opening = "instrument,ACME,Acme Industries\nband,34200000000000,ACME,95,105\n"
 
-  """
+// A quote inside the band at 10:00:00.
+pub const reopening = "quote,36000000000000,ACME,101,101.04"
+
+// ACME is limit up from 09:30:01, on line 3, and the `later` lines follow. By default its halt runs
+// from 09:30:16 to 10:00:00, and the tape ends at 16:00:00.
+pub fn acme_tape(later: [Str] = [reopening], end: Str? = "57600000000000") -> Text {
+  var text = acme_opening + "quote,34201000000000,ACME,105,105.04\n"
+  for line in later { text.add("{line}\n") }
+  if end is some(time) { text.add("end,{time}\n") }
+  text
+}
+
+// A quote at the limit at 09:40:00, which ends ACME's first halt and begins a second from 09:40:15.
+pub const requote = "quote,34800000000000,ACME,105,105.04"
 
 // A published file with one halt of ACME for news, from 09:30:10 to 10:00:00 unless it's told
 // otherwise.
 pub fn news_halts(start: Str = "34210000000000", end: Str = "36000000000000") -> Text {
   "{halts_header}ACME,{start},{end},T1\n"
 }
-
-// ACME is quoted at its limit again during the news, so a second halt is rebuilt from 09:40:15.
-pub const requoted_tape = news_tape.replace(
-  "quote,36000000000000",
-  "quote,34800000000000,ACME,105,105.04\nquote,36000000000000",
-)
-
-// ACME alone. Its limit state begins at 09:30:01, and its halt runs from 09:30:16 to 10:00:00.
-pub const acme_tape = news_tape.replace("instrument,BOLT,Bolt Motors\n", "")
 
 // A spreadsheet or a terminal would act on the last three rows' symbols and reasons.
 pub const hostile_halts = halts_header + """

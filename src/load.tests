@@ -3,7 +3,8 @@ import market { second }
 import screen { screen_after }
 import tape/published { halts_header }
 import ./cases {
-  Reading, acme_tape, day_halts, day_tape, hostile_halts, news_halts, news_tape, requoted_tape,
+  Reading, acme_opening, acme_tape, day_halts, day_records, day_tape, hostile_halts, news_halts,
+  reopening, requote,
 }
 import ./report
 
@@ -191,22 +192,11 @@ test "the sample session has the outcomes that it was written to show" {
   ]
 }
 
-const banded = "instrument,ACME,Acme Industries\nband,34200000000000,ACME,95,105\n"
-
-// ACME halts at 09:30:16. It has an empty quote five minutes later, and a priced one after ten.
-const paused_tape = banded + """
-  quote,34201000000000,ACME,105,105.04
-  quote,34516000000000,ACME,,
-  quote,34816000000000,ACME,101,101.04
-  end,57600000000000
-
-  """
-
 const cut_off = "the line has no ending, so the file may be cut off. "
   + "A whole file only needs the line ending added"
 
 test "an ask that may have lost a digit is refused, until its line is ended" {
-  text = banded + "quote,34200000000000,ACME,99,101\nquote,34201000000000,ACME,99,10"
+  text = acme_opening + "quote,34200000000000,ACME,99,101\nquote,34201000000000,ACME,99,10"
   expect refusal(text) == `"tape.csv", line 4: ` + cut_off
   expect phases(session_of(text + each("\n", "\r\n")))
     == [(:normal, 34_200 * second), (:limit(:down), 34_201 * second)]
@@ -214,8 +204,8 @@ test "an ask that may have lost a digit is refused, until its line is ended" {
 
 test "a published file that stops in a reason or a comment is refused" {
   cut = halts_header + "ACME,34216000000000,34816000000000,LU"
-  expect refusal(paused_tape, cut) == `"halts.csv", line 2: ` + cut_off
-  expect refusal(paused_tape, "{cut}LD\n# more to co") == `"halts.csv", line 3: ` + cut_off
+  expect refusal(acme_tape(), cut) == `"halts.csv", line 2: ` + cut_off
+  expect refusal(acme_tape(), "{cut}LD\n# more to co") == `"halts.csv", line 3: ` + cut_off
 }
 
 test "wherever a file is cut, it opens just if that's at a line's end" {
@@ -228,7 +218,7 @@ test "wherever a file is cut, it opens just if that's at a line's end" {
 
   whole = mark + lines.join(ending) + ending
   (name, other) = if is_tape { ("tape.csv", "halts.csv") } else { ("halts.csv", "tape.csv") }
-  Fs.files[other] = copy (if is_tape { halts_header } else { paused_tape }).bytes
+  Fs.files[other] = copy (if is_tape { Text(halts_header) } else { acme_tape() }).bytes
   for size in 1..=whole.size {
     kept = whole.bytes[..size]
     Fs.files[name] = copy kept
@@ -241,7 +231,7 @@ test "wherever a file is cut, it opens just if that's at a line's end" {
 }
 
 test "a tape that stops nine seconds into a limit state has a warning, unless it goes on to an end" {
-  text = banded + "quote,34201000000000,ACME,105,105.04\nquote,34210000000000,ACME,105,105.05\n"
+  text = acme_tape(["quote,34210000000000,ACME,105,105.05"], end: none)
   expect screen_after("", session_of(text)).contains("may be cut off after 09:30:10.000000000")
 
   whole = session_of(text + "end,57600000000000\n")
@@ -276,11 +266,11 @@ const other_clock = "the files count time differently, one from midnight and the
 
 test "halts that count from 1970 are refused beside a tape that counts from midnight" {
   row = each("ACME,1799227816000000000,1799228416000000000,LULD", "ZZZ,31536000000000000,,T1")
-  expect refusal(paused_tape, "{halts_header}{row}\n") == `"halts.csv", line 2: ` + other_clock
+  expect refusal(acme_tape(), "{halts_header}{row}\n") == `"halts.csv", line 2: ` + other_clock
 }
 
 test "a halt that starts a nanosecond short of 7 days still counts from midnight" {
-  loaded = session_of(paused_tape, "{halts_header}ACME,604799999999999,,LULD\n")
+  loaded = session_of(acme_tape(), "{halts_header}ACME,604799999999999,,LULD\n")
   expect outcomes(loaded) == ["ACME not_published", "ACME after_tape"]
 }
 
@@ -361,37 +351,42 @@ test "a time that fits neither clock is refused, wherever it is, and whatever ca
   }
 }
 
-const paused_halts = halts_header + "ACME,34216000000000,34816000000000,LULD\n"
+// ACME's halt has this quote when it's five minutes old, and one with a price when it's ten.
+fn session_with_quote_in_halt(prices: Str) -> Session {
+  session_of(
+    acme_tape(["quote,34516000000000,ACME,{prices}", "quote,34816000000000,ACME,101,101.04"]),
+    "{halts_header}ACME,34216000000000,34816000000000,LULD\n",
+  )
+}
 
 test "an empty quote doesn't reopen trading" {
-  loaded = session_of(paused_tape, paused_halts)
+  loaded = session_with_quote_in_halt(",")
   expect phases(loaded)
     == [(:limit(:up), 34_201 * second), (:halted, 34_216 * second), (:normal, 34_816 * second)]
   expect outcomes(loaded) == ["ACME matches"]
 }
 
 test "a quote with only one side does reopen trading" {
-  loaded = session_of(paused_tape.replace("ACME,,", each("ACME,,101", "ACME,101,")), paused_halts)
+  loaded = session_with_quote_in_halt(each(",101", "101,"))
   expect phases(loaded).last() == (:normal, 34_516 * second)
   expect outcomes(loaded) == ["ACME end_differs"]
 }
 
 test "an empty quote resolves a limit state" {
-  text = "quote,34201000000000,ACME,105,105.04\nquote,34210000000000,ACME,,\nend,57600000000000\n"
-  expect phases(session_of(banded + text))
+  expect phases(session_of(acme_tape(["quote,34210000000000,ACME,,"])))
     == [(:limit(:up), 34_201 * second), (:normal, 34_210 * second)]
 }
 
 test "a halt for LULD Pause is compared, and shown with its whole reason" {
-  loaded = session_of(paused_tape, paused_halts.replace("LULD", "LULD Pause"))
+  loaded = session_of(acme_tape(), "{halts_header}ACME,34216000000000,36000000000000,LULD Pause\n")
   expect outcomes(loaded) == ["ACME matches"]
   expect screen_after("\rc", loaded)
     .contains("Matches          09:30:16.000000000 09:30:16.000000000 LULD Pause")
 }
 
 test "a reason that only has LULD in it is of another kind" {
-  halts = paused_halts.replace("LULD", each("LULDX", "Not LULD"))
-  expect outcomes(session_of(paused_tape, halts)) == ["ACME not_published", "ACME other_kind"]
+  halts = "{halts_header}ACME,34216000000000,36000000000000,{each("LULDX", "Not LULD")}\n"
+  expect outcomes(session_of(acme_tape(), halts)) == ["ACME not_published", "ACME other_kind"]
 }
 
 test "a halt that was published in whole seconds agrees once the tolerance covers both its times" {
@@ -479,7 +474,7 @@ test "the analyst goes from a search to the session page, into a comparison, and
 
 test "the page says that there are no discrepancies, and warns if the tape may be cut off" {
   last_line = each("end,36000000000000\n", "")
-  text = day_tape.replace("end,57600000000000\n", last_line)
+  text = day_records + last_line
   loaded = session_of(text, "{halts_header}ACME,34216400000000,34516900000000,LULD\n")
   expect screen_after("\t", loaded).contains("There are no discrepancies.")
   page = screen_after(each("\t", "\ta"), loaded)
@@ -505,7 +500,7 @@ test "a full page with dates fits 80 by 24, with its counts, warning, panel and 
 }
 
 test "a halt during one for news is no discrepancy, from the list through to the timeline" {
-  loaded = session_of(news_tape, news_halts())
+  loaded = session_of(acme_tape(), news_halts())
   expect screen_after("", loaded)
     .contains("│ ACME   Acme Industries                                1     1                │")
   expect screen_after("\t", loaded).contains("There are no discrepancies.")
@@ -537,7 +532,7 @@ test "a halt during one for news is no discrepancy, from the list through to the
 }
 
 test "a second halt during one for news doesn't list it again, but its panel has both times" {
-  loaded = session_of(requoted_tape, news_halts())
+  loaded = session_of(acme_tape([requote, reopening]), news_halts())
   expect screen_after("acme\rc", loaded).contains("""
     Already halted   09:30:16.000000000 09:30:10.000000000 T1
     Already halted   09:40:15.000000000 -                  -
@@ -560,7 +555,7 @@ test "halts that can't excuse are passed over, in the report, the page and the c
     ACME,34216000000000,36000000000000,M
 
     """
-  loaded = session_of(acme_tape, halts)
+  loaded = session_of(acme_tape(), halts)
   expect report.exit_code(loaded) == 0
     and report.text(loaded).lines()[1..] == [
       "ACME,Other kind,,,09:30:12.000000000,09:30:40.000000000,,,MWC1,,3",
@@ -607,7 +602,7 @@ test "an excused halt hides no quote from after trading resumed" (
 }
 
 test "the screen shows a symbol or a reason that begins as a formula does, with no apostrophe" {
-  expect screen_after("\ta", session_of(acme_tape, hostile_halts)).contains("""
+  expect screen_after("\ta", session_of(acme_tape(), hostile_halts)).contains("""
     ACME   Other kind       11:06:40.000000000 =1+1
     @X     Not on the tape  11:40:00.000000000 -SUM(1,2)
     ACME   Other kind       12:13:20.000000000 a?[2J=b

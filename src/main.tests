@@ -1,7 +1,7 @@
 // These tests run the real main on a fake terminal.
 import tape/published { halts_header }
 import ./cases {
-  acme_tape, day_halts, day_tape, hostile_halts, news_halts, news_tape, requoted_tape,
+  acme_tape, day_halts, day_records, day_tape, hostile_halts, news_halts, reopening, requote,
 }
 
 with main
@@ -81,7 +81,7 @@ test "a bad tolerance is a mistake in the command line" {
 
 test "a tape whose end is on the other clock is refused, with or without published halts" {
   run_as_written()
-  tape = day_tape.replace("end,57600000000000", "end,1799251200000000000")
+  tape = day_records + "end,1799251200000000000\n"
   expect run_with("", tape, each(some(Text(day_halts)), none)) == 1 and Stdout.out.is_empty()
   expect Log.lines is [message] and message.starts_with(`limits: "tape.csv", line 10: this time`)
 }
@@ -119,7 +119,7 @@ test "a report with no discrepancy exits with 0, unless the tape may be cut off"
     ("end,36000000000000\n", u8(0), ""),
     ("", u8(3), "No end line: the tape may be cut off after 10:00:00.000000000\n"),
   )
-  tape = day_tape.replace("end,57600000000000\n", last_line)
+  tape = day_records + last_line
   expect report_of("", tape, halts_header + exact_halt)
     == (code, "{exact_row},2\n", "1 agreed, 0 discrepancies, 0 unchecked, tolerance 0s\n{warning}")
 }
@@ -166,51 +166,52 @@ test "a halt's tape line began its limit state, even at a reopening, whatever ca
 }
 
 test "a halt that begins during one for news shares its row, unchecked and with no gaps" {
-  (code, rows, remarks) = report_of("", news_tape, news_halts())
+  (code, rows, remarks) = report_of("", acme_tape(), news_halts())
   expect code == 0 and remarks == "0 agreed, 0 discrepancies, 1 unchecked, tolerance 0s\n"
   expect rows
-    == "ACME,Already halted,09:30:16.000000000,10:00:00.000000000,09:30:10.000000000,10:00:00.000000000,,,T1,4,2\n"
+    == "ACME,Already halted,09:30:16.000000000,10:00:00.000000000,09:30:10.000000000,10:00:00.000000000,,,T1,3,2\n"
 }
 
 test "a halt for news that begins with a rebuilt one, or later, has its own row after it" {
   start = each("34216000000000", "34216000000001")
-  expect outline_of(each("", "--tolerance 10"), news_tape, news_halts(start))
+  expect outline_of(each("", "--tolerance 10"), acme_tape(), news_halts(start))
     == (3, ["ACME,Not published,", "ACME,Other kind,2"])
 }
 
 test "a halt for news is in force until just before its end, whatever the tolerance" {
-  (tape, options) = (tape_until("34216000000000"), each("", "--tolerance 10"))
+  (tape, options) = (acme_tape([], end: "34216000000000"), each("", "--tolerance 10"))
   expect outline_of(options, tape, news_halts(end: each("", "34216000000001")))
     == (0, ["ACME,Already halted,2"])
-  expect outline_of(options, each(tape, Text(acme_tape)), news_halts(end: "34216000000000"))
+  expect outline_of(options, each(tape, acme_tape()), news_halts(end: "34216000000000"))
     == (3, ["ACME,Other kind,2", "ACME,Not published,"])
 }
 
 test "another symbol's halt for news excuses nothing" {
-  expect outline_of("", news_tape, "{halts_header}BOLT,34210000000000,36000000000000,T1\n")
+  tape = acme_tape([reopening, "instrument,BOLT,Bolt Motors"])
+  expect outline_of("", tape, "{halts_header}BOLT,34210000000000,36000000000000,T1\n")
     == (3, ["BOLT,Other kind,2", "ACME,Not published,"])
 }
 
 test "limit halts still pair during a halt for news, even if they differ" {
   (start, code, verdict) =
     each(("34216000000000", u8(0), "Matches"), ("34220000000000", u8(3), "Start differs"))
-  expect outline_of("", news_tape, "{news_halts()}ACME,{start},36000000000000,LULD\n")
+  expect outline_of("", acme_tape(), "{news_halts()}ACME,{start},36000000000000,LULD\n")
     == (code, ["ACME,Other kind,2", "ACME,{verdict},3"])
 }
 
 test "of two halts in force, the row has the one that began last, or else that ends last" {
   (start, left, taken) = each(("34212000000000", 2, 3), ("34210000000000", 3, 2))
-  expect outline_of("", news_tape, "{news_halts()}ACME,{start},35100000000000,MWC1\n")
+  expect outline_of("", acme_tape(), "{news_halts()}ACME,{start},35100000000000,MWC1\n")
     == (0, ["ACME,Other kind,{left}", "ACME,Already halted,{taken}"])
   expect Stderr.bytes.utf8_lossy() == "0 agreed, 0 discrepancies, 2 unchecked, tolerance 0s\n"
 }
 
 test "two halts that begin during one for news are both excused, and it's reported once" {
-  (code, rows, remarks) = report_of("", requoted_tape, news_halts())
+  (code, rows, remarks) = report_of("", acme_tape([requote, reopening]), news_halts())
   expect code == 0 and remarks == "0 agreed, 0 discrepancies, 2 unchecked, tolerance 0s\n"
   expect rows == """
-    ACME,Already halted,09:30:16.000000000,09:40:00.000000000,09:30:10.000000000,10:00:00.000000000,,,T1,4,2
-    ACME,Already halted,09:40:15.000000000,10:00:00.000000000,,,,,,5,
+    ACME,Already halted,09:30:16.000000000,09:40:00.000000000,09:30:10.000000000,10:00:00.000000000,,,T1,3,2
+    ACME,Already halted,09:40:15.000000000,10:00:00.000000000,,,,,,4,
 
     """
 }
@@ -218,28 +219,28 @@ test "two halts that begin during one for news are both excused, and it's report
 test "a limit halt that's published under another name doesn't excuse itself" {
   reason = each("M", "LULD-Pause")
   halt = "{halts_header}ACME,34216000000000,34516000000000"
-  (code, rows, remarks) = report_of("", acme_tape, "{halt},{reason}\n")
+  (code, rows, remarks) = report_of("", acme_tape(), "{halt},{reason}\n")
   expect code == 3 and remarks == "0 agreed, 1 discrepancy, 1 unchecked, tolerance 0s\n"
   expect rows == """
     ACME,Not published,09:30:16.000000000,10:00:00.000000000,,,,,,3,
     ACME,Other kind,,,09:30:16.000000000,09:35:16.000000000,,,{reason},,2
 
     """
-  expect outline_of("", news_tape, "{halt},LULD Pause\n") == (3, ["ACME,End differs,2"])
+  expect outline_of("", acme_tape(), "{halt},LULD Pause\n") == (3, ["ACME,End differs,2"])
 }
 
 test "a halt for news excuses only if it began more than a second earlier, whatever the tolerance" {
   options = each("", "--tolerance 10")
-  expect outline_of(options, news_tape, news_halts("34215000000000"))
+  expect outline_of(options, acme_tape(), news_halts("34215000000000"))
     == (3, ["ACME,Other kind,2", "ACME,Not published,"])
 
   start = each("34214999999999", "30000000000000")
-  expect outline_of(options, news_tape, news_halts(start)) == (0, ["ACME,Already halted,2"])
+  expect outline_of(options, acme_tape(), news_halts(start)) == (0, ["ACME,Already halted,2"])
 }
 
 test "a halt for news with an empty end doesn't excuse the rest of the day" {
-  afternoon = "quote,50000000000000,ACME,94,95\nquote,50400000000000,ACME,100,101\n"
-  tape = acme_tape.replace("end,", "{afternoon}end,")
+  tape =
+    acme_tape([reopening, "quote,50000000000000,ACME,94,95", "quote,50400000000000,ACME,100,101"])
   (code, rows, _) = report_of("", tape, news_halts(end: ""))
   expect code == 3 and rows == """
     ACME,Already halted,09:30:16.000000000,10:00:00.000000000,09:30:10.000000000,,,,T1,3,2
@@ -258,15 +259,15 @@ test "a halt for news with an empty end doesn't excuse the rest of the day" {
 
 test "a halt with an empty end excuses only if it began in the limit state, whatever the tolerance" {
   options = each("", "--tolerance 10")
-  expect outline_of(options, news_tape, news_halts("34201000000000", ""))
+  expect outline_of(options, acme_tape(), news_halts("34201000000000", ""))
     == (0, ["ACME,Already halted,2"])
-  expect outline_of(options, news_tape, news_halts(each("34200999999999", "50000"), ""))
+  expect outline_of(options, acme_tape(), news_halts(each("34200999999999", "50000"), ""))
     == (3, ["ACME,Other kind,2", "ACME,Not published,"])
 }
 
 test "a short halt for news doesn't excuse a long rebuilt one, whatever the tolerance" {
-  resumed = "quote,34250000000000,ACME,100,101\nquote,34300000000000,ACME,94,95\n"
-  tape = acme_tape.replace("quote,36000000000000", "{resumed}quote,36000000000000")
+  tape =
+    acme_tape(["quote,34250000000000,ACME,100,101", "quote,34300000000000,ACME,94,95", reopening])
   options = each("", "--tolerance 10")
   expect outline_of(options, tape, news_halts(end: each("34240000000000", "34515999999999")))
     == (3, ["ACME,Other kind,2", "ACME,Not published,"])
@@ -274,11 +275,8 @@ test "a short halt for news doesn't excuse a long rebuilt one, whatever the tole
     == (0, ["ACME,Already halted,2"])
 }
 
-// ACME is still halted when this tape ends.
-fn tape_until(end: Str) -> Text { "{acme_tape.lines()[..3].join("\n")}\nend,{end}\n" }
-
 test "a short halt for news does excuse if it lasts until the tape's end" {
-  (tape, options) = (tape_until("34240000000000"), each("", "--tolerance 10"))
+  (tape, options) = (acme_tape([], end: "34240000000000"), each("", "--tolerance 10"))
   expect outline_of(options, tape, news_halts(end: "34240000000000"))
     == (0, ["ACME,Already halted,2"])
   expect outline_of(options, tape, news_halts(end: "34239999999999"))
@@ -310,7 +308,7 @@ test "a published time from 7 days up to 365 is refused, with or without a repor
     "34216000000000,31535999999999999",
   )
   Stdin.after(1s, "\x11")
-  expect run_with(each("--report", ""), acme_tape, "{halts_header}ACME,{times},LULD\n") == 1
+  expect run_with(each("--report", ""), acme_tape(), "{halts_header}ACME,{times},LULD\n") == 1
   expect Stdout.out.is_empty()
   expect Log.lines is [message]
     and message.starts_with(`limits: "halts.csv", line 2: `)
@@ -318,12 +316,12 @@ test "a published time from 7 days up to 365 is refused, with or without a repor
 }
 
 test "a published time a nanosecond short of 7 days is accepted" {
-  expect outline_of("", news_tape, "{halts_header}ACME,604799999999999,,LULD\n")
+  expect outline_of("", acme_tape(), "{halts_header}ACME,604799999999999,,LULD\n")
     == (3, ["ACME,Not published,", "ACME,After the tape,2"])
 }
 
 test "the report passes on no formula or escape, and its gaps keep their signs" {
-  expect report_of("", acme_tape, hostile_halts).1 == """
+  expect report_of("", acme_tape(), hostile_halts).1 == """
     ACME,End differs,09:30:16.000000000,10:00:00.000000000,09:30:16.000000000,09:35:16.000000000,0.000000000,-1484.000000000,LULD,3,2
     ACME,Other kind,,,11:06:40.000000000,11:23:20.000000000,,,'=1+1,,3
     '@X,Not on the tape,,,11:40:00.000000000,11:56:40.000000000,,,"'-SUM(1,2)",,4
