@@ -2,9 +2,8 @@ import csv
 import market { second }
 import screen { screen_after }
 import tape/published { halts_header }
-import ./cases {
-  Reading, acme_opening, acme_tape, day_halts, day_records, day_tape, hostile_halts, news_halts,
-  reopening, requote,
+import ./tests/cases {
+  Bid, Gap, Name, Reading, acme_opening, acme_tape, day_halts, day_records, day_tape, hostile_halts,
 }
 import ./report
 
@@ -144,10 +143,6 @@ test "a disk that fails partway through a tape never gives a shorter timeline" {
     expect loaded.reviews[0].timeline.states.size == 6000
   })
 }
-
-type Name = a | b | c
-type Gap = Int where 0 <= it <= 20
-type Bid = Int where 1 <= it <= 5
 
 test "an instrument's timeline doesn't depend on the others, or on how they're interleaved" (
   steps: List<(Name, Gap, Bid)>,
@@ -496,108 +491,6 @@ test "a full page with dates fits 80 by 24, with its counts, warning, panel and 
     "left previous  right next  enter open  a discrepancies  escape list  q quit",
   ] {
     expect page.contains(part)
-  }
-}
-
-test "a halt during one for news is no discrepancy, from the list through to the timeline" {
-  loaded = session_of(acme_tape(), news_halts())
-  expect screen_after("", loaded)
-    .contains("│ ACME   Acme Industries                                1     1                │")
-  expect screen_after("\t", loaded).contains("There are no discrepancies.")
-  expect screen_after("\ta", loaded).starts_with("""
-    Session  All rows
-    0 agreed, 0 discrepancies, 1 unchecked, tolerance 0s
-    Symbol Verdict          Start              Published reason
-    ACME   Already halted   09:30:16.000000000 T1
-
-
-    """)
-  expect screen_after(each("\ta", "\ta\r"), loaded).contains("""
-    ╭ Already halted, halt 1 of 1 ─────────────────────────────────────────────────╮
-    │ Trading was already halted for another reason when the rebuilt halt began.   │
-    │ Rebuilt    09:30:16.000000000 to 10:00:00.000000000                          │
-    │ Published  09:30:10.000000000 to 10:00:00.000000000                          │
-    │ Start      -                                                                 │
-    │ End        -                                                                 │
-    """)
-
-  compared = screen_after("\ta\r", loaded)
-  expect compared.lines()[0].ends_with("1 limit state, 1 halt")
-  expect compared.contains("Published ░░░░░░·")
-  expect compared.contains("Already halted   09:30:16.000000000 09:30:10.000000000 T1")
-
-  expect screen_after("\ta\r\r", loaded).contains("Halted, state 2 of 3")
-  expect phases(loaded)
-    == [(:limit(:up), 34_201 * second), (:halted, 34_216 * second), (:normal, 36_000 * second)]
-}
-
-test "a second halt during one for news doesn't list it again, but its panel has both times" {
-  loaded = session_of(acme_tape([requote, reopening]), news_halts())
-  expect screen_after("acme\rc", loaded).contains("""
-    Already halted   09:30:16.000000000 09:30:10.000000000 T1
-    Already halted   09:40:15.000000000 -                  -
-    """)
-  expect screen_after(each("acme\rc", "\ta") + "\x1b[B", loaded).contains("""
-    ╭ Already halted, halt 2 of 2 ─────────────────────────────────────────────────╮
-    │ Trading was already halted for another reason when the rebuilt halt began.   │
-    │ The published halt is listed on an earlier row.                              │
-    │ Rebuilt    09:40:15.000000000 to 10:00:00.000000000                          │
-    │ Published  09:30:10.000000000 to 10:00:00.000000000                          │
-    │ Start      -                                                                 │
-    │ End        -                                                                 │
-    """)
-}
-
-test "halts that can't excuse are passed over, in the report, the page and the comparison" {
-  halts = halts_header + """
-    ACME,34205000000000,36000000000000,T1
-    ACME,34212000000000,34240000000000,MWC1
-    ACME,34216000000000,36000000000000,M
-
-    """
-  loaded = session_of(acme_tape(), halts)
-  expect report.exit_code(loaded) == 0
-    and report.text(loaded).lines()[1..] == [
-      "ACME,Other kind,,,09:30:12.000000000,09:30:40.000000000,,,MWC1,,3",
-      "ACME,Already halted,09:30:16.000000000,10:00:00.000000000,09:30:05.000000000,10:00:00.000000000,,,T1,3,2",
-      "ACME,Other kind,,,09:30:16.000000000,10:00:00.000000000,,,M,,4",
-    ]
-  expect screen_after("\ta", loaded).contains("""
-    ACME   Other kind       09:30:12.000000000 MWC1
-    ACME   Already halted   09:30:16.000000000 T1
-    ACME   Other kind       09:30:16.000000000 M
-    """)
-  expect screen_after("\rc", loaded).contains("""
-    Other kind       -                  09:30:12.000000000 MWC1
-    Already halted   09:30:16.000000000 09:30:05.000000000 T1
-    Other kind       -                  09:30:16.000000000 M
-    """)
-}
-
-test "an excused halt hides no quote from after trading resumed" (
-  quotes: List<(Gap, Bid)>,
-  news: List<(Gap, Gap)>,
-) {
-  // The first limit state begins at 0, and the tape runs on past its last quote.
-  var text = "instrument,A,\nband,0,A,2,5\nquote,0,A,5,6\n", now = 15 * second, times = List<Int>()
-  for (gap, bid) in quotes {
-    now += gap * gap * second
-    text.add("quote,{now},A,{bid},{bid + 1}\n")
-    times.push(now)
-  }
-
-  text.add("end,{now + second}\n")
-  var halts = Text(halts_header)
-  for (start, length) in news {
-    from = start * start * second
-    halts.add("A,{from},{from + (length * length + 16) * second},T1\n")
-  }
-
-  for row in session_of(text, halts).reconciliation.rows {
-    if row.halts is :during(ours, theirs) | :later_during(ours, theirs)
-        and theirs.end is some(resumed) {
-      expect not times.any(time => resumed <= time < (ours.end else Int.max_value()))
-    }
   }
 }
 

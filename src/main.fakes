@@ -5,7 +5,7 @@ import sockets { FakeSignals }
 import system { FakeDisk, FakeEnv, FakeLog, FakeStdin, FakeStdout }
 import unix { FakeStderr, FakeTerminal }
 import tape/published { halts_header }
-import ./cases { day_halts, day_tape }
+import ./tests/cases { day_halts, day_tape }
 
 // These are the files that main reads, unless a test gives it others.
 fn disk_with_inputs() -> FakeDisk {

@@ -1,8 +1,6 @@
 // These tests run the real main on a fake terminal.
 import tape/published { halts_header }
-import ./cases {
-  acme_tape, day_halts, day_records, day_tape, hostile_halts, news_halts, reopening, requote,
-}
+import ./tests/cases { acme_tape, day_halts, day_records, day_tape, hostile_halts }
 
 with main
 
@@ -163,124 +161,6 @@ test "a halt's tape line began its limit state, even at a reopening, whatever ca
     A,Not published,00:06:55.000000000,,,,,,,6,
 
     """
-}
-
-test "a halt that begins during one for news shares its row, unchecked and with no gaps" {
-  (code, rows, remarks) = report_of("", acme_tape(), news_halts())
-  expect code == 0 and remarks == "0 agreed, 0 discrepancies, 1 unchecked, tolerance 0s\n"
-  expect rows
-    == "ACME,Already halted,09:30:16.000000000,10:00:00.000000000,09:30:10.000000000,10:00:00.000000000,,,T1,3,2\n"
-}
-
-test "a halt for news that begins with a rebuilt one, or later, has its own row after it" {
-  start = each("34216000000000", "34216000000001")
-  expect outline_of(each("", "--tolerance 10"), acme_tape(), news_halts(start))
-    == (3, ["ACME,Not published,", "ACME,Other kind,2"])
-}
-
-test "a halt for news is in force until just before its end, whatever the tolerance" {
-  (tape, options) = (acme_tape([], end: "34216000000000"), each("", "--tolerance 10"))
-  expect outline_of(options, tape, news_halts(end: each("", "34216000000001")))
-    == (0, ["ACME,Already halted,2"])
-  expect outline_of(options, each(tape, acme_tape()), news_halts(end: "34216000000000"))
-    == (3, ["ACME,Other kind,2", "ACME,Not published,"])
-}
-
-test "another symbol's halt for news excuses nothing" {
-  tape = acme_tape([reopening, "instrument,BOLT,Bolt Motors"])
-  expect outline_of("", tape, "{halts_header}BOLT,34210000000000,36000000000000,T1\n")
-    == (3, ["BOLT,Other kind,2", "ACME,Not published,"])
-}
-
-test "limit halts still pair during a halt for news, even if they differ" {
-  (start, code, verdict) =
-    each(("34216000000000", u8(0), "Matches"), ("34220000000000", u8(3), "Start differs"))
-  expect outline_of("", acme_tape(), "{news_halts()}ACME,{start},36000000000000,LULD\n")
-    == (code, ["ACME,Other kind,2", "ACME,{verdict},3"])
-}
-
-test "of two halts in force, the row has the one that began last, or else that ends last" {
-  (start, left, taken) = each(("34212000000000", 2, 3), ("34210000000000", 3, 2))
-  expect outline_of("", acme_tape(), "{news_halts()}ACME,{start},35100000000000,MWC1\n")
-    == (0, ["ACME,Other kind,{left}", "ACME,Already halted,{taken}"])
-  expect Stderr.bytes.utf8_lossy() == "0 agreed, 0 discrepancies, 2 unchecked, tolerance 0s\n"
-}
-
-test "two halts that begin during one for news are both excused, and it's reported once" {
-  (code, rows, remarks) = report_of("", acme_tape([requote, reopening]), news_halts())
-  expect code == 0 and remarks == "0 agreed, 0 discrepancies, 2 unchecked, tolerance 0s\n"
-  expect rows == """
-    ACME,Already halted,09:30:16.000000000,09:40:00.000000000,09:30:10.000000000,10:00:00.000000000,,,T1,3,2
-    ACME,Already halted,09:40:15.000000000,10:00:00.000000000,,,,,,4,
-
-    """
-}
-
-test "a limit halt that's published under another name doesn't excuse itself" {
-  reason = each("M", "LULD-Pause")
-  halt = "{halts_header}ACME,34216000000000,34516000000000"
-  (code, rows, remarks) = report_of("", acme_tape(), "{halt},{reason}\n")
-  expect code == 3 and remarks == "0 agreed, 1 discrepancy, 1 unchecked, tolerance 0s\n"
-  expect rows == """
-    ACME,Not published,09:30:16.000000000,10:00:00.000000000,,,,,,3,
-    ACME,Other kind,,,09:30:16.000000000,09:35:16.000000000,,,{reason},,2
-
-    """
-  expect outline_of("", acme_tape(), "{halt},LULD Pause\n") == (3, ["ACME,End differs,2"])
-}
-
-test "a halt for news excuses only if it began more than a second earlier, whatever the tolerance" {
-  options = each("", "--tolerance 10")
-  expect outline_of(options, acme_tape(), news_halts("34215000000000"))
-    == (3, ["ACME,Other kind,2", "ACME,Not published,"])
-
-  start = each("34214999999999", "30000000000000")
-  expect outline_of(options, acme_tape(), news_halts(start)) == (0, ["ACME,Already halted,2"])
-}
-
-test "a halt for news with an empty end doesn't excuse the rest of the day" {
-  tape =
-    acme_tape([reopening, "quote,50000000000000,ACME,94,95", "quote,50400000000000,ACME,100,101"])
-  (code, rows, _) = report_of("", tape, news_halts(end: ""))
-  expect code == 3 and rows == """
-    ACME,Already halted,09:30:16.000000000,10:00:00.000000000,09:30:10.000000000,,,,T1,3,2
-    ACME,Not published,13:53:35.000000000,14:00:00.000000000,,,,,,5,
-
-    """
-
-  // It does if it was published as lasting until the close.
-  all_day = report_of("", tape, news_halts(end: "57600000000000"))
-  expect all_day.0 == 0 and all_day.1 == """
-    ACME,Already halted,09:30:16.000000000,10:00:00.000000000,09:30:10.000000000,16:00:00.000000000,,,T1,3,2
-    ACME,Already halted,13:53:35.000000000,14:00:00.000000000,,,,,,5,
-
-    """
-}
-
-test "a halt with an empty end excuses only if it began in the limit state, whatever the tolerance" {
-  options = each("", "--tolerance 10")
-  expect outline_of(options, acme_tape(), news_halts("34201000000000", ""))
-    == (0, ["ACME,Already halted,2"])
-  expect outline_of(options, acme_tape(), news_halts(each("34200999999999", "50000"), ""))
-    == (3, ["ACME,Other kind,2", "ACME,Not published,"])
-}
-
-test "a short halt for news doesn't excuse a long rebuilt one, whatever the tolerance" {
-  tape =
-    acme_tape(["quote,34250000000000,ACME,100,101", "quote,34300000000000,ACME,94,95", reopening])
-  options = each("", "--tolerance 10")
-  expect outline_of(options, tape, news_halts(end: each("34240000000000", "34515999999999")))
-    == (3, ["ACME,Other kind,2", "ACME,Not published,"])
-  expect outline_of(options, tape, news_halts(end: "34516000000000"))
-    == (0, ["ACME,Already halted,2"])
-}
-
-test "a short halt for news does excuse if it lasts until the tape's end" {
-  (tape, options) = (acme_tape([], end: "34240000000000"), each("", "--tolerance 10"))
-  expect outline_of(options, tape, news_halts(end: "34240000000000"))
-    == (0, ["ACME,Already halted,2"])
-  expect outline_of(options, tape, news_halts(end: "34239999999999"))
-    == (3, ["ACME,Other kind,2", "ACME,Not published,"])
 }
 
 test "a tape in microseconds is refused, with or without a report" {

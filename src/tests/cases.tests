@@ -67,3 +67,8 @@ pub table Reading | nanos: Int                | is_from_1970: Bool | shown: Str 
   a_year          | 31_536_000_000_000_000    | true               | "1971-01-01 00:00:00.000000000 UTC"
   today           | 1_799_245_800_000_000_001 | true               | "2027-01-06 14:30:00.000000001 UTC"
 }
+
+// Generated tapes use few names, gaps and prices, so that their records often tie.
+pub type Name = a | b | c
+pub type Gap = Int where 0 <= it <= 20
+pub type Bid = Int where 1 <= it <= 5
