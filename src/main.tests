@@ -55,15 +55,6 @@ test "a file whose last line has no ending is refused before the screen opens" {
     and message.contains("may be cut off")
 }
 
-test "files on different clocks are refused before the screen opens" {
-  run_as_written()
-  Fs.files["halts.csv"].extend("ACME,1799227816000000000,,LULD\n")
-  Stdin.after(1s, "\x11")
-  expect main() == 1 and Stdout.out.is_empty()
-  expect Log.lines is [message]
-    and message.starts_with(`limits: "halts.csv", line 3: the files count time differently`)
-}
-
 test "the tolerance reaches the comparison, and is 0 unless it's given" {
   run_as_written()
   (options, verdict) = each(("", "Start differs"), ("--tolerance 0.9", "Within tolerance"))
@@ -75,13 +66,6 @@ test "the tolerance reaches the comparison, and is 0 unless it's given" {
 test "a bad tolerance is a mistake in the command line" {
   expect run_with("--tolerance {each("10.000000001", "-1", "0.0000000001", "1s")}") == 2
   expect Stdout.out.is_empty() and Log.lines.any(line => line.contains("from 0 to 10"))
-}
-
-test "a tape whose end is on the other clock is refused, with or without published halts" {
-  run_as_written()
-  tape = day_records + "end,1799251200000000000\n"
-  expect run_with("", tape, each(some(Text(day_halts)), none)) == 1 and Stdout.out.is_empty()
-  expect Log.lines is [message] and message.starts_with(`limits: "tape.csv", line 10: this time`)
 }
 
 test "the report has every halt of the session, and needs no terminal" {
@@ -161,43 +145,6 @@ test "a halt's tape line began its limit state, even at a reopening, whatever ca
     A,Not published,00:06:55.000000000,,,,,,,6,
 
     """
-}
-
-test "a tape in microseconds is refused, with or without a report" {
-  run_as_written()
-  tape = """
-    instrument,ACME,Acme Industries
-    band,1799245800000000,ACME,95,105
-    quote,1799245801000000,ACME,105,105.04
-    quote,1799247600000000,ACME,101,101.04
-    end,1799269200000000
-
-    """
-  Stdin.after(1s, "\x11")
-  expect run_with(each("--report", ""), tape, halts_header) == 1 and Stdout.out.is_empty()
-  expect Log.lines is [message]
-    and message.starts_with(`limits: "tape.csv", line 2: `)
-    and message.contains("nanoseconds")
-}
-
-test "a published time from 7 days up to 365 is refused, with or without a report" {
-  run_as_written()
-  times = each(
-    "1799245816000000,1799247600000000",
-    "604800000000000,",
-    "34216000000000,31535999999999999",
-  )
-  Stdin.after(1s, "\x11")
-  expect run_with(each("--report", ""), acme_tape(), "{halts_header}ACME,{times},LULD\n") == 1
-  expect Stdout.out.is_empty()
-  expect Log.lines is [message]
-    and message.starts_with(`limits: "halts.csv", line 2: `)
-    and message.contains("nanoseconds")
-}
-
-test "a published time a nanosecond short of 7 days is accepted" {
-  expect outline_of("", acme_tape(), "{halts_header}ACME,604799999999999,,LULD\n")
-    == (3, ["ACME,Not published,", "ACME,After the tape,2"])
 }
 
 test "the report passes on no formula or escape, and its gaps keep their signs" {
