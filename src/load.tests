@@ -2,9 +2,7 @@ import csv
 import market { second }
 import screen { screen_after }
 import tape/published { halts_header }
-import ./tests/cases {
-  Bid, Gap, Name, Reading, acme_opening, acme_tape, day_halts, day_records, day_tape, hostile_halts,
-}
+import ./tests/cases { Bid, Gap, Name, acme_opening, acme_tape, day_halts, day_tape, hostile_halts }
 import ./report
 
 with load
@@ -225,38 +223,6 @@ test "wherever a file is cut, it opens just if that's at a line's end" {
   }
 }
 
-test "a tape that stops nine seconds into a limit state has a warning, unless it goes on to an end" {
-  text = acme_tape(["quote,34210000000000,ACME,105,105.05"], end: none)
-  expect screen_after("", session_of(text)).contains("may be cut off after 09:30:10.000000000")
-
-  whole = session_of(text + "end,57600000000000\n")
-  expect not screen_after("", whole).contains("cut off")
-  expect phases(whole) == [(:limit(:up), 34_201 * second), (:halted, 34_216 * second)]
-}
-
-test "the list warns just if there's no end line, with the latest record's time, however full it is" (
-  drawn: List<(Reading, Bool)>,
-  has_end: Bool,
-) {
-  // A tape that mixes the clocks is refused.
-  records = drawn.filter(record => record.0.is_from_1970 == drawn[0].0.is_from_1970)
-  (crowd, keys) = (List.filled_by(each(1, 40), n => n), each("", "zzz", "\r\x1b", "\r/"))
-  var text = crowd.map(n => "instrument,S{n},Company\n").join("")
-  for n, (at, is_band) in records {
-    text.add("instrument,R{n},\n{if is_band { "band" } else { "quote" }},{at.nanos},R{n},1,2\n")
-  }
-
-  latest = records.map(record => record.0).max_by(at => at.nanos)
-  time = latest?.nanos else 0
-  if has_end { text.add("end,{time}\n") }
-  halts = halts_header + crowd.map(n => "LACKING{n},{time},,T1\n").join("")
-  lines = screen_after(keys, session_of(text, halts)).lines()
-  warning = "No end line: the tape may be cut off" + (latest.map(at => " after {at.shown}") else "")
-  expect lines.filter(line => line.contains("cut off")).join("\n")
-    == if has_end { "" } else { warning }
-  expect lines.any(line => line.contains("that the tape lacks: LACKING0"))
-}
-
 // ACME's halt has this quote when it's five minutes old, and one with a price when it's ten.
 fn session_with_quote_in_halt(prices: Str) -> Session {
   session_of(
@@ -293,43 +259,6 @@ test "a halt for LULD Pause is compared, and shown with its whole reason" {
 test "a reason that only has LULD in it is of another kind" {
   halts = "{halts_header}ACME,34216000000000,36000000000000,{each("LULDX", "Not LULD")}\n"
   expect outcomes(session_of(acme_tape(), halts)) == ["ACME not_published", "ACME other_kind"]
-}
-
-test "a halt that was published in whole seconds agrees once the tolerance covers both its times" {
-  (tolerance, verdict) = each(
-    (0, "start_differs"),
-    (399_999_999, "start_differs"),
-    (400_000_000, "end_differs"),
-    (899_999_999, "end_differs"),
-    (900_000_000, "within_tolerance"),
-  )
-  expect outcomes(session_of(day_tape, day_halts, tolerance))[0] == "ACME {verdict}"
-}
-
-test "no tolerance excuses a missing end, or a halt that wasn't rebuilt" {
-  halts = day_halts.replace(",34516000000000,", ",,")
-  expect outcomes(session_of(day_tape, halts, 10 * second))[0] == "ACME end_differs"
-  expect outcomes(session_of(day_tape, day_halts, each(0..=10) * second))[3] == "CALM not_rebuilt"
-}
-
-test "a halt that's open may have been published as ending just before the tape does" {
-  (end, verdict) = each(
-    ("", "within_tolerance"),
-    ("57596000000001", "within_tolerance"),
-    ("57596000000000", "end_differs"),
-  )
-  halts = day_halts.replace(",,LUDP", ",{end},LUDP")
-  expect outcomes(session_of(day_tape, halts, 4 * second))[2] == "BOLT {verdict}"
-}
-
-test "the counts follow the tolerance, and the panel still has the exact differences" {
-  loaded = session_of(day_tape, day_halts, second)
-  expect loaded.reviews.map(review => review.discrepancy_count) == [0, 1, 1]
-  text = screen_after("acme\rc", loaded)
-  expect not text.contains("discrepanc")
-  expect text.contains("Within tolerance 09:30:16.400000000 09:30:16.000000000 LULD")
-  expect text.contains("Start      published 0.4s earlier than rebuilt")
-  expect text.contains("End        published 0.9s earlier than rebuilt")
 }
 
 test "the analyst goes from a search to the session page, into a comparison, and back" {
@@ -376,16 +305,6 @@ test "the analyst goes from a search to the session page, into a comparison, and
   expect screen_after(keys, loaded).contains("Published  09:43:20.000000000 to 09:48:20.000000000")
 
   expect screen_after(keys + escape, loaded) == screen_after("bo", loaded)
-}
-
-test "the page says that there are no discrepancies, and warns if the tape may be cut off" {
-  last_line = each("end,36000000000000\n", "")
-  text = day_records + last_line
-  loaded = session_of(text, "{halts_header}ACME,34216400000000,34516900000000,LULD\n")
-  expect screen_after("\t", loaded).contains("There are no discrepancies.")
-  page = screen_after(each("\t", "\ta"), loaded)
-  expect page.contains("1 agreed, 0 discrepancies, 0 unchecked, tolerance 0s")
-  expect page.contains("may be cut off after 10:00:00.000000000") == last_line.is_empty()
 }
 
 test "a full page with dates fits 80 by 24, with its counts, warning, panel and keys" {

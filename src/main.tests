@@ -1,6 +1,6 @@
 // These tests run the real main on a fake terminal.
 import tape/published { halts_header }
-import ./tests/cases { acme_tape, day_halts, day_records, day_tape, hostile_halts }
+import ./tests/cases { acme_tape, day_halts, day_tape, hostile_halts }
 
 with main
 
@@ -55,19 +55,6 @@ test "a file whose last line has no ending is refused before the screen opens" {
     and message.contains("may be cut off")
 }
 
-test "the tolerance reaches the comparison, and is 0 unless it's given" {
-  run_as_written()
-  (options, verdict) = each(("", "Start differs"), ("--tolerance 0.9", "Within tolerance"))
-  Stdin.after(1s, "\rc")
-  Stdin.after(2s, "q")
-  expect run_with(options) == 0 and Stdout.out.contains("{verdict}, halt 1 of 2")
-}
-
-test "a bad tolerance is a mistake in the command line" {
-  expect run_with("--tolerance {each("10.000000001", "-1", "0.0000000001", "1s")}") == 2
-  expect Stdout.out.is_empty() and Log.lines.any(line => line.contains("from 0 to 10"))
-}
-
 test "the report has every halt of the session, and needs no terminal" {
   (code, rows, remarks) = report_of("--tolerance 1", day_tape, day_halts)
   expect code == 3 and remarks == "1 agreed, 2 discrepancies, 3 unchecked, tolerance 1s\n"
@@ -80,35 +67,6 @@ test "the report has every halt of the session, and needs no terminal" {
     ACME,After the tape,,,16:40:00.000000000,,,,LULD,,7
 
     """
-}
-
-const exact_halt = "ACME,34216400000000,34516900000000,LULD\n"
-const exact_row = "ACME,Matches,09:30:16.400000000,09:35:16.900000000,09:30:16.400000000,09:35:16.900000000,0.000000000,0.000000000,LULD,7"
-
-test "a halt that's published twice is a discrepancy, though both are within the tolerance" {
-  halts = "{halts_header}ACME,34216000000000,34516000000000,LULD\n{exact_halt}"
-  (code, rows, _) = report_of("--tolerance 1", day_tape, halts)
-  expect code == 3 and rows == """
-    ACME,Not rebuilt,,,09:30:16.000000000,09:35:16.000000000,,,LULD,,2
-    {exact_row},3
-    BOLT,Not published,10:00:15.000000000,,,,,,,9,
-
-    """
-}
-
-test "a report with no discrepancy exits with 0, unless the tape may be cut off" {
-  (last_line, code, warning) = each(
-    ("end,36000000000000\n", u8(0), ""),
-    ("", u8(3), "No end line: the tape may be cut off after 10:00:00.000000000\n"),
-  )
-  tape = day_records + last_line
-  expect report_of("", tape, halts_header + exact_halt)
-    == (code, "{exact_row},2\n", "1 agreed, 0 discrepancies, 0 unchecked, tolerance 0s\n{warning}")
-}
-
-test "a tape with no time in it may be cut off too" {
-  (code, rows, remarks) = report_of("", "instrument,A,\n", halts_header)
-  expect code == 3 and rows.is_empty() and remarks.ends_with("the tape may be cut off\n")
 }
 
 test "the report dates every time that has a date, and has a reason whole" {

@@ -26,6 +26,10 @@ pub const day_halts = halts_header + """
 
   """
 
+// ACME's halt on that tape, published exactly, and its row in the report up to the published line.
+pub const exact_halt = "ACME,34216400000000,34516900000000,LULD\n"
+pub const exact_row = "ACME,Matches,09:30:16.400000000,09:35:16.900000000,09:30:16.400000000,09:35:16.900000000,0.000000000,0.000000000,LULD,7"
+
 // ACME alone, with a band from 95 to 105 and no quotes yet.
 pub const acme_opening = "instrument,ACME,Acme Industries\nband,34200000000000,ACME,95,105\n"
 
