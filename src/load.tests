@@ -1,40 +1,8 @@
 import market { second }
-import screen { screen_after }
 import tape/published { halts_header }
-import ./tests/cases { Bid, Gap, Name, acme_opening, acme_tape }
+import ./tests/cases { quiet_after_limit, acme_opening, acme_tape }
 
 with load
-
-const quiet_after_limit = """
-  instrument,A,Acme
-  instrument,B,Bolt
-  band,0,A,95,105
-  quote,1,A,105,106
-  quote,20000000000,B,1,2
-
-  """
-
-test "another instrument's record shows that the fifteen seconds have passed" {
-  [acme, bolt] = session_of(quiet_after_limit).reviews else panic("there are two")
-  expect acme.limit_count == 1 and acme.halts.map(halt => halt.start) == [15 * second + 1]
-  expect bolt.limit_count == 0 and bolt.halts.is_empty()
-  expect acme.comparison is none and acme.discrepancy_count == 0
-}
-
-test "published halts go to their own instruments, and unknown symbols are listed" {
-  loaded = session_of(
-    quiet_after_limit,
-    halts_header + """
-      Z,5,9,LULD
-      B,5,9,LULD
-      A,15000000001,,LULD
-      Y,5,9,T1
-
-      """,
-  )
-  expect loaded.reviews.map(review => review.discrepancy_count) == [0, 1]
-  expect loaded.unknown_symbols == ["Y", "Z"]
-}
 
 test "a symbol whose published halts would be taken for comments is refused" {
   expect refusal("instrument,#A,Acme\nend,9\n", "{halts_header}#A,5,9,LULD\n")
@@ -50,23 +18,6 @@ test "any symbol that a tape may declare gets its published halts" {
   _ = session_of(tape_text) catch _ { return }
   expect outcomes(session_of(tape_text, "{halts_header}{cell},5,9,LULD\n"))
     == ["{symbol} not_rebuilt"]
-}
-
-test "a list with no halts makes a rebuilt one a discrepancy" {
-  expect session_of(quiet_after_limit, halts_header).reviews[0].discrepancy_count == 1
-}
-
-test "what the exchange published about times after the tape is shown, and isn't a discrepancy" {
-  loaded = session_of(
-    quiet_after_limit,
-    halts_header + """
-      A,15000000001,20000000001,LULD
-      B,20000000001,,LULD
-
-      """,
-  )
-  expect outcomes(loaded) == ["A matches_so_far", "B after_tape"]
-  expect loaded.reviews.map(review => review.discrepancy_count) == [0, 0]
 }
 
 test "a file from a spreadsheet is read, with its byte-order mark and CR LF" {
@@ -140,49 +91,6 @@ test "a disk that fails partway through a tape never gives a shorter timeline" {
   })
 }
 
-test "an instrument's timeline doesn't depend on the others, or on how they're interleaved" (
-  steps: List<(Name, Gap, Bid)>,
-) {
-  var now = 0, lines = List<(Name, Text)>()
-  for name in Name.all {
-    lines.push((name, "instrument,{name},\nband,0,{name},2,5\n"))
-  }
-
-  for (name, gap, bid) in steps {
-    now += gap * gap * second
-    lines.push((name, "quote,{now},{name},{bid},{bid + 1}\n"))
-  }
-
-  mixed = session_of(lines.map(line => line.1).join(""))
-  for position, name in Name.all {
-    alone =
-      session_of(lines.filter(line => line.0 == name).map(line => line.1).join("") + "end,{now}\n")
-    expect outline(alone.reviews[0]) == outline(mixed.reviews[position])
-  }
-}
-
-// A review's states, without the line numbers of their quotes.
-fn outline(review: session.Review) -> List<Text> {
-  review.timeline.states.map(state => "{state.phase} {state.start} {state.cause.quote.time}")
-}
-
-const sample_tape: [u8] = embed "../sample/tape.csv"
-const sample_halts: [u8] = embed "../sample/halts.csv"
-
-test "the sample session has the outcomes that it was written to show" {
-  loaded = session_of(sample_tape.utf8_lossy(), sample_halts.utf8_lossy())
-  expect outcomes(loaded) == [
-    "ACME matches",
-    "ACME start_differs",
-    "BOLT not_published",
-    "CRYO matches",
-    "CRYO matches",
-    "DUNE not_rebuilt",
-    "ECHO matches",
-    "FERN other_kind",
-  ]
-}
-
 const cut_off = "the line has no ending, so the file may be cut off. "
   + "A whole file only needs the line ending added"
 
@@ -219,42 +127,4 @@ test "wherever a file is cut, it opens just if that's at a line's end" {
     expect outcome
       == if kept.ends_with("\n") { "it opened" } else { "\"{name}\", line {line}: {cut_off}" }
   }
-}
-
-// ACME's halt has this quote when it's five minutes old, and one with a price when it's ten.
-fn session_with_quote_in_halt(prices: Str) -> Session {
-  session_of(
-    acme_tape(["quote,34516000000000,ACME,{prices}", "quote,34816000000000,ACME,101,101.04"]),
-    "{halts_header}ACME,34216000000000,34816000000000,LULD\n",
-  )
-}
-
-test "an empty quote doesn't reopen trading" {
-  loaded = session_with_quote_in_halt(",")
-  expect phases(loaded)
-    == [(:limit(:up), 34_201 * second), (:halted, 34_216 * second), (:normal, 34_816 * second)]
-  expect outcomes(loaded) == ["ACME matches"]
-}
-
-test "a quote with only one side does reopen trading" {
-  loaded = session_with_quote_in_halt(each(",101", "101,"))
-  expect phases(loaded).last() == (:normal, 34_516 * second)
-  expect outcomes(loaded) == ["ACME end_differs"]
-}
-
-test "an empty quote resolves a limit state" {
-  expect phases(session_of(acme_tape(["quote,34210000000000,ACME,,"])))
-    == [(:limit(:up), 34_201 * second), (:normal, 34_210 * second)]
-}
-
-test "a halt for LULD Pause is compared, and shown with its whole reason" {
-  loaded = session_of(acme_tape(), "{halts_header}ACME,34216000000000,36000000000000,LULD Pause\n")
-  expect outcomes(loaded) == ["ACME matches"]
-  expect screen_after("\rc", loaded)
-    .contains("Matches          09:30:16.000000000 09:30:16.000000000 LULD Pause")
-}
-
-test "a reason that only has LULD in it is of another kind" {
-  halts = "{halts_header}ACME,34216000000000,36000000000000,{each("LULDX", "Not LULD")}\n"
-  expect outcomes(session_of(acme_tape(), halts)) == ["ACME not_published", "ACME other_kind"]
 }

@@ -30,6 +30,16 @@ pub const day_halts = halts_header + """
 pub const exact_halt = "ACME,34216400000000,34516900000000,LULD\n"
 pub const exact_row = "ACME,Matches,09:30:16.400000000,09:35:16.900000000,09:30:16.400000000,09:35:16.900000000,0.000000000,0.000000000,LULD,7"
 
+// A is limit up from the first nanosecond, and only B's quote shows that 20 seconds pass.
+pub const quiet_after_limit = """
+  instrument,A,Acme
+  instrument,B,Bolt
+  band,0,A,95,105
+  quote,1,A,105,106
+  quote,20000000000,B,1,2
+
+  """
+
 // ACME alone, with a band from 95 to 105 and no quotes yet.
 pub const acme_opening = "instrument,ACME,Acme Industries\nband,34200000000000,ACME,95,105\n"
 
