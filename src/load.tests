@@ -1,12 +1,15 @@
+// Reading the files: what's accepted, and how damage is refused.
 import market { second }
 import tape/published { halts_header }
-import ./tests/cases { quiet_after_limit, acme_opening, acme_tape }
+import ./main { run_with }
+import ./tests/cases { acme_opening, acme_tape, news_halts, quiet_after_limit }
 
-with load
+with main
 
-test "a symbol whose published halts would be taken for comments is refused" {
-  expect refusal("instrument,#A,Acme\nend,9\n", "{halts_header}#A,5,9,LULD\n")
-    .starts_with(`"tape.csv", line 1: a symbol can't`)
+test "a file from a spreadsheet is read, with its byte-order mark and CR LF" {
+  expect session_of(
+    "\u{feff}instrument,A,Acme\r\nquote,1,A,1,2\r\n"
+  ).reviews[0].timeline.states.size == 1
 }
 
 test "any symbol that a tape may declare gets its published halts" {
@@ -20,11 +23,12 @@ test "any symbol that a tape may declare gets its published halts" {
     == ["{symbol} not_rebuilt"]
 }
 
-test "a file from a spreadsheet is read, with its byte-order mark and CR LF" {
-  expect session_of(
-    "\u{feff}instrument,A,Acme\r\nquote,1,A,1,2\r\n"
-  ).reviews[0].timeline.states.size == 1
+test "a symbol whose published halts would be taken for comments is refused" {
+  expect refusal("instrument,#A,Acme\nend,9\n", "{halts_header}#A,5,9,LULD\n")
+    .starts_with(`"tape.csv", line 1: a symbol can't`)
 }
+
+// Files that are damaged, or can't be read.
 
 test "a refusal names the file and the line" {
   expect refusal("instrument,A,Acme\n\nquote,1,B,1,2\n")
@@ -47,29 +51,10 @@ test "a damaged line refuses the whole file, wherever it is" {
     == `"halts.csv", line ` + "{at + 1}: expected SYMBOL,START,END,REASON"
 }
 
-test "a long line is read, and one over 1 MiB is refused" {
-  name = "x".repeat(1_000_000)
-  expect session_of("instrument,A,{name}\n").reviews[0].instrument.name == name
-  expect refusal("instrument,A,Acme\ninstrument,B,{name}{name}")
-    == `"tape.csv", line 2: the line is longer than 1 MiB`
-}
-
-test "every kind of line may have 1 MiB, and no more, however it begins and ends" {
-  (mark, ending) = (each("", "\u{feff}"), each("", "\n", "\r\n"))
-  (start, extra) = (each("instrument,B,", "# "), each(0, 1, 9))
-  line = start + "x".repeat((1 << 20) - start.size + extra)
-  (text, number) = each(
-    ("{mark}{line}\r\ninstrument,A,Acme{ending}", 1),
-    ("{mark}instrument,A,Acme\n{line}{ending}", 2),
-  )
-  too_long = `"tape.csv", line ` + "{number}: the line is longer than 1 MiB"
-  if_short: Text = if ending == "" { `"tape.csv", line 2: ` + cut_off } else { "it was accepted" }
-  expect refusal(text) == if extra == 0 { if_short } else { too_long }
-}
-
-test "a comment that runs on into a damaged tail is refused" {
-  expect refusal("instrument,A,Acme\n# noon" + "\u{0}".repeat(2 << 20))
-    == `"tape.csv", line 2: the line is longer than 1 MiB`
+test "a damaged tape is refused before the screen opens" {
+  run_as_written()
+  expect run_with("", acme_tape() + "quote,2,ACME,1,2\n") == 1 and Stdout.out.is_empty()
+  expect Log.lines == [`limits: "tape.csv", line 6: nothing may follow the end line`]
 }
 
 test "a file that can't be read is refused for that reason" {
@@ -90,6 +75,8 @@ test "a disk that fails partway through a tape never gives a shorter timeline" {
     expect loaded.reviews[0].timeline.states.size == 6000
   })
 }
+
+// Files that stop in the middle of a line.
 
 const cut_off = "the line has no ending, so the file may be cut off. "
   + "A whole file only needs the line ending added"
@@ -127,4 +114,43 @@ test "wherever a file is cut, it opens just if that's at a line's end" {
     expect outcome
       == if kept.ends_with("\n") { "it opened" } else { "\"{name}\", line {line}: {cut_off}" }
   }
+}
+
+test "a file whose last line has no ending is refused before the screen opens" {
+  run_as_written()
+  var tape_text = acme_tape(), halts_text = news_halts()
+  (name, line) = each(("tape.csv", 5), ("halts.csv", 2))
+  _ = if name == "tape.csv" { tape_text.pop() } else { halts_text.pop() }
+  Stdin.after(1s, "\x11")
+  expect run_with("", tape_text, halts_text) == 1 and Stdout.out.is_empty()
+  expect Log.lines is [message]
+    and message.contains("{name}\", line {line}: ")
+    and message.contains("may be cut off")
+}
+
+// Long lines.
+
+test "a long line is read, and one over 1 MiB is refused" {
+  name = "x".repeat(1_000_000)
+  expect session_of("instrument,A,{name}\n").reviews[0].instrument.name == name
+  expect refusal("instrument,A,Acme\ninstrument,B,{name}{name}")
+    == `"tape.csv", line 2: the line is longer than 1 MiB`
+}
+
+test "every kind of line may have 1 MiB, and no more, however it begins and ends" {
+  (mark, ending) = (each("", "\u{feff}"), each("", "\n", "\r\n"))
+  (start, extra) = (each("instrument,B,", "# "), each(0, 1, 9))
+  line = start + "x".repeat((1 << 20) - start.size + extra)
+  (text, number) = each(
+    ("{mark}{line}\r\ninstrument,A,Acme{ending}", 1),
+    ("{mark}instrument,A,Acme\n{line}{ending}", 2),
+  )
+  too_long = `"tape.csv", line ` + "{number}: the line is longer than 1 MiB"
+  if_short: Text = if ending == "" { `"tape.csv", line 2: ` + cut_off } else { "it was accepted" }
+  expect refusal(text) == if extra == 0 { if_short } else { too_long }
+}
+
+test "a comment that runs on into a damaged tail is refused" {
+  expect refusal("instrument,A,Acme\n# noon" + "\u{0}".repeat(2 << 20))
+    == `"tape.csv", line 2: the line is longer than 1 MiB`
 }

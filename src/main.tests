@@ -1,5 +1,4 @@
-// These tests run the real main on a fake terminal.
-
+// Opening the screen, and each way of leaving it.
 with main
 
 test "Ctrl-Q quits, and the terminal is put back" {
@@ -33,24 +32,6 @@ test "the terminal is put back after SIGTERM" {
 test "it says so if there's no terminal" {
   Terminal.attached = false
   expect main() == 1 and Log.lines.any(line => line.contains("can't use the terminal"))
-}
-
-test "a damaged tape is refused before the screen opens" {
-  run_as_written()
-  Fs.files["tape.csv"].extend("quote,2,ACME,1,2\n")
-  expect main() == 1 and Stdout.out.is_empty()
-  expect Log.lines == [`limits: "tape.csv", line 5: nothing may follow the end line`]
-}
-
-test "a file whose last line has no ending is refused before the screen opens" {
-  run_as_written()
-  (name, line) = each(("tape.csv", 4), ("halts.csv", 2))
-  _ = Fs.files[name].pop()
-  Stdin.after(1s, "\x11")
-  expect main() == 1 and Stdout.out.is_empty()
-  expect Log.lines is [message]
-    and message.contains("{name}\", line {line}: ")
-    and message.contains("may be cut off")
 }
 
 test "q or Ctrl-Q quits from the session page" {

@@ -3,11 +3,10 @@ import market { second }
 import screen { screen_after }
 import tape/published { halts_header }
 import ../load { session_of }
-import ../main
 import ../report
 import ./cases { Gap, day_halts, day_tape }
 
-with main
+with load
 
 test "the analyst goes from a search to the session page, into a comparison, and back" {
   loaded = session_of(day_tape, day_halts, second)

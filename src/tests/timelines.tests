@@ -1,5 +1,5 @@
-// The timelines that are rebuilt from a whole tape. timeline.tests has the rules for one
-// instrument.
+// The timelines that are rebuilt from a whole tape. src/rules/timeline.tests has those of a single
+// instrument's records.
 import market { second }
 import rules/session { Review, Session }
 import tape/published { halts_header }
