@@ -1,8 +1,8 @@
 // Reading the files: what's accepted, and how damage is refused.
 import market { second }
 import tape/published { halts_header }
-import ./main { run_with }
-import ./tests/cases { acme_opening, acme_tape, news_halts, quiet_after_limit }
+import ./main { report_of, run_with }
+import ./tests/cases { acme_opening, acme_tape, news_halts, quiet_after_limit, reopening }
 
 with main
 
@@ -49,6 +49,17 @@ test "a damaged line refuses the whole file, wherever it is" {
   halts.insert(at, "A,5")
   expect refusal(quiet_after_limit, halts.join("\n") + "\n")
     == `"halts.csv", line ` + "{at + 1}: expected SYMBOL,START,END,REASON"
+}
+
+test "an empty line is skipped, but a line of one space is refused" {
+  rest = "quote,34201000000000,ACME,105,105.04\n{reopening}\nend,57600000000000\n"
+  (code, rows, _) = report_of("", "{acme_opening}\n{rest}", halts_header)
+  expect code == 3 and rows == "ACME,Not published,09:30:16.000000000,10:00:00.000000000,,,,,,4,\n"
+
+  expect run_with("--report", "{acme_opening} \n{rest}", halts_header) == 1
+  expect Log.lines == [
+    `limits: "tape.csv", line 3: expected a line that begins with instrument, band, quote or end`,
+  ]
 }
 
 test "a damaged tape is refused before the screen opens" {

@@ -3,7 +3,7 @@ import screen { screen_after }
 import tape/published { halts_header }
 import ./load { session_of }
 import ./main { report_of, run_with }
-import ./tests/cases { acme_tape, day_halts, day_tape, hostile_halts }
+import ./tests/cases { acme_opening, acme_tape, day_halts, day_tape, hostile_halts }
 
 with main
 
@@ -36,6 +36,12 @@ test "the report dates every time that has a date, and has a reason whole" {
     == `"A,B",Start differs,2027-01-06 23:58:35.000000000 UTC,2027-01-07 00:03:35.000000000 UTC,`
       + "2027-01-06 23:58:35.000000001 UTC,2027-01-06 23:59:59.000000000 UTC,"
       + "0.000000001,-216.000000000,{reason},3,2\n"
+}
+
+test "a time from midnight has a date from 24 hours on" {
+  tape = "{acme_opening}quote,86390000000000,ACME,105,105.04\nend,90000000000000\n"
+  (code, rows, _) = report_of("", tape, halts_header)
+  expect code == 3 and rows == "ACME,Not published,1970-01-02 00:00:05.000000000 UTC,,,,,,,3,\n"
 }
 
 test "a halt's tape line began its limit state, even at a reopening, whatever came after" {
@@ -87,6 +93,20 @@ test "whatever a symbol or a reason holds, the report has it with just its harm 
   [_, cells] = csv.rows(printed, ',') else panic("there's a header and one row")
   expect cells[0] == expected and cells[8] == expected
   expect not printed.replace("\t", "").replace("\n", "").has_controls()
+}
+
+test "a formula after a semicolon is written as it is" {
+  halts = halts_header + """
+    ACME,34216000000000,36000000000000,LULD
+    ACME,40000000000000,41000000000000,a;=1+1
+
+    """
+  (code, rows, _) = report_of("", acme_tape(), halts)
+  expect code == 0 and rows == """
+    ACME,Matches,09:30:16.000000000,10:00:00.000000000,09:30:16.000000000,10:00:00.000000000,0.000000000,0.000000000,LULD,3,2
+    ACME,Other kind,,,11:06:40.000000000,11:23:20.000000000,,,a;=1+1,,3
+
+    """
 }
 
 test "symbols are matched and ordered as they were given, and not as the report writes them" {

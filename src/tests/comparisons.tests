@@ -2,7 +2,7 @@
 import screen { screen_after }
 import tape/published { halts_header }
 import ../load { outcomes, session_of }
-import ../main
+import ../main { outline_of, report_of }
 import ./cases { acme_tape, quiet_after_limit }
 
 with main
@@ -37,6 +37,32 @@ test "published halts go to their own instruments, and unknown symbols are liste
   )
   expect loaded.reviews.map(review => review.discrepancy_count) == [0, 1]
   expect loaded.unknown_symbols == ["Y", "Z"]
+}
+
+test "an instrument with no band, or a symbol in another case, leaves the exit code at 0" {
+  tape = """
+    instrument,ACME,Acme Industries
+    quote,34201000000000,ACME,105,105.04
+    quote,36000000000000,ACME,101,101.04
+    end,57600000000000
+
+    """
+  expect outline_of("", tape, halts_header) == (0, [])
+
+  (code, rows, _) = report_of("", tape, "{halts_header}acme,34216000000000,36000000000000,LULD\n")
+  expect code == 0
+  expect rows == "acme,Not on the tape,,,09:30:16.000000000,10:00:00.000000000,,,LULD,,2\n"
+}
+
+test "of two published halts with the same times, the one on the earlier line is paired" {
+  (first, second) = each(("LUDP", "LULD"), ("LULD", "LUDP"))
+  halt = "ACME,34216000000000,36000000000000"
+  (code, rows, _) = report_of("", acme_tape(), "{halts_header}{halt},{first}\n{halt},{second}\n")
+  expect code == 3 and rows == """
+    ACME,Matches,09:30:16.000000000,10:00:00.000000000,09:30:16.000000000,10:00:00.000000000,0.000000000,0.000000000,{first},3,2
+    ACME,Not rebuilt,,,09:30:16.000000000,10:00:00.000000000,,,{second},,3
+
+    """
 }
 
 test "a list with no halts makes a rebuilt one a discrepancy" {

@@ -156,11 +156,25 @@ test "a halt with an empty end excuses only if it began in the limit state, what
     == (3, ["ACME,Other kind,2", "ACME,Not published,"])
 }
 
+// Quotes resume at 09:30:50, and are limit down from 09:31:40, all inside the rebuilt halt.
+const resumed_then_limit_down = [
+  "quote,34250000000000,ACME,100,101",
+  "quote,34300000000000,ACME,94,95",
+  reopening,
+]
+
+test "a halt with an empty end excuses one that trading resumed inside" {
+  tape = acme_tape(resumed_then_limit_down)
+  (code, rows, _) = report_of("", tape, news_halts(end: ""))
+  expect code == 0
+  expect rows
+    == "ACME,Already halted,09:30:16.000000000,10:00:00.000000000,09:30:10.000000000,,,,T1,3,2\n"
+}
+
 // The third limit: if it has an end, it has to last five minutes more, or until the tape's end.
 
 test "a short halt for news doesn't excuse a long rebuilt one, whatever the tolerance" {
-  tape =
-    acme_tape(["quote,34250000000000,ACME,100,101", "quote,34300000000000,ACME,94,95", reopening])
+  tape = acme_tape(resumed_then_limit_down)
   options = each("", "--tolerance 10")
   expect outline_of(options, tape, news_halts(end: each("34240000000000", "34515999999999")))
     == (3, ["ACME,Other kind,2", "ACME,Not published,"])

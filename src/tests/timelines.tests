@@ -4,8 +4,8 @@ import market { second }
 import rules/session { Review, Session }
 import tape/published { halts_header }
 import ../load { outcomes, phases, session_of }
-import ../main
-import ./cases { Bid, Gap, Name, acme_tape, quiet_after_limit }
+import ../main { report_of }
+import ./cases { Bid, Gap, Name, acme_opening, acme_tape, news_halts, quiet_after_limit, reopening }
 
 with main
 
@@ -66,4 +66,25 @@ test "a quote with only one side does reopen trading" {
 test "an empty quote resolves a limit state" {
   expect phases(session_of(acme_tape(["quote,34210000000000,ACME,,"])))
     == [(:limit(:up), 34_201 * second), (:normal, 34_210 * second)]
+}
+
+test "the order of a quote and a band with the same time can decide whether there's a halt" {
+  (quote, band) = ("quote,34210000000000,ACME,106,106.04", "band,34210000000000,ACME,96,106")
+  inside = "quote,34220000000000,ACME,101,101.04"
+  quote_first = report_of("", acme_tape([quote, band, inside, reopening]), halts_header)
+  expect quote_first.0 == 3
+  expect quote_first.1 == "ACME,Not published,09:30:16.000000000,10:00:00.000000000,,,,,,3,\n"
+
+  band_first = report_of("", acme_tape([band, quote, inside, reopening]), halts_header)
+  expect band_first.0 == 0 and band_first.1.is_empty()
+}
+
+test "the fifteen seconds run during a halt of another kind" {
+  tape = "{acme_opening}quote,34495000000000,ACME,105,105.04\n{reopening}\nend,57600000000000\n"
+  (code, rows, _) = report_of("", tape, news_halts("34200000000000", "34500000000000"))
+  expect code == 3 and rows == """
+    ACME,Other kind,,,09:30:00.000000000,09:35:00.000000000,,,T1,,2
+    ACME,Not published,09:35:10.000000000,10:00:00.000000000,,,,,,3,
+
+    """
 }
