@@ -45,28 +45,28 @@ pub fn rebuilt_halts(timeline: Timeline) -> List<RebuiltHalt> {
 // `both` is a pair of limit halts. In `during` and `later_during`, the rebuilt halt has no partner,
 // and a published halt of another kind excuses it. That's listed just once, beside the first such
 // halt, so a `later_during` row only refers to it.
-pub type Row =
+pub type ComparisonRow =
   | both(RebuiltHalt, PublishedHalt)
   | during(RebuiltHalt, PublishedHalt)
   | later_during(RebuiltHalt, PublishedHalt)
   | only_rebuilt(RebuiltHalt)
   | only_published(PublishedHalt)
 
-pub fn Row.rebuilt(self) -> RebuiltHalt? {
+pub fn ComparisonRow.rebuilt(self) -> RebuiltHalt? {
   match self {
     :both(halt, _) | :during(halt, _) | :later_during(halt, _) | :only_rebuilt(halt) => halt
     :only_published(_) => none
   }
 }
 
-pub fn Row.published(self) -> PublishedHalt? {
+pub fn ComparisonRow.published(self) -> PublishedHalt? {
   match self {
     :both(_, halt) | :during(_, halt) | :only_published(halt) => halt
     :later_during(_, _) | :only_rebuilt(_) => none
   }
 }
 
-pub fn Row.start(self) -> Nanos {
+pub fn ComparisonRow.start(self) -> Nanos {
   claim result == (@rebuilt()?.start else @published()?.start)
 
   match self {
@@ -120,7 +120,7 @@ spec fn nearly_agrees(
 
 spec fn is_near(a: Int, b: Int, tolerance: Int) -> Bool { a - tolerance <= b <= a + tolerance }
 
-pub fn Row.verdict(self, tape_end: Nanos, tolerance: Tolerance) -> Verdict {
+pub fn ComparisonRow.verdict(self, tape_end: Nanos, tolerance: Tolerance) -> Verdict {
   claim (result is :matches)
     == (self is :both(ours, theirs) and ours.start == theirs.start and ours.end == theirs.end)
 
@@ -172,7 +172,7 @@ fn ends_agree(ours: Nanos?, theirs: Nanos?, tape_end: Nanos, tolerance: Toleranc
 }
 
 pub proof fn more_tolerance_adds_no_discrepancy(
-  row: Row,
+  row: ComparisonRow,
   tape_end: Nanos,
   less: Tolerance,
   more: Tolerance,
@@ -185,7 +185,11 @@ pub proof fn more_tolerance_adds_no_discrepancy(
 }
 
 // A discrepancy that a tolerance takes away was a pair's, and neither of its times was further out.
-pub proof fn only_small_differences_are_excused(row: Row, tape_end: Nanos, tolerance: Tolerance) {
+pub proof fn only_small_differences_are_excused(
+  row: ComparisonRow,
+  tape_end: Nanos,
+  tolerance: Tolerance,
+) {
   require row.verdict(tape_end, 0).is_discrepancy()
   require not row.verdict(tape_end, tolerance).is_discrepancy()
 
@@ -200,13 +204,17 @@ pub proof fn only_small_differences_are_excused(row: Row, tape_end: Nanos, toler
 }
 
 // Whether each halt is in exactly one row. One that was published twice is in two.
-pub spec fn has_each_once(rows: [Row], rebuilt: [RebuiltHalt], published: [PublishedHalt]) -> Bool {
+pub spec fn has_each_once(
+  rows: [ComparisonRow],
+  rebuilt: [RebuiltHalt],
+  published: [PublishedHalt],
+) -> Bool {
   accounts_for(rows, [], rebuilt, published)
 }
 
 // The same, but for the published halts that are still waiting for their rows.
 spec fn accounts_for(
-  rows: [Row],
+  rows: [ComparisonRow],
   waiting: [PublishedHalt?],
   rebuilt: [RebuiltHalt],
   published: [PublishedHalt],
@@ -250,7 +258,7 @@ spec fn is_preferred(a: PublishedHalt, b: PublishedHalt) -> Bool {
 }
 
 // Whether a rebuilt halt with no partner has the right halt of another kind, or none can excuse it.
-spec fn has_right_excuse(row: Row, published: [PublishedHalt], tape_end: Nanos) -> Bool {
+spec fn has_right_excuse(row: ComparisonRow, published: [PublishedHalt], tape_end: Nanos) -> Bool {
   match row {
     :during(ours, theirs) | :later_during(ours, theirs) => published.has(theirs)
       and may_excuse(theirs, ours.start, tape_end)
@@ -264,7 +272,7 @@ spec fn has_right_excuse(row: Row, published: [PublishedHalt], tape_end: Nanos) 
 
 // Whether a row's pair could be the same halt, no published halt that agrees was passed over, and
 // a rebuilt halt with no partner is excused just if a halt of another kind may excuse it.
-pub spec fn is_fair(row: Row, published: [PublishedHalt], tape_end: Nanos) -> Bool {
+pub spec fn is_fair(row: ComparisonRow, published: [PublishedHalt], tape_end: Nanos) -> Bool {
   (row is not :both(ours, theirs) or could_be_same(ours, theirs, tape_end))
     and (row.rebuilt() is not some(halt) or every other in published {
       if could_be_same(halt, other, tape_end) and agrees(halt, other, tape_end) {
@@ -277,7 +285,7 @@ pub spec fn is_fair(row: Row, published: [PublishedHalt], tape_end: Nanos) -> Bo
 // Only a partner, or a halt of another kind that had already begun and not yet ended, clears a
 // halt.
 pub proof fn unexplained_halt_is_flagged(
-  row: Row,
+  row: ComparisonRow,
   published: [PublishedHalt],
   tape_end: Nanos,
   tolerance: Tolerance,
@@ -296,7 +304,7 @@ pub proof fn unexplained_halt_is_flagged(
 // No choice of reasons hides wrong times. Unless some halt began more than a second before a
 // rebuilt one, only a halt with the same times, to within the tolerance, clears it.
 pub proof fn no_halt_excuses_itself(
-  row: Row,
+  row: ComparisonRow,
   published: [PublishedHalt],
   tape_end: Nanos,
   tolerance: Tolerance,
@@ -312,7 +320,7 @@ pub proof fn no_halt_excuses_itself(
 // A halt with no end never excuses one that came after the tape showed trading to have resumed.
 // From its start to the rebuilt one, the timeline has nothing but a single limit state.
 pub proof fn open_halt_spans_no_trading(
-  row: Row,
+  row: ComparisonRow,
   timeline: Timeline,
   rebuilt: [RebuiltHalt],
   published: [PublishedHalt],
@@ -330,7 +338,7 @@ pub proof fn open_halt_spans_no_trading(
 
 // Whether a rebuilt halt is paired, if it overlaps a published limit halt and has no rival for any.
 pub spec fn is_paired_if_alone(
-  row: Row,
+  row: ComparisonRow,
   rebuilt: [RebuiltHalt],
   published: [PublishedHalt],
   tape_end: Nanos,
@@ -345,7 +353,11 @@ pub spec fn is_paired_if_alone(
 }
 
 // Returns a row for each halt, or pair of halts, in order of start.
-pub fn compare(rebuilt: [RebuiltHalt], published: [PublishedHalt], tape_end: Nanos) -> List<Row> {
+pub fn compare(
+  rebuilt: [RebuiltHalt],
+  published: [PublishedHalt],
+  tape_end: Nanos,
+) -> List<ComparisonRow> {
   claim has_each_once(result, rebuilt, published)
   claim if starts_rise(rebuilt) {
     every row in result { is_fair(row, published, tape_end) }
@@ -372,7 +384,7 @@ pub fn compare(rebuilt: [RebuiltHalt], published: [PublishedHalt], tape_end: Nan
       and (row.published() is not some(theirs) or published.has(theirs))
   }
 
-  var rows = List<Row>(), listed = Set<Int>()
+  var rows = List<ComparisonRow>(), listed = Set<Int>()
 
   // The published halts, with none in place of each that has its row.
   spec var waiting = published.map(halt => some(halt))

@@ -219,7 +219,11 @@ fn penalty(ours: RebuiltHalt, theirs: PublishedHalt) -> (Int, Bool, Int, Int) {
   (gap, ours.end != theirs.end, no_end - (theirs.end else no_end), theirs.start)
 }
 
-fn model_pairs(rebuilt: [RebuiltHalt], published: [PublishedHalt], instants: [Nanos]) -> List<Row> {
+fn model_pairs(
+  rebuilt: [RebuiltHalt],
+  published: [PublishedHalt],
+  instants: [Nanos],
+) -> List<ComparisonRow> {
   var candidates = List<(RebuiltHalt, PublishedHalt)>()
   for ours in rebuilt {
     for theirs in published {
@@ -229,7 +233,7 @@ fn model_pairs(rebuilt: [RebuiltHalt], published: [PublishedHalt], instants: [Na
 
   // A pair stands if no better one has either of its halts.
   candidates.sort_by(((ours, theirs)) => penalty(ours, theirs))
-  var pairs = List<Row>()
+  var pairs = List<ComparisonRow>()
   for at, (ours, theirs) in candidates {
     if candidates[..at].all(better => better.0 != ours and better.1 != theirs) {
       pairs.push(:both(ours, theirs))
@@ -264,7 +268,11 @@ fn model_excuse(now: Nanos, published: [PublishedHalt], tape_end: Nanos) -> Publ
   left.first_where(halt => (halt.end else no_end) == last_end)
 }
 
-fn model_rows(rebuilt: [RebuiltHalt], published: [PublishedHalt], instants: [Nanos]) -> List<Row> {
+fn model_rows(
+  rebuilt: [RebuiltHalt],
+  published: [PublishedHalt],
+  instants: [Nanos],
+) -> List<ComparisonRow> {
   tape_end = instants.max() else panic("a tape's end is one of its instants")
   var rows = model_pairs(rebuilt, published.filter(halt => halt.reason == "LULD"), instants)
   for ours in rebuilt {

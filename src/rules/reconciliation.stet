@@ -2,14 +2,14 @@
 pub module
 
 import market { Nanos, PublishedHalt, Tolerance }
-import ./comparison { Row, Verdict }
+import ./comparison { ComparisonRow, Verdict }
 import ./session { Review }
 
 // An instrument's position in the session, and that of a row in its comparison.
 pub data Place { review: Size, row: Size }
 
 // `place` is none if the tape lacks the symbol.
-pub data SessionRow { symbol: Text, halts: Row, verdict: Verdict, place: Place? }
+pub data SessionRow { symbol: Text, halts: ComparisonRow, verdict: Verdict, place: Place? }
 
 pub data Counts { agreed: Size, discrepancies: Size, unchecked: Size }
 
@@ -17,7 +17,7 @@ pub data Reconciliation { rows: List<SessionRow>, counts: Counts }
 
 // The terms below are for the claims.
 
-spec fn row_at(reviews: [Review], place: Place) -> Row? {
+spec fn row_at(reviews: [Review], place: Place) -> ComparisonRow? {
   review = try reviews.get(place.review)
   rows = try review.comparison
   rows.get(place.row)
@@ -128,6 +128,6 @@ pub fn reconcile(
 }
 
 // Of a symbol's rows with one start, only one can have a rebuilt halt. It goes before any line.
-fn tie_break(halts: Row) -> Int {
+fn tie_break(halts: ComparisonRow) -> Int {
   if halts is :only_published(halt) { halt.line } else { -1 }
 }

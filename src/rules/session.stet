@@ -3,7 +3,7 @@
 pub module
 
 import market { Instrument, Nanos, PublishedHalt, Record, TapeEnd, Tolerance }
-import ./comparison { RebuiltHalt, Row }
+import ./comparison { RebuiltHalt, ComparisonRow }
 import ./reconciliation { Reconciliation, reconcile }
 import ./timeline { Timeline }
 
@@ -13,7 +13,7 @@ pub data Review {
   timeline: Timeline,
   limit_count: Size,
   halts: List<RebuiltHalt>,
-  comparison: List<Row>?,
+  comparison: List<ComparisonRow>?,
   discrepancy_count: Size,
 }
 

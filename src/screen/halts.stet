@@ -2,7 +2,7 @@
 import market { Nanos, Tolerance }
 import extra/term_ui as ui
 import extra/tui { Style }
-import rules/comparison { Row, Verdict }
+import rules/comparison { ComparisonRow, Verdict }
 import ./facts
 import ./wording { clock, clock_width, instant, instant_beside, verdict_name }
 
@@ -35,7 +35,7 @@ pub fn style_of(verdict: Verdict) -> Style {
   }
 }
 
-pub fn show(rows: [Row], tape_end: Nanos, tolerance: Tolerance, edit selected: Size) {
+pub fn show(rows: [ComparisonRow], tape_end: Nanos, tolerance: Tolerance, edit selected: Size) {
   selected = ui.table_list("halts", columns, rows.size, selected, (index, column) => {
     row = rows[index]
     verdict = row.verdict(tape_end, tolerance)
@@ -60,7 +60,7 @@ pub fn step(edit selected: Size, count: Size) {
   if ui.is_pressed(:right, help: "next") and selected + 1 < count { selected += 1 }
 }
 
-pub fn show_detail(row: Row, verdict: Verdict, index: Size, count: Size) {
+pub fn show_detail(row: ComparisonRow, verdict: Verdict, index: Size, count: Size) {
   title = "{verdict_name(verdict)}, halt {(index + 1).with_commas()} of {count.with_commas()}"
   (start, end) = if row is :both(ours, theirs) {
     (difference(ours.start, theirs.start), difference(ours.end, theirs.end))

@@ -2,7 +2,7 @@
 import market { Nanos, Tolerance }
 import extra/term_ui as ui
 import extra/tui { Style }
-import rules/comparison { Row }
+import rules/comparison { ComparisonRow }
 import rules/session { Review }
 import rules/timeline { Timeline }
 import ./halts
@@ -72,7 +72,7 @@ fn Viewer.show_comparison(edit self, review: Review, tolerance: Tolerance) {
 
 // The rebuilt halt, or else the state that was in force when the published one began. That's the
 // first state if it began before them all.
-fn state_of(row: Row, timeline: Timeline) -> Size {
+fn state_of(row: ComparisonRow, timeline: Timeline) -> Size {
   if row.rebuilt() is some(halt) { return halt.state }
   max(timeline.states.partition_point(state => state.start <= row.start()) - 1, 0)
 }
