@@ -126,7 +126,7 @@ In the comparison:
 - A rebuilt halt with no partner reads "Already halted", and counts as unchecked, if a published halt of another kind for its symbol excuses it by the rules above. Otherwise it's a discrepancy.
 - Of several halts that can excuse it, it's given the one that began last, then the one that ends last, then the one on the earlier line.
 - A published halt that's alone in its row is a discrepancy if it's for a limit and starts by the tape's end, and otherwise isn't.
-- A tolerance never excuses a halt with no partner, or a difference larger than itself. Raising it never turns a row into a discrepancy.
+- A tolerance never clears a halt with no partner, or a difference larger than itself. Raising it never turns a row into a discrepancy.
 - An instrument's counts of limit states and discrepancies agree with its timeline and its rows.
 
 In the session's rows:

@@ -42,35 +42,40 @@ pub fn rebuilt_halts(timeline: Timeline) -> List<RebuiltHalt> {
   halts
 }
 
-// `both` is a pair of limit halts. In `during` and `later_during`, the rebuilt halt has no partner,
-// and a published halt of another kind excuses it. That's listed just once, beside the first such
-// halt, so a `later_during` row only refers to it.
+// `both` is a pair of limit halts. In `excused`, the rebuilt halt has no partner, and a published
+// halt of another kind excuses it. That's listed just once, beside the first halt that it excuses,
+// so a row that `is_repeat` only refers to it.
 pub type ComparisonRow =
   | both(RebuiltHalt, PublishedHalt)
-  | during(RebuiltHalt, PublishedHalt)
-  | later_during(RebuiltHalt, PublishedHalt)
+  | excused(RebuiltHalt, PublishedHalt, is_repeat: Bool)
   | only_rebuilt(RebuiltHalt)
   | only_published(PublishedHalt)
 
 pub fn ComparisonRow.rebuilt(self) -> RebuiltHalt? {
   match self {
-    :both(halt, _) | :during(halt, _) | :later_during(halt, _) | :only_rebuilt(halt) => halt
+    :both(halt, _) | :excused(halt, _, _) | :only_rebuilt(halt) => halt
     :only_published(_) => none
   }
 }
 
+// The published halt that this row lists.
 pub fn ComparisonRow.published(self) -> PublishedHalt? {
   match self {
-    :both(_, halt) | :during(_, halt) | :only_published(halt) => halt
-    :later_during(_, _) | :only_rebuilt(_) => none
+    :both(_, halt) | :excused(_, halt, false) | :only_published(halt) => halt
+    :excused(_, _, true) | :only_rebuilt(_) => none
   }
+}
+
+// The same, or else the one that it refers to.
+pub fn ComparisonRow.published_or_excuse(self) -> PublishedHalt? {
+  if self is :excused(_, halt, _) { halt } else { @published() }
 }
 
 pub fn ComparisonRow.start(self) -> Nanos {
   claim result == (@rebuilt()?.start else @published()?.start)
 
   match self {
-    :both(halt, _) | :during(halt, _) | :later_during(halt, _) | :only_rebuilt(halt) => halt.start
+    :both(halt, _) | :excused(halt, _, _) | :only_rebuilt(halt) => halt.start
     :only_published(halt) => halt.start
   }
 }
@@ -79,7 +84,7 @@ pub fn ComparisonRow.start(self) -> Nanos {
 pub type Standing = agreed | discrepancy | unchecked
 
 // Only the session's rows can be `not_on_tape`, since a comparison is for one of the tape's
-// instruments.
+// instruments. `excused` is shown as "Already halted".
 pub table Verdict  | standing: Standing {
   matches          | :agreed
   matches_so_far   | :agreed
@@ -88,7 +93,7 @@ pub table Verdict  | standing: Standing {
   end_differs      | :discrepancy
   not_published    | :discrepancy
   not_rebuilt      | :discrepancy
-  already_halted   | :unchecked
+  excused          | :unchecked
   other_kind       | :unchecked
   after_tape       | :unchecked
   not_on_tape      | :unchecked
@@ -130,20 +135,18 @@ pub fn ComparisonRow.verdict(self, tape_end: Nanos, tolerance: Tolerance) -> Ver
   claim (result is :start_differs)
     == (self is :both(ours, theirs) and not is_near(ours.start, theirs.start, tolerance))
 
-  claim (result is :already_halted) == (self is :during(_, _) | :later_during(_, _))
+  claim (result is :excused) == (self is :excused(_, _, _))
 
   // Any other rebuilt halt is flagged unless the exchange agrees with all that the tape shows of
   // it, to within the tolerance.
-  claim if @rebuilt() is some(ours) and result is not :already_halted {
+  claim if @rebuilt() is some(ours) and result is not :excused {
     result.is_discrepancy()
       == not (@published() is some(theirs) and nearly_agrees(ours, theirs, tape_end, tolerance))
   }
 
-  // Only a pair is agreed, and a rebuilt halt is left unchecked just if trading was already halted.
+  // Only a pair is agreed, and a rebuilt halt is left unchecked just if it's excused.
   claim if result.standing is :agreed { self is :both(_, _) }
-  claim if @rebuilt() is not none {
-    (result.standing is :unchecked) == (result is :already_halted)
-  }
+  claim if @rebuilt() is not none { (result.standing is :unchecked) == (result is :excused) }
 
   // A published halt with no partner is flagged just if the tape should have shown it.
   claim if self is :only_published(theirs) {
@@ -157,7 +160,7 @@ pub fn ComparisonRow.verdict(self, tape_end: Nanos, tolerance: Tolerance) -> Ver
       if ours.start != theirs.start or not ends_agree(ours.end, theirs.end, tape_end, 0) =>
         :within_tolerance
     :both(ours, theirs) => if ours.end == theirs.end { :matches } else { :matches_so_far }
-    :during(_, _) | :later_during(_, _) => :already_halted
+    :excused(_, _, _) => :excused
     :only_rebuilt(_) => :not_published
     :only_published(theirs) if not theirs.is_for_limit() => :other_kind
     :only_published(theirs) if theirs.start > tape_end => :after_tape
@@ -185,7 +188,7 @@ pub proof fn more_tolerance_adds_no_discrepancy(
 }
 
 // A discrepancy that a tolerance takes away was a pair's, and neither of its times was further out.
-pub proof fn only_small_differences_are_excused(
+pub proof fn tolerance_clears_only_small_differences(
   row: ComparisonRow,
   tape_end: Nanos,
   tolerance: Tolerance,
@@ -260,7 +263,7 @@ spec fn is_preferred(a: PublishedHalt, b: PublishedHalt) -> Bool {
 // Whether a rebuilt halt with no partner has the right halt of another kind, or none can excuse it.
 spec fn has_right_excuse(row: ComparisonRow, published: [PublishedHalt], tape_end: Nanos) -> Bool {
   match row {
-    :during(ours, theirs) | :later_during(ours, theirs) => published.has(theirs)
+    :excused(ours, theirs, _) => published.has(theirs)
       and may_excuse(theirs, ours.start, tape_end)
       and every other in published {
         if may_excuse(other, ours.start, tape_end) { is_preferred(theirs, other) }
@@ -329,7 +332,7 @@ pub proof fn open_halt_spans_no_trading(
   require are_halts_of(rebuilt, timeline) and is_fair(row, published, tape_end)
   require row.rebuilt() is some(halt) and rebuilt.has(halt)
 
-  claim if row is :during(ours, theirs) | :later_during(ours, theirs) and theirs.end is none {
+  claim if row is :excused(ours, theirs, _) and theirs.end is none {
     timeline.states.get(ours.state - 1) is some(state)
       and state.phase is :limit(_)
       and state.start <= theirs.start
@@ -415,8 +418,7 @@ pub fn compare(
       listed.add(index)
       spec waiting = waiting.with_item_at(index, none)
     } else if excuse_for(ours.start, published, tape_end) is some(index) {
-      theirs = published[index]
-      rows.push(if listed.has(index) { :later_during(ours, theirs) } else { :during(ours, theirs) })
+      rows.push(:excused(ours, published[index], is_repeat: listed.has(index)))
       listed.add(index)
       spec waiting = waiting.with_item_at(index, none)
     } else {

@@ -81,7 +81,7 @@ fn rebuilt_in_minutes(start: Int, end: Int?) -> RebuiltHalt {
 test "a halt for news never matches a rebuilt one, and accounts for it only if it came first" {
   ours = rebuilt_in_minutes(100, 200)
   early = published_at(ours.start - second - 1, ours.end, "T1")
-  expect compare([ours], [early], close) == [:during(ours, early)]
+  expect compare([ours], [early], close) == [:excused(ours, early, is_repeat: false)]
 
   late = published_at(ours.start + each(0, 1), ours.end, "T1")
   expect compare([ours], [late], close) == [:only_rebuilt(ours), :only_published(late)]
@@ -94,7 +94,7 @@ test "of halts in force that began together, an empty end is latest, and then th
     each(PublishedHalt { ..news, line: 2, end: Int.max_value() }, PublishedHalt { ..news, line: 4 })
   winner = PublishedHalt { ..news, line: 3 }
   expect compare([ours], each([winner, loser], [loser, winner]), close)
-    == [:only_published(loser), :during(ours, winner)]
+    == [:only_published(loser), :excused(ours, winner, is_repeat: false)]
 }
 
 test "a halt in force is listed beside the first that has no partner, and no other stands in for it" {
@@ -108,8 +108,8 @@ test "a halt in force is listed beside the first that has no partner, and no oth
   expect compare(rebuilt, [older, news, limit], close) == [
     :only_published(older),
     :both(rebuilt[0], limit),
-    :during(rebuilt[1], news),
-    :later_during(rebuilt[2], news),
+    :excused(rebuilt[1], news, is_repeat: false),
+    :excused(rebuilt[2], news, is_repeat: true),
   ]
 }
 
@@ -254,7 +254,7 @@ test "the pairs agree with a plain version" {
   }
 }
 
-// A plain version of "Already halted", which narrows the halts down by each rule in turn.
+// A plain version of the excusing, which narrows the halts down by each rule in turn.
 fn model_excuse(now: Nanos, published: [PublishedHalt], tape_end: Nanos) -> PublishedHalt? {
   var left =
     published.filter(halt => halt.reason == "T1" and halt.start <= now < (halt.end else no_end))
@@ -278,8 +278,7 @@ fn model_rows(
   for ours in rebuilt {
     if rows.any(row => row.rebuilt() == ours) { continue }
     rows.push(match model_excuse(ours.start, published, tape_end) {
-      some(news) if rows.any(row => row.published() == news) => :later_during(ours, news)
-      some(news) => :during(ours, news)
+      some(news) => :excused(ours, news, is_repeat: rows.any(row => row.published() == news))
       none => :only_rebuilt(ours)
     })
   }

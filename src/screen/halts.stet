@@ -21,7 +21,7 @@ table explanation(verdict: Verdict) -> Str {
   :end_differs      => "The starts agree, but the ends don't."
   :not_published    => "The tape shows this halt, but no published limit halt pairs with it."
   :not_rebuilt      => "The exchange published this halt, but no rebuilt halt pairs with it."
-  :already_halted   => "Trading was already halted for another reason when the rebuilt halt began."
+  :excused          => "Trading was already halted for another reason when the rebuilt halt began."
   :other_kind       => "This halt wasn't for a limit, so bands and quotes can't show it."
   :after_tape       => "This halt starts after the tape ends."
   :not_on_tape      => "The tape has no instrument with this symbol."
@@ -68,10 +68,13 @@ pub fn show_detail(row: ComparisonRow, verdict: Verdict, index: Size, count: Siz
     (Text("-"), Text("-"))
   }
 
-  published = if row is :later_during(_, halt) { some(halt) } else { row.published() }
+  published = row.published_or_excuse()
   ui.panel(title, padding: (1, 0), () => {
     ui.label(explanation(verdict))
-    if row is :later_during(_, _) { ui.label("The published halt is listed on an earlier row.") }
+    if row is :excused(_, _, is_repeat) and is_repeat {
+      ui.label("The published halt is listed on an earlier row.")
+    }
+
     facts.show([
       ("Rebuilt", if row.rebuilt() is some(halt) { span(halt.start, halt.end) } else { "-" }),
       ("Published", if published is some(halt) { span(halt.start, halt.end) } else { "-" }),

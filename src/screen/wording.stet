@@ -76,7 +76,7 @@ pub table verdict_name(verdict: Verdict) -> Str {
   :end_differs      => "End differs"
   :not_published    => "Not published"
   :not_rebuilt      => "Not rebuilt"
-  :already_halted   => "Already halted"
+  :excused          => "Already halted"
   :other_kind       => "Other kind"
   :after_tape       => "After the tape"
   :not_on_tape      => "Not on the tape"

@@ -210,8 +210,7 @@ test "an excused halt hides no quote from after trading resumed" (
   }
 
   for row in session_of(text, halts).reconciliation.rows {
-    if row.halts is :during(ours, theirs) | :later_during(ours, theirs)
-        and theirs.end is some(resumed) {
+    if row.halts is :excused(ours, theirs, _) and theirs.end is some(resumed) {
       expect not times.any(time => resumed <= time < (ours.end else Int.max_value()))
     }
   }

@@ -43,7 +43,7 @@ test "a halt that's open may have been published as ending just before the tape 
   expect outcomes(session_of(day_tape, halts, 4 * second))[2] == "BOLT {verdict}"
 }
 
-test "no tolerance excuses a missing end, or a halt that wasn't rebuilt" {
+test "no tolerance clears a missing end, or a halt that wasn't rebuilt" {
   halts = day_halts.replace(",34516000000000,", ",,")
   expect outcomes(session_of(day_tape, halts, 10 * second))[0] == "ACME end_differs"
   expect outcomes(session_of(day_tape, day_halts, each(0..=10) * second))[3] == "CALM not_rebuilt"
