@@ -1,6 +1,7 @@
 // The session's rows as CSV, and the exit code that goes with them.
 import csv
 import market { Nanos }
+import rules/comparison { Gap }
 import rules/reconciliation { SessionRow }
 import rules/session { Session }
 import screen/wording { cut_off_warning, instant, summary, verdict_name }
@@ -33,9 +34,7 @@ fn cells(row: SessionRow, loaded: Session) -> List<Text> {
     and is_harmless(reason)
 
   (ours, theirs) = (row.halts.rebuilt(), row.halts.published())
-
-  // Only a pair is the same halt, so no other row has gaps.
-  partner = if row.halts is :both(_, _) { theirs } else { none }
+  gaps = row.halts.gaps()
   [
     text_cell(row.symbol),
     verdict_name(row.verdict),
@@ -43,8 +42,8 @@ fn cells(row: SessionRow, loaded: Session) -> List<Text> {
     time_cell(ours?.end),
     time_cell(theirs?.start),
     time_cell(theirs?.end),
-    gap(ours?.start, partner?.start) else "",
-    gap(ours?.end, partner?.end) else "",
+    gap_cell(gaps?.start),
+    gap_cell(gaps?.end),
     text_cell(theirs?.reason else ""),
     line_cell(tape_line(row, loaded)),
     line_cell(theirs?.line),
@@ -68,8 +67,8 @@ fn time_cell(time: Nanos?) -> Text { time.map(at => instant(at)) else "" }
 
 fn line_cell(line: Size?) -> Text { line.map(number => "{number}") else "" }
 
-fn gap(rebuilt: Nanos?, published: Nanos?) -> Text? {
-  seconds.text_of((try published) - (try rebuilt))
+fn gap_cell(gap: Gap?) -> Text {
+  if gap is some(:nanos(nanos)) { seconds.text_of(nanos) } else { "" }
 }
 
 // A halt has the cause of its limit state.

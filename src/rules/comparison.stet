@@ -80,6 +80,23 @@ pub fn ComparisonRow.start(self) -> Nanos {
   }
 }
 
+// A published time less the rebuilt one, or else which of them is missing.
+pub type Gap = nanos(Int) | no_published_time | no_rebuilt_time
+
+pub data Gaps { start: Gap, end: Gap }
+
+// Only a pair is the same halt, so no other row has gaps.
+pub fn ComparisonRow.gaps(self) -> Gaps? {
+  :both(ours, theirs) = self else return none
+  Gaps { start: gap_between(ours.start, theirs.start), end: gap_between(ours.end, theirs.end) }
+}
+
+fn gap_between(rebuilt: Nanos?, published: Nanos?) -> Gap {
+  ours = rebuilt else return :no_rebuilt_time
+  theirs = published else return :no_published_time
+  :nanos(theirs - ours)
+}
+
 // What a row counts as.
 pub type Standing = agreed | discrepancy | unchecked
 

@@ -28,6 +28,26 @@ test "a timeline's halts are listed with their positions" {
   ]
 }
 
+test "a pair's gaps are the published times less the rebuilt ones, and no other row has any" {
+  (our_end, their_end, end) = each<(Nanos?, Nanos?, Gap)>(
+    (200, 203, :nanos(3)),
+    (200, none, :no_published_time),
+    (none, 203, :no_rebuilt_time),
+    (none, none, :no_rebuilt_time),
+  )
+
+  (ours, theirs) = (rebuilt_at(100, our_end), published_at(99, their_end))
+  expect ComparisonRow.both(ours, theirs).gaps() == Gaps { start: :nanos(-1), end }
+
+  others: List<ComparisonRow> = [
+    :excused(ours, theirs, is_repeat: false),
+    :excused(ours, theirs, is_repeat: true),
+    :only_rebuilt(ours),
+    :only_published(theirs),
+  ]
+  expect others.all(row => row.gaps() is none)
+}
+
 test "halts match only to the nanosecond" {
   ours = [rebuilt_at(100, 200)]
   expect verdicts(ours, [published_at(100, 200)]) == [:matches]

@@ -2,7 +2,7 @@
 import market { Nanos, Tolerance }
 import extra/term_ui as ui
 import extra/tui { Style }
-import rules/comparison { ComparisonRow, Verdict }
+import rules/comparison { ComparisonRow, Gap, Verdict }
 import ./facts
 import ./wording { clock, clock_width, instant, instant_beside, verdict_name }
 
@@ -62,13 +62,7 @@ pub fn step(edit selected: Size, count: Size) {
 
 pub fn show_detail(row: ComparisonRow, verdict: Verdict, index: Size, count: Size) {
   title = "{verdict_name(verdict)}, halt {(index + 1).with_commas()} of {count.with_commas()}"
-  (start, end) = if row is :both(ours, theirs) {
-    (difference(ours.start, theirs.start), difference(ours.end, theirs.end))
-  } else {
-    (Text("-"), Text("-"))
-  }
-
-  published = row.published_or_excuse()
+  (published, gaps) = (row.published_or_excuse(), row.gaps())
   ui.panel(title, padding: (1, 0), () => {
     ui.label(explanation(verdict))
     if row is :excused(_, _, is_repeat) and is_repeat {
@@ -78,8 +72,8 @@ pub fn show_detail(row: ComparisonRow, verdict: Verdict, index: Size, count: Siz
     facts.show([
       ("Rebuilt", if row.rebuilt() is some(halt) { span(halt.start, halt.end) } else { "-" }),
       ("Published", if published is some(halt) { span(halt.start, halt.end) } else { "-" }),
-      ("Start", start),
-      ("End", end),
+      ("Start", difference(gaps?.start)),
+      ("End", difference(gaps?.end)),
     ])
   })
 }
@@ -89,20 +83,21 @@ fn span(start: Nanos, end: Nanos?) -> Text {
   "{instant(start)} to {instant_beside(at, start)}"
 }
 
-fn difference(rebuilt: Nanos?, published: Nanos?) -> Text {
-  match (rebuilt, published) {
-    (some(ours), some(theirs)) if ours == theirs => "the same"
-    (some(ours), some(theirs)) => {
-      length = wording.exact_length((theirs - ours).abs())
-      "published {length} {if theirs > ours { "later" } else { "earlier" }} than rebuilt"
+fn difference(gap: Gap?) -> Text {
+  match gap {
+    none => "-"
+    some(:nanos(0)) => "the same"
+    some(:nanos(nanos)) => {
+      length = wording.exact_length(nanos.abs())
+      "published {length} {if nanos > 0 { "later" } else { "earlier" }} than rebuilt"
     }
-    (some(_), none) => "none was published"
-    (none, _) => "the rebuilt halt is still open when the tape ends"
+    some(:no_published_time) => "none was published"
+    some(:no_rebuilt_time) => "the rebuilt halt is still open when the tape ends"
   }
 }
 
-expect difference(5, 4) == "published 0.000000001s earlier than rebuilt"
-expect difference(5, none) == "none was published"
-expect difference(none, 5) == "the rebuilt halt is still open when the tape ends"
+expect difference(:nanos(-1)) == "published 0.000000001s earlier than rebuilt"
+expect difference(:no_published_time) == "none was published"
+expect difference(:no_rebuilt_time) == "the rebuilt halt is still open when the tape ends"
 expect span(1, none) == "00:00:00.000000001, with no end"
 expect span(1, 86_400_000_000_000) == "00:00:00.000000001 to 1970-01-02 00:00:00.000000000 UTC"
