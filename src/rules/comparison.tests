@@ -1,4 +1,4 @@
-import market { Band, Quote, minute }
+import market { minute }
 
 const last_time = 1000
 
@@ -14,18 +14,6 @@ fn verdicts(
   tolerance: Tolerance = 0,
 ) -> List<Verdict> {
   compare(rebuilt, published, last_time).map(row => row.verdict(last_time, tolerance))
-}
-
-test "a timeline's halts are listed with their positions" {
-  var replayed = Timeline.new()
-  replayed.apply(:band(Band { time: 0, line: 1, lower: 1, upper: 2 }))
-  replayed.apply(:quote(Quote { time: 0, line: 2, bid: 2, ask: 3 }))
-  replayed.apply(:quote(Quote { time: 400 * second, line: 3, bid: 2, ask: 3 }))
-  replayed.advance(500 * second)
-  expect rebuilt_halts(replayed) == [
-    RebuiltHalt { state: 1, start: 15 * second, end: 400 * second },
-    RebuiltHalt { state: 3, start: 415 * second, end: none },
-  ]
 }
 
 test "a pair's gaps are the published times less the rebuilt ones, and no other row has any" {

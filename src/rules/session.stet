@@ -3,7 +3,8 @@
 pub module
 
 import market { Instrument, Nanos, PublishedHalt, Record, TapeEnd, Tolerance }
-import ./comparison { RebuiltHalt, ComparisonRow }
+import ./comparison { ComparisonRow }
+import ./rebuilt { RebuiltHalt }
 import ./reconciliation { Reconciliation, reconcile }
 import ./timeline { Timeline }
 
@@ -33,7 +34,7 @@ spec fn is_finished(review: Review, replayed: Timeline, end: Nanos) -> Bool {
   review.timeline.now == end
     and review.timeline.records == replayed.records
     and replayed.states.is_prefix_of(review.timeline.states)
-    and comparison.are_halts_of(review.halts, review.timeline)
+    and rebuilt.are_halts_of(review.halts, review.timeline)
     and review.limit_count == review.timeline.states.count(state => state.phase is :limit(_))
 }
 
@@ -214,7 +215,7 @@ fn review_of(
   }
 
   timeline.advance(end)
-  halts = comparison.rebuilt_halts(timeline)
+  halts = rebuilt.rebuilt_halts(timeline)
   rows = published.map(theirs => comparison.compare(halts, theirs, end))
   Review {
     instrument,
