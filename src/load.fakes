@@ -1,5 +1,6 @@
 // Loads sessions from a fake disk, for any test that says `with load` or `with main`.
 import system { FakeDisk }
+import rules/verdicts { verdict_of }
 
 with Fs, Disk = FakeDisk.new()
 
@@ -19,7 +20,7 @@ pub fn refusal(tape_text: Str, halts_text: Text? = none) -> Text {
 pub fn outcomes(loaded: Session) -> List<Text> {
   loaded.reviews.flat_map(review => {
     (review.comparison else []).map(
-      row => "{review.instrument.symbol} {row.verdict(loaded.end.time(), loaded.tolerance)}"
+      row => "{review.instrument.symbol} {verdict_of(row, loaded.end.time(), loaded.tolerance)}"
     )
   })
 }

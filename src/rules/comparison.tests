@@ -1,19 +1,20 @@
 import market { minute }
+import ./verdicts { Verdict }
 
-const last_time = 1000
+pub const last_time = 1000
 
-fn rebuilt_at(start: Nanos, end: Nanos?) -> RebuiltHalt { RebuiltHalt { state: 0, start, end } }
+pub fn rebuilt_at(start: Nanos, end: Nanos?) -> RebuiltHalt { RebuiltHalt { state: 0, start, end } }
 
-fn published_at(start: Nanos, end: Nanos?, reason: Str = "LULD") -> PublishedHalt {
+pub fn published_at(start: Nanos, end: Nanos?, reason: Str = "LULD") -> PublishedHalt {
   PublishedHalt { line: 0, symbol: "A", start, end, reason }
 }
 
-fn verdicts(
+pub fn verdicts_of(
   rebuilt: [RebuiltHalt],
   published: [PublishedHalt],
   tolerance: Tolerance = 0,
 ) -> List<Verdict> {
-  compare(rebuilt, published, last_time).map(row => row.verdict(last_time, tolerance))
+  compare(rebuilt, published, last_time).map(row => verdict_of(row, last_time, tolerance))
 }
 
 test "a pair's gaps are the published times less the rebuilt ones, and no other row has any" {
@@ -36,46 +37,17 @@ test "a pair's gaps are the published times less the rebuilt ones, and no other 
   expect others.all(row => row.gaps() is none)
 }
 
-test "halts match only to the nanosecond" {
-  ours = [rebuilt_at(100, 200)]
-  expect verdicts(ours, [published_at(100, 200)]) == [:matches]
-  expect verdicts(ours, [published_at(each(99, 101), 200)]) == [:start_differs]
-  expect verdicts(ours, [published_at(100, each(199, 201))]) == [:end_differs]
-  expect verdicts(ours, [published_at(100, none)]) == [:end_differs]
-}
-
-test "a tolerance reaches just so far, either way, and an exact match is still one" {
-  ours = [rebuilt_at(100, 200)]
-  expect verdicts(ours, [published_at(100, 200)], 5) == [:matches]
-  expect verdicts(ours, [published_at(each(95, 105), each(195, 200, 205))], 5)
-    == [:within_tolerance]
-  expect verdicts(ours, [published_at(100, each(195, 205))], 5) == [:within_tolerance]
-  expect verdicts(ours, [published_at(each(94, 106), each(200, 300))], 5) == [:start_differs]
-  expect verdicts(ours, [published_at(each(95, 100), each(some(194), some(206), none))], 5)
-    == [:end_differs]
-}
-
-test "an open halt agrees with an end that the tolerance takes past the tape's" {
-  ours = [rebuilt_at(900, none)]
-  expect verdicts(ours, [published_at(900, none)], 5) == [:matches]
-  expect verdicts(ours, [published_at(900, 1001)], 5) == [:matches_so_far]
-  expect verdicts(ours, [published_at(900, each(996, 1000))], 5) == [:within_tolerance]
-  expect verdicts(ours, [published_at(901, each(none, some(996), some(Int.max_value())))], 5)
-    == [:within_tolerance]
-  expect verdicts(ours, [published_at(each(900, 901), 995)], 5) == [:end_differs]
-}
-
 test "a tolerance changes no pair" {
-  expect verdicts([rebuilt_at(100, 102)], [published_at(102, 104)], 5)
+  expect verdicts_of([rebuilt_at(100, 102)], [published_at(102, 104)], 5)
     == [:not_published, :not_rebuilt]
-  expect verdicts([rebuilt_at(1000, none)], [published_at(1001, none)], 5)
+  expect verdicts_of([rebuilt_at(1000, none)], [published_at(1001, none)], 5)
     == [:not_published, :after_tape]
-  expect verdicts([rebuilt_at(100, 200)], [published_at(101, 300), published_at(102, 200)], 5)
+  expect verdicts_of([rebuilt_at(100, 200)], [published_at(101, 300), published_at(102, 200)], 5)
     == [:end_differs, :not_rebuilt]
 }
 
 test "halts that only touch don't pair, and the rows are in order" {
-  expect verdicts([rebuilt_at(100, 200)], [published_at(200, 300), published_at(50, 100)])
+  expect verdicts_of([rebuilt_at(100, 200)], [published_at(200, 300), published_at(50, 100)])
     == [:not_rebuilt, :not_published, :not_rebuilt]
 }
 
@@ -124,39 +96,30 @@ test "a halt in force is listed beside the first that has no partner, and no oth
 test "a published limit halt that's still in force excuses nothing" {
   rebuilt = [rebuilt_in_minutes(100, 200), rebuilt_in_minutes(300, 400)]
   limit = published_at(100 * minute, each(none, some(close)))
-  expect compare(rebuilt, [limit], close).map(row => row.verdict(close, 0))
+  expect compare(rebuilt, [limit], close).map(row => verdict_of(row, close, 0))
     == [:end_differs, :not_published]
-}
-
-test "what happened after the tape ends isn't held against the exchange" {
-  ours = [rebuilt_at(900, none)]
-  expect verdicts(ours, [published_at(900, none)]) == [:matches]
-  expect verdicts(ours, [published_at(900, 1001)]) == [:matches_so_far]
-  expect verdicts(ours, [published_at(900, 1000)]) == [:end_differs]
-  expect verdicts(ours, [published_at(1001, none)]) == [:not_published, :after_tape]
-  expect verdicts([], [published_at(1000, none)]) == [:not_rebuilt]
 }
 
 test "an exact match wins over a halt that only overlaps" {
   published = [published_at(90, none), published_at(100, 150), published_at(100, 200)]
-  expect verdicts([rebuilt_at(100, 200)], published) == [:not_rebuilt, :matches, :not_rebuilt]
+  expect verdicts_of([rebuilt_at(100, 200)], published) == [:not_rebuilt, :matches, :not_rebuilt]
 }
 
 test "a halt that matches so far wins over one that ended too soon, in either order" {
   (too_soon, so_far) = (published_at(900, 950), published_at(900, 1001))
   published = each([too_soon, so_far], [so_far, too_soon])
-  expect verdicts([rebuilt_at(900, none)], published) == [:matches_so_far, :not_rebuilt]
+  expect verdicts_of([rebuilt_at(900, none)], published) == [:matches_so_far, :not_rebuilt]
 }
 
 test "one published halt accounts for only one rebuilt halt" {
-  expect verdicts([rebuilt_at(100, 200), rebuilt_at(210, 300)], [published_at(190, 300)])
+  expect verdicts_of([rebuilt_at(100, 200), rebuilt_at(210, 300)], [published_at(190, 300)])
     == [:not_published, :start_differs]
 }
 
 test "of two halts that start as near, the same one is paired in either order" {
   (early, late) = (published_at(40, 150), published_at(160, 300))
   published = each([early, late], [late, early])
-  expect verdicts([rebuilt_at(100, 200)], published) == [:not_rebuilt, :start_differs]
+  expect verdicts_of([rebuilt_at(100, 200)], published) == [:not_rebuilt, :start_differs]
   expect compare([rebuilt_at(100, 200)], published, last_time)[1].published() == late
 }
 
@@ -182,7 +145,7 @@ test "each halt is in exactly one row, and an exact copy matches" (
   expect rows.map(row => row.start()).is_sorted()
   for row in rows {
     if row.rebuilt() is some(ours) {
-      expect (row.verdict(last_time, 0) is :matches)
+      expect (verdict_of(row, last_time, 0) is :matches)
         == published.has(published_at(ours.start, ours.end))
     }
   }

@@ -2,8 +2,9 @@
 pub module
 
 import market { Nanos, PublishedHalt, Tolerance }
-import ./comparison { ComparisonRow, Verdict }
+import ./comparison { ComparisonRow }
 import ./session { Review }
+import ./verdicts { Verdict, verdict_of }
 
 // An instrument's position in the session, and that of a row in its comparison.
 pub data Place { review: Size, row: Size }
@@ -28,7 +29,7 @@ spec fn is_faithful(row: SessionRow, reviews: [Review], end: Nanos, tolerance: T
   if row.place is some(place) {
     row_at(reviews, place) == row.halts
       and row.symbol == reviews[place.review].instrument.symbol
-      and row.verdict == row.halts.verdict(end, tolerance)
+      and row.verdict == verdict_of(row.halts, end, tolerance)
   } else {
     row.halts is :only_published(halt) and row.symbol == halt.symbol and row.verdict is :not_on_tape
   }
@@ -92,7 +93,7 @@ pub fn reconcile(
       rows.push(SessionRow {
         symbol: review.instrument.symbol,
         halts,
-        verdict: halts.verdict(end, tolerance),
+        verdict: verdict_of(halts, end, tolerance),
         place: Place { review: position, row: index },
       })
     }

@@ -71,7 +71,7 @@ test "each halt is in one row, with its comparison's verdict, and the counts add
     place = row.place else continue
     review = loaded.reviews[place.review]
     expect review.instrument.symbol == row.symbol
-    expect (review.comparison else [])[place.row].verdict(100 * second, second) == row.verdict
+    expect verdict_of((review.comparison else [])[place.row], 100 * second, second) == row.verdict
   }
 
   expect counts.agreed + counts.discrepancies + counts.unchecked == rows.size

@@ -7,6 +7,7 @@ import ./comparison { ComparisonRow }
 import ./rebuilt { RebuiltHalt }
 import ./reconciliation { Reconciliation, reconcile }
 import ./timeline { Timeline }
+import ./verdicts { verdict_of }
 
 // `comparison` is none if no published halts were given.
 pub data Review {
@@ -53,7 +54,8 @@ spec fn is_compared(
     and (every row in rows {
       comparison.is_paired_if_alone(row, review.halts, published, end)
     })
-    and review.discrepancy_count == rows.count(row => row.verdict(end, tolerance).is_discrepancy())
+    and review.discrepancy_count
+      == rows.count(row => verdict_of(row, end, tolerance).is_discrepancy())
 }
 
 spec fn has_own_halts(
@@ -221,7 +223,7 @@ fn review_of(
     instrument,
     limit_count: timeline.states.count(state => state.phase is :limit(_)),
     discrepancy_count: if rows is some(all) {
-      all.count(row => row.verdict(end, tolerance).is_discrepancy())
+      all.count(row => verdict_of(row, end, tolerance).is_discrepancy())
     } else {
       0
     },

@@ -2,7 +2,8 @@
 import market { Nanos, Tolerance }
 import extra/term_ui as ui
 import extra/tui { Style }
-import rules/comparison { ComparisonRow, Gap, Verdict }
+import rules/comparison { ComparisonRow, Gap }
+import rules/verdicts { Verdict, verdict_of }
 import ./facts
 import ./wording { clock, clock_width, instant, instant_beside, verdict_name }
 
@@ -38,7 +39,7 @@ pub fn style_of(verdict: Verdict) -> Style {
 pub fn show(rows: [ComparisonRow], tape_end: Nanos, tolerance: Tolerance, edit selected: Size) {
   selected = ui.table_list("halts", columns, rows.size, selected, (index, column) => {
     row = rows[index]
-    verdict = row.verdict(tape_end, tolerance)
+    verdict = verdict_of(row, tape_end, tolerance)
     text: Text = match column {
       0 => verdict_name(verdict)
       1 => if row.rebuilt() is some(halt) { clock(halt.start) } else { "-" }
@@ -51,7 +52,7 @@ pub fn show(rows: [ComparisonRow], tape_end: Nanos, tolerance: Tolerance, edit s
 
   step(edit selected, rows.size)
   row = rows[selected]
-  show_detail(row, row.verdict(tape_end, tolerance), selected, rows.size)
+  show_detail(row, verdict_of(row, tape_end, tolerance), selected, rows.size)
 }
 
 // Left and Right step too, as Up and Down do in the table.

@@ -4,9 +4,9 @@ pub module
 import market { Nanos, Price, TapeEnd, minute, second }
 import time
 import extra/tui { Style }
-import rules/comparison { Verdict }
 import rules/session { Session }
 import rules/timeline { Phase }
+import rules/verdicts { Verdict }
 
 const hour = 60 * minute
 const day = 24 * hour
