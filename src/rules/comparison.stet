@@ -116,7 +116,11 @@ spec fn is_preferred(a: PublishedHalt, b: PublishedHalt) -> Bool {
 }
 
 // Whether a rebuilt halt with no partner has the right halt of another kind, or none can excuse it.
-spec fn has_right_excuse(row: ComparisonRow, published: [PublishedHalt], tape_end: Nanos) -> Bool {
+pub spec fn has_right_excuse(
+  row: ComparisonRow,
+  published: [PublishedHalt],
+  tape_end: Nanos,
+) -> Bool {
   match row {
     :excused(ours, theirs, _) => published.has(theirs)
       and may_excuse(theirs, ours.start, tape_end)
@@ -128,16 +132,22 @@ spec fn has_right_excuse(row: ComparisonRow, published: [PublishedHalt], tape_en
   }
 }
 
-// Whether a row's pair could be the same halt, no published halt that agrees was passed over, and
-// a rebuilt halt with no partner is excused just if a halt of another kind may excuse it.
-pub spec fn is_fair(row: ComparisonRow, published: [PublishedHalt], tape_end: Nanos) -> Bool {
-  (row is not :both(ours, theirs) or could_be_same(ours, theirs, tape_end))
-    and (row.rebuilt() is not some(halt) or every other in published {
-      if could_be_same(halt, other, tape_end) and agrees(halt, other, tape_end) {
-        row is :both(_, partner) and agrees(halt, partner, tape_end)
-      }
-    })
-    and has_right_excuse(row, published, tape_end)
+// Whether the row, if it's a pair, has two halts that could be the same one.
+pub spec fn pairs_only_overlapping(row: ComparisonRow, tape_end: Nanos) -> Bool {
+  row is not :both(ours, theirs) or could_be_same(ours, theirs, tape_end)
+}
+
+// Whether a rebuilt halt's partner agrees with it exactly, if any published halt does.
+spec fn passes_over_no_match(
+  row: ComparisonRow,
+  published: [PublishedHalt],
+  tape_end: Nanos,
+) -> Bool {
+  row.rebuilt() is not some(halt) or every other in published {
+    if could_be_same(halt, other, tape_end) and agrees(halt, other, tape_end) {
+      row is :both(_, partner) and agrees(halt, partner, tape_end)
+    }
+  }
 }
 
 // Only a partner, or a halt of another kind that had already begun and not yet ended, clears a
@@ -148,7 +158,7 @@ pub proof fn unexplained_halt_is_flagged(
   tape_end: Nanos,
   tolerance: Tolerance,
 ) {
-  require is_fair(row, published, tape_end)
+  require pairs_only_overlapping(row, tape_end) and has_right_excuse(row, published, tape_end)
 
   claim if row.rebuilt() is some(ours)
       and not verdict_of(row, tape_end, tolerance).is_discrepancy() {
@@ -168,7 +178,7 @@ pub proof fn no_halt_excuses_itself(
   tape_end: Nanos,
   tolerance: Tolerance,
 ) {
-  require is_fair(row, published, tape_end)
+  require has_right_excuse(row, published, tape_end)
 
   claim if row.rebuilt() is some(ours)
       and not verdict_of(row, tape_end, tolerance).is_discrepancy() {
@@ -186,7 +196,7 @@ pub proof fn open_halt_spans_no_trading(
   published: [PublishedHalt],
   tape_end: Nanos,
 ) {
-  require are_halts_of(rebuilt, timeline) and is_fair(row, published, tape_end)
+  require are_halts_of(rebuilt, timeline) and has_right_excuse(row, published, tape_end)
   require row.rebuilt() is some(halt) and rebuilt.has(halt)
 
   claim if row is :excused(ours, theirs, _) and theirs.end is none {
@@ -197,7 +207,8 @@ pub proof fn open_halt_spans_no_trading(
 }
 
 // Whether a rebuilt halt is paired, if it overlaps a published limit halt and has no rival for any.
-pub spec fn is_paired_if_alone(
+// So no halt of another kind takes a partner's place, even if that partner's times are wrong.
+spec fn is_paired_if_alone(
   row: ComparisonRow,
   rebuilt: [RebuiltHalt],
   published: [PublishedHalt],
@@ -212,6 +223,18 @@ pub spec fn is_paired_if_alone(
     }
 }
 
+// Whether a row keeps the three rules for pairs.
+pub spec fn has_right_partner(
+  row: ComparisonRow,
+  rebuilt: [RebuiltHalt],
+  published: [PublishedHalt],
+  tape_end: Nanos,
+) -> Bool {
+  pairs_only_overlapping(row, tape_end)
+    and passes_over_no_match(row, published, tape_end)
+    and is_paired_if_alone(row, rebuilt, published, tape_end)
+}
+
 // Returns a row for each halt, or pair of halts, in order of start.
 pub fn compare(
   rebuilt: [RebuiltHalt],
@@ -219,13 +242,9 @@ pub fn compare(
   tape_end: Nanos,
 ) -> List<ComparisonRow> {
   claim has_each_once(result, rebuilt, published)
+  claim every row in result { has_right_excuse(row, published, tape_end) }
   claim if starts_rise(rebuilt) {
-    every row in result { is_fair(row, published, tape_end) }
-  }
-
-  // No halt of another kind takes a partner's place, even if that partner's times are wrong.
-  claim if starts_rise(rebuilt) {
-    every row in result { is_paired_if_alone(row, rebuilt, published, tape_end) }
+    every row in result { has_right_partner(row, rebuilt, published, tape_end) }
   }
 
   claim every i in 1..result.size { result[i - 1].start() <= result[i].start() }
@@ -249,12 +268,9 @@ pub fn compare(
   // The published halts, with none in place of each that has its row.
   spec var waiting = published.map(halt => some(halt))
   for at, ours in rebuilt {
+    invariant every row in rows { has_right_excuse(row, published, tape_end) }
     invariant if starts_rise(rebuilt) {
-      every row in rows { is_fair(row, published, tape_end) }
-    }
-
-    invariant if starts_rise(rebuilt) {
-      every row in rows { is_paired_if_alone(row, rebuilt, published, tape_end) }
+      every row in rows { has_right_partner(row, rebuilt, published, tape_end) }
     }
 
     invariant accounts_for(rows, waiting, rebuilt[..at], published)
@@ -284,12 +300,9 @@ pub fn compare(
   }
 
   for index, theirs in published {
+    invariant every row in rows { has_right_excuse(row, published, tape_end) }
     invariant if starts_rise(rebuilt) {
-      every row in rows { is_fair(row, published, tape_end) }
-    }
-
-    invariant if starts_rise(rebuilt) {
-      every row in rows { is_paired_if_alone(row, rebuilt, published, tape_end) }
+      every row in rows { has_right_partner(row, rebuilt, published, tape_end) }
     }
 
     invariant accounts_for(rows, waiting, rebuilt, published)

@@ -50,9 +50,9 @@ spec fn is_compared(
   review.comparison is some(rows)
     and comparison.has_each_once(rows, review.halts, published)
     and (every i in 1..rows.size { rows[i - 1].start() <= rows[i].start() })
-    and (every row in rows { comparison.is_fair(row, published, end) })
+    and (every row in rows { comparison.has_right_excuse(row, published, end) })
     and (every row in rows {
-      comparison.is_paired_if_alone(row, review.halts, published, end)
+      comparison.has_right_partner(row, review.halts, published, end)
     })
     and review.discrepancy_count
       == rows.count(row => verdict_of(row, end, tolerance).is_discrepancy())
