@@ -4,6 +4,7 @@ pub module
 
 import market { Instrument, Nanos, PublishedHalt, Record, TapeEnd, Tolerance }
 import ./comparison { ComparisonRow }
+import ./excuses { has_right_excuse }
 import ./pairing { has_right_partner }
 import ./rebuilt { RebuiltHalt }
 import ./reconciliation { Reconciliation, reconcile }
@@ -51,7 +52,7 @@ spec fn is_compared(
   review.comparison is some(rows)
     and comparison.has_each_once(rows, review.halts, published)
     and (every i in 1..rows.size { rows[i - 1].start() <= rows[i].start() })
-    and (every row in rows { comparison.has_right_excuse(row, published, end) })
+    and (every row in rows { has_right_excuse(row, published, end) })
     and (every row in rows { has_right_partner(row, review.halts, published, end) })
     and review.discrepancy_count
       == rows.count(row => verdict_of(row, end, tolerance).is_discrepancy())
