@@ -92,6 +92,7 @@ pub fn compare(
   published: [PublishedHalt],
   tape_end: Nanos,
 ) -> List<ComparisonRow> {
+  // No halt is left out, and none is made up.
   claim has_each_once(result, rebuilt, published)
   claim every row in result { has_right_excuse(row, published, tape_end) }
   claim if starts_rise(rebuilt) {
@@ -99,20 +100,6 @@ pub fn compare(
   }
 
   claim every i in 1..result.size { result[i - 1].start() <= result[i].start() }
-
-  // No halt is left out, and none is made up.
-  claim every halt in rebuilt {
-    any row in result { row.rebuilt() == halt }
-  }
-
-  claim every halt in published {
-    any row in result { row.published() == halt }
-  }
-
-  claim every row in result {
-    (row.rebuilt() is not some(ours) or rebuilt.has(ours))
-      and (row.published() is not some(theirs) or published.has(theirs))
-  }
 
   var rows = List<ComparisonRow>(), listed = Set<Int>()
 

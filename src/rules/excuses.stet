@@ -90,8 +90,9 @@ internal spec fn has_right_excuse(
 
 // The claims below are about the harm that an excuse must never do.
 
-// Only a partner, or a halt of another kind that had already begun and not yet ended, clears a
-// halt.
+// A rebuilt halt is a discrepancy unless it has a partner, or some halt may excuse it. This is what
+// ties the rule above to the verdict, since `compare` claims nothing of verdicts, and `verdict_of`
+// sees only one row.
 pub proof fn unexplained_halt_is_flagged(
   row: ComparisonRow,
   published: [PublishedHalt],
@@ -102,11 +103,8 @@ pub proof fn unexplained_halt_is_flagged(
 
   claim if row.rebuilt() is some(ours)
       and not verdict_of(row, tape_end, tolerance).is_discrepancy() {
-    (row is :both(_, partner) and partner.is_for_limit()) or any other in published {
-      not other.is_for_limit()
-        and other.start <= ours.start
-        and (other.end is not some(end) or end > ours.start)
-    }
+    (row is :both(_, partner) and partner.is_for_limit())
+      or any other in published { may_excuse(other, ours.start, tape_end) }
   }
 }
 

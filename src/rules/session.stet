@@ -102,7 +102,6 @@ pub fn Replay.add_instrument(edit self, take instrument: Instrument) {
 
 // `position` counts the instruments from 0, in the order that they were added.
 pub fn Replay.apply(edit self, position: Size, record: Record) {
-  require position < @timelines.size
   proved require position < @timelines.size and @timelines[position].now <= record.time()
   claim @timelines[position].now == record.time()
 

@@ -27,14 +27,14 @@ pub table Verdict  | standing: Standing {
 pub fn Verdict.is_discrepancy(self) -> Bool { @standing is :discrepancy }
 
 // Whether the published times agree with all that the tape shows of a halt.
-pub spec fn agrees(ours: RebuiltHalt, theirs: PublishedHalt, tape_end: Nanos) -> Bool {
+internal spec fn agrees(ours: RebuiltHalt, theirs: PublishedHalt, tape_end: Nanos) -> Bool {
   theirs.start == ours.start
     and (theirs.end == ours.end
       or (ours.end is none and theirs.end is some(end) and end > tape_end))
 }
 
 // The same, if each published time may be off by as much as the tolerance.
-pub spec fn nearly_agrees(
+internal spec fn nearly_agrees(
   ours: RebuiltHalt,
   theirs: PublishedHalt,
   tape_end: Nanos,
