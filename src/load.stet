@@ -4,6 +4,7 @@ import market { PublishedHalt, Tolerance }
 import streams
 import system
 import tape
+import market/clocks { halt_fits_a_clock, halt_is_on_clock_of }
 import rules/session { Replay, Session }
 import rules/timeline { Timeline }
 import tape/published
@@ -25,6 +26,7 @@ spec fn is_session_of(loaded: Session, rows: [Row]) -> Bool {
       }
     })
     and tape.ends_at(rows, loaded.end)
+    and tape.times_fit_a_clock(rows)
     and tape.is_on_one_clock(rows, loaded.end)
     and every review in loaded.reviews {
       is_replayed(review.timeline, review.instrument.symbol, rows)
@@ -70,7 +72,7 @@ fn Loader.add_line(edit self, line: [u8]) fails Damage {
 fn Loader.finish(take self, take halts: List<PublishedHalt>?, tolerance: Tolerance) -> Session {
   proved require if halts is some(all) {
     every halt in all {
-      halt.has_times_that_fit() and halt.is_on_clock_of(@reader.end())
+      halt_fits_a_clock(halt) and halt_is_on_clock_of(halt, @reader.end())
     }
   }
 
@@ -107,7 +109,9 @@ pub fn read_session(tape_path: Path, halts_path: Path?, tolerance: Tolerance = 0
   }
 
   if halts_path is some(path) and halts is some(all) {
-    published.check_clock(all, loader.reader.end()) catch damage { fail damaged(path, damage) }
+    published.refuse_other_clock(all, loader.reader.end()) catch damage {
+      fail damaged(path, damage)
+    }
   }
 
   loader.finish(halts, tolerance)
@@ -119,7 +123,7 @@ fn read_halts(path: Path) -> List<PublishedHalt> {
   }
 
   claim if succeeds {
-    every halt in result { halt.has_times_that_fit() }
+    every halt in result { halt_fits_a_clock(halt) }
   }
 
   var reader = published.Reader.new()

@@ -3,19 +3,11 @@ pub module
 
 import unicode
 
-// A time in nanoseconds, since midnight or since 1970.
+// A time in nanoseconds, since midnight or since 1970. clocks.stet tells which.
 pub type Nanos = Int where it >= 0
 
 pub const second = 1_000_000_000
 pub const minute = 60 * second
-
-// A time of 365 days or more counts from 1970, and a smaller one from midnight.
-pub fn counts_from_1970(time: Nanos) -> Bool { time >= 365 * 24 * 60 * minute }
-
-// No session runs for a week, so such a time is in another unit, as microseconds since 1970 are.
-pub fn fits_neither_clock(time: Nanos) -> Bool {
-  time >= 7 * 24 * 60 * minute and not counts_from_1970(time)
-}
 
 // How many nanoseconds a published time may be from the rebuilt one, and still agree with it.
 pub type Tolerance = Int where 0 <= it <= 10 * second
@@ -67,21 +59,4 @@ pub data PublishedHalt { line: Size, symbol: Text, start: Nanos, end: Nanos?, re
 pub fn PublishedHalt.is_for_limit(self) -> Bool {
   (word, _) = unicode.split_prefix_where(@reason, letter => not letter.is_space())
   word.equals_no_case_ascii("LULD") or word.equals_no_case_ascii("LUDP")
-}
-
-// For the claims: whether a time is under 7 days from midnight, or 365 days or more from 1970.
-pub spec fn fits_a_clock(time: Int) -> Bool {
-  time < 604_800_000_000_000 or time >= 31_536_000_000_000_000
-}
-
-pub spec fn PublishedHalt.has_times_that_fit(self) -> Bool {
-  fits_a_clock(@start) and (@end is not some(end) or fits_a_clock(end))
-}
-
-// For the claims: whether a halt's times count the same way as the tape's end.
-pub spec fn PublishedHalt.is_on_clock_of(self, tape_end: TapeEnd) -> Bool {
-  is_dated = tape_end.time() >= 31_536_000_000_000_000
-  tape_end is :no_time
-    or ((@start >= 31_536_000_000_000_000) == is_dated
-      and (@end is not some(end) or (end >= 31_536_000_000_000_000) == is_dated))
 }

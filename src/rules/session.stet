@@ -3,6 +3,7 @@
 pub module
 
 import market { Instrument, Nanos, PublishedHalt, Record, TapeEnd, Tolerance }
+import market/clocks { halt_is_on_clock_of }
 import ./comparison { ComparisonRow }
 import ./excuses { has_right_excuse }
 import ./pairing { has_right_partner }
@@ -128,7 +129,7 @@ pub fn Replay.finish(
 
   // Halts on one clock are never compared with a tape on the other.
   proved require if published is some(halts) {
-    every halt in halts { halt.is_on_clock_of(end) }
+    every halt in halts { halt_is_on_clock_of(halt, end) }
   }
 
   claim result.end == end and result.tolerance == tolerance

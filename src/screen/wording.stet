@@ -22,7 +22,8 @@ pub fn short_clock(at: Nanos) -> Text {
     .join(":")
 }
 
-// Adds the date, unless the tape counts from midnight.
+// Adds the UTC date to a time of 24 hours or more, on either clock. So on a tape that counts from
+// midnight, the second day is 1970-01-02.
 pub fn instant(at: Nanos) -> Text {
   if at < day { return clock(at) }
   "{time.date(Moment.from_seconds(at / second))} {clock(at)} UTC"

@@ -1,7 +1,8 @@
 // Reads the exchange's published halts a line at a time. README.md describes the format.
 pub module
 
-import market { PublishedHalt, TapeEnd, counts_from_1970 }
+import market { PublishedHalt, TapeEnd }
+import market/clocks { clashes_with_tape, halt_fits_a_clock, halt_is_on_clock_of }
 import ./rows { Damage, Problem, Row, Rows, is_code, parse_symbol, parse_time }
 
 // Whether a row says just what this halt does.
@@ -18,11 +19,11 @@ spec fn spells(row: Row, halt: PublishedHalt) -> Bool {
     and halt.reason == reason
 }
 
-// Whether the rows are the header, and then one for each of these halts, whose times fit a clock.
+// Whether the rows are the header, and then one for each of these halts.
 pub spec fn are_halts_in(halts: [PublishedHalt], rows: [Row]) -> Bool {
   rows.size == halts.size + 1
     and rows[0].cells is ["symbol", "start", "end", "reason"]
-    and every index, halt in halts { spells(rows[index + 1], halt) and halt.has_times_that_fit() }
+    and every index, halt in halts { spells(rows[index + 1], halt) }
 }
 
 // `halts` is none until the header has been read. `accepted` has each row that wasn't refused.
@@ -32,6 +33,9 @@ pub type Reader {
   pub readonly accepted: ProofOnly<List<Row>> = proof_only([]),
 }
   claim if @halts is some(halts) { are_halts_in(halts, @accepted) } else { @accepted.size == 0 }
+  claim if @halts is some(halts) {
+    every halt in halts { halt_fits_a_clock(halt) }
+  }
 
 pub fn Reader.new() -> Reader { Reader { rows: Rows.new() } }
 
@@ -65,19 +69,20 @@ pub fn Reader.add_line(edit self, bytes: [u8]) fails Damage {
 // An empty file is refused, since it's likelier to be a failed download than a day with no halts.
 pub fn Reader.finish(take self) -> List<PublishedHalt> fails Damage {
   claim if succeeds { are_halts_in(result, (old self).accepted) }
+  claim if succeeds {
+    every halt in result { halt_fits_a_clock(halt) }
+  }
 
   @halts else fail Damage { line: @rows.line + 1, problem: :no_header }
 }
 
 // Refuses the first halt whose start or end counts the other way from the tape's end.
-pub fn check_clock(halts: [PublishedHalt], tape_end: TapeEnd) fails Damage {
-  claim succeeds == every halt in halts { halt.is_on_clock_of(tape_end) }
+pub fn refuse_other_clock(halts: [PublishedHalt], tape_end: TapeEnd) fails Damage {
+  claim succeeds == every halt in halts { halt_is_on_clock_of(halt, tape_end) }
 
-  if tape_end is :no_time { return }
-  is_dated = counts_from_1970(tape_end.time())
   for halt in halts {
-    if counts_from_1970(halt.start) != is_dated
-        or (halt.end is some(end) and counts_from_1970(end) != is_dated) {
+    if clashes_with_tape(halt.start, tape_end)
+        or (halt.end is some(end) and clashes_with_tape(end, tape_end)) {
       fail Damage { line: halt.line, problem: :other_clock }
     }
   }

@@ -2,8 +2,9 @@
 pub module
 
 import csv
-import market { Nanos, fits_neither_clock }
+import market { Nanos }
 import unicode
+import market/clocks { fits_neither_clock }
 
 // The longest line, without its ending or a byte-order mark.
 pub const max_line_bytes = 1 << 20

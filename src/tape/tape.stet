@@ -1,7 +1,8 @@
 // Reads a tape a line at a time. README.md describes the format.
 pub module
 
-import market { Band, Instrument, Nanos, Price, Quote, Record, TapeEnd, counts_from_1970 }
+import market { Band, Instrument, Nanos, Price, Quote, Record, TapeEnd }
+import market/clocks { clashes_with_tape, fits_a_clock, is_same_clock }
 import ./rows { Problem, Row, Rows, parse_symbol, parse_time }
 
 // A record's `instrument` counts from 0, in the order that the tape declares them.
@@ -47,16 +48,15 @@ pub spec fn ends_at(rows: [Row], end: TapeEnd) -> Bool {
   }
 }
 
-// Whether every time in these rows fits a clock, and counts the same way as the tape's end.
-pub spec fn is_on_one_clock(rows: [Row], end: TapeEnd) -> Bool {
-  every row in rows {
-    time_in(row) is not some(time)
-      or (market.fits_a_clock(time) and is_same_clock(time, end.time()))
-  }
+pub spec fn times_fit_a_clock(rows: [Row]) -> Bool {
+  every row in rows { time_in(row) is not some(time) or fits_a_clock(time) }
 }
 
-spec fn is_same_clock(a: Int, b: Int) -> Bool {
-  (a >= 31_536_000_000_000_000) == (b >= 31_536_000_000_000_000)
+// Whether every time in these rows counts the same way as the tape's end.
+pub spec fn is_on_one_clock(rows: [Row], end: TapeEnd) -> Bool {
+  every row in rows {
+    time_in(row) is not some(time) or is_same_clock(time, end.time())
+  }
 }
 
 // Whether the entry is all that the row has to replay, given the symbols that were declared.
@@ -77,6 +77,7 @@ pub type Reader {
   pub readonly accepted: ProofOnly<List<Row>> = proof_only([]),
 }
   claim ends_at(@accepted, @progress.end)
+  claim times_fit_a_clock(@accepted)
   claim is_on_one_clock(@accepted, @progress.end)
 
 // What the lines so far have settled. `latest` has the last time for each instrument.
@@ -148,7 +149,7 @@ fn Progress.add_row(edit self, cells: [Text], line: Size) -> Entry? {
   }
 
   claim if succeeds and time_in(Row { line, cells }) is some(time) {
-    market.fits_a_clock(time)
+    fits_a_clock(time)
       and @end is not :no_time
       and @end.time() == max((old @end).time(), time)
       and (old @end is :no_time or is_same_clock(time, (old @end).time()))
@@ -204,7 +205,7 @@ fn Progress.add_instrument(edit self, take instrument: Instrument) -> Entry {
 
 fn Progress.add_record(edit self, symbol: Str, record: Record) -> Entry {
   position = @positions.get(symbol) else fail Problem.unknown_symbol
-  check_clock(record.time(), @end)
+  if clashes_with_tape(record.time(), @end) { fail Problem.mixed_clocks }
   if record.time() < @latest[position] { fail Problem.out_of_order }
   @latest[position] = record.time()
   @end = :latest_record(max(@end.time(), record.time()))
@@ -212,16 +213,9 @@ fn Progress.add_record(edit self, symbol: Str, record: Record) -> Entry {
 }
 
 fn Progress.stop_at(edit self, time: Nanos) {
-  check_clock(time, @end)
+  if clashes_with_tape(time, @end) { fail Problem.mixed_clocks }
   if time < @end.time() { fail Problem.early_end }
   @end = :end_line(time)
-}
-
-// Every time so far counts as the first did, so the latest can stand for it.
-fn check_clock(time: Nanos, end: TapeEnd) {
-  if end is not :no_time and counts_from_1970(time) != counts_from_1970(end.time()) {
-    fail Problem.mixed_clocks
-  }
 }
 
 fn parse_price(cell: Str) -> Price {
