@@ -39,14 +39,17 @@ type Loader { reader: tape.Reader, replay: Replay }
   claim @replay.instruments == @reader.accepted.filter_map(row => tape.instrument_in(row))
   claim @reader.symbols().size == @replay.instruments.size
   claim every position, symbol in @reader.symbols() {
-    @replay.instruments[position].symbol == symbol
-      and is_replayed(@replay.timelines[position], symbol, @reader.accepted)
+    @replay.instruments.get(position)?.symbol == symbol
+  }
+  claim every position, symbol in @reader.symbols() {
+    @replay.timelines.get(position) is some(timeline)
+      and is_replayed(timeline, symbol, @reader.accepted)
   }
 
   // The two agree on the time, so the reader refuses any record that would take a timeline
   // backward.
   claim @reader.latest().size == @replay.timelines.size
-  claim every position, time in @reader.latest() { @replay.timelines[position].now == time }
+  claim every position, time in @reader.latest() { @replay.timelines.get(position)?.now == time }
 
   // No row has a record for any other symbol.
   claim every symbol: Text {
@@ -62,10 +65,38 @@ fn Loader.add_line(edit self, line: [u8]) fails Damage {
   claim before tape.Reader.add_line(_, bytes) { bytes == line }
   claim if succeeds { tape.Reader.add_line returned _ }
 
-  match @reader.add_line(line) {
+  // Without this lemma, several of Loader's claims each need a long search and a saved proof.
+  spec earlier = @reader.accepted
+  spec symbols = @reader.symbols()
+  entry = @reader.add_line(line)
+  proof adds_just_its_entry(earlier, @reader.accepted, entry, symbols)
+  match entry {
     some(:instrument(instrument)) => @replay.add_instrument(instrument)
     some(:record(position, record)) => @replay.apply(position, record)
     none => {}
+  }
+}
+
+// A line changes the instruments and records that the rows hold by just the entry that it gave.
+proof fn adds_just_its_entry(earlier: [Row], rows: [Row], entry: tape.Entry?, symbols: [Text]) {
+  require if rows == earlier {
+    entry is none
+  } else {
+    rows.last() is some(row) and rows == earlier + [row] and tape.is_entry_of(entry, row, symbols)
+  }
+
+  claim rows.filter_map(row => tape.instrument_in(row))
+    == earlier.filter_map(row => tape.instrument_in(row))
+      + if entry is some(:instrument(added)) { [added] } else { [] }
+
+  claim every symbol: Text {
+    rows.filter_map(row => tape.record_in(row, symbol))
+      == earlier.filter_map(row => tape.record_in(row, symbol))
+        + if entry is some(:record(position, record)) and symbols[position] == symbol {
+          [record]
+        } else {
+          []
+        }
   }
 }
 
