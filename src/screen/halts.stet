@@ -1,11 +1,11 @@
 // The table that compares rebuilt and published halts, and the story of the row that's selected.
 import market { Nanos, Tolerance }
 import extra/term_ui as ui
-import extra/tui { Style }
 import rules/comparison { ComparisonRow, Gap }
 import rules/verdicts { Verdict, verdict_of }
 import ./facts
-import ./wording { clock, clock_width, instant, instant_beside, verdict_name }
+import ./stepping { step }
+import ./wording { clock, clock_width, instant, instant_beside, verdict_name, verdict_style }
 
 const columns = [
   ui.TableColumn { title: "Verdict", width: :fixed(16) },
@@ -28,14 +28,6 @@ table explanation(verdict: Verdict) -> Str {
   :not_on_tape      => "The tape has no instrument with this symbol."
 }
 
-pub fn style_of(verdict: Verdict) -> Style {
-  match verdict.standing {
-    :agreed => Style { color: :green }
-    :discrepancy => Style { color: :red, bold: true }
-    :unchecked => Style {}
-  }
-}
-
 pub fn show(rows: [ComparisonRow], tape_end: Nanos, tolerance: Tolerance, edit selected: Size) {
   selected = ui.table_list("halts", columns, rows.size, selected, (index, column) => {
     row = rows[index]
@@ -47,18 +39,12 @@ pub fn show(rows: [ComparisonRow], tape_end: Nanos, tolerance: Tolerance, edit s
       else => if row.published() is some(halt) { halt.reason } else { "-" }
     }
 
-    ui.label(text, style: style_of(verdict))
+    ui.label(text, style: verdict_style(verdict))
   })
 
   step(edit selected, rows.size)
   row = rows[selected]
   show_detail(row, verdict_of(row, tape_end, tolerance), selected, rows.size)
-}
-
-// Left and Right step too, as Up and Down do in the table.
-pub fn step(edit selected: Size, count: Size) {
-  if ui.is_pressed(:left, help: "previous") and selected > 0 { selected -= 1 }
-  if ui.is_pressed(:right, help: "next") and selected + 1 < count { selected += 1 }
 }
 
 pub fn show_detail(row: ComparisonRow, verdict: Verdict, index: Size, count: Size) {

@@ -4,8 +4,10 @@ import extra/tui { Style }
 import rules/reconciliation { Place, SessionRow }
 import rules/session { Session }
 import ./halts
+import ./stepping { step }
 import ./wording {
-  clock, clock_width, cut_off_warning, none_published, summary, verdict_name, warning_style,
+  clock, clock_width, cut_off_warning, none_published, summary, verdict_name, verdict_style,
+  warning_style,
 }
 
 // `shown` has the positions of the session's rows that are in the table, and `selected` is a row of
@@ -87,10 +89,10 @@ fn Overview.show_rows(edit self, rows: [SessionRow]) -> Place? {
       else => if row.halts.published() is some(halt) { halt.reason } else { "-" }
     }
 
-    ui.label(text, style: halts.style_of(row.verdict))
+    ui.label(text, style: verdict_style(row.verdict))
   })
 
-  halts.step(edit @selected, @shown.size)
+  step(edit @selected, @shown.size)
   row = rows[@shown[@selected]]
   halts.show_detail(row.halts, row.verdict, @selected, @shown.size)
   if row.place is not none and ui.is_pressed(:enter, help: "open") { row.place } else { none }

@@ -5,7 +5,7 @@ import extra/fuzzy
 import extra/term_ui as ui
 import extra/tui { Run, Style }
 import rules/session { Review, Session }
-import ./wording { cut_off_warning, warning_style }
+import ./wording { cut_off_warning, discrepancy_style, warning_style }
 
 // `labels` has each instrument's symbol and name. It's frozen since each key copies the state.
 // `ranked` has the positions of those that match, best first, and `selected` is a row of that.
@@ -104,7 +104,7 @@ fn Picker.show_matches(edit self, session: Session) {
         1 => show_marked(label, symbol_end + 1, label.size, query)
         2 => show_count(review.limit_count, Style {})
         3 => show_count(review.halts.size, Style {})
-        else => show_count(review.discrepancy_count, Style { color: :red, bold: true })
+        else => show_count(review.discrepancy_count, discrepancy_style)
       }
     },
   )

@@ -3,6 +3,7 @@ import market { Nanos }
 import extra/term_ui as ui
 import rules/timeline { Timeline }
 import ./facts
+import ./stepping { step }
 import ./wording { clock, clock_width, instant, instant_beside, phase_name, phase_style, price }
 
 const columns = [
@@ -24,8 +25,7 @@ pub fn show(timeline: Timeline, edit selected: Size) {
     show_cell(timeline, row, column)
   })
 
-  if ui.is_pressed(:left, help: "previous") and selected > 0 { selected -= 1 }
-  if ui.is_pressed(:right, help: "next") and selected + 1 < count { selected += 1 }
+  step(edit selected, count)
   show_detail(timeline, selected)
 }
 

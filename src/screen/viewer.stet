@@ -8,7 +8,7 @@ import rules/timeline { Timeline }
 import ./halts
 import ./states
 import ./strip
-import ./wording { none_published }
+import ./wording { discrepancy_style, none_published }
 
 // With fewer rows than this, the table needs the room that the strip would take.
 const rows_for_strip = 18
@@ -85,7 +85,7 @@ fn show_heading(review: Review) {
     ui.label("{limits}, {review.halts.size.with_noun("halt", "halts")}")
     if review.discrepancy_count > 0 {
       discrepancies = review.discrepancy_count.with_noun("discrepancy", "discrepancies")
-      ui.label(discrepancies, style: Style { color: :red, bold: true })
+      ui.label(discrepancies, style: discrepancy_style)
     }
   })
 }

@@ -83,6 +83,15 @@ pub table verdict_name(verdict: Verdict) -> Str {
   :not_on_tape      => "Not on the tape"
 }
 
+pub fn verdict_style(verdict: Verdict) -> Style {
+  match verdict.standing {
+    :agreed => Style { color: :green }
+    :discrepancy => discrepancy_style
+    :unchecked => Style {}
+  }
+}
+
+pub const discrepancy_style: Style = Style { color: :red, bold: true }
 pub const warning_style: Style = Style { color: :yellow }
 
 pub const none_published =
