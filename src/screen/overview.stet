@@ -3,7 +3,7 @@ import extra/term_ui as ui
 import extra/tui { Style }
 import rules/reconciliation { Place, SessionRow }
 import rules/session { Session }
-import ./halts
+import ./halt_panel
 import ./stepping { step }
 import ./wording {
   clock, clock_width, cut_off_warning, none_published, summary, verdict_name, verdict_style,
@@ -94,6 +94,6 @@ fn Overview.show_rows(edit self, rows: [SessionRow]) -> Place? {
 
   step(edit @selected, @shown.size)
   row = rows[@shown[@selected]]
-  halts.show_detail(row.halts, row.verdict, @selected, @shown.size)
+  halt_panel.show(row.halts, row.verdict, @selected, @shown.size)
   if row.place is not none and ui.is_pressed(:enter, help: "open") { row.place } else { none }
 }
