@@ -22,11 +22,13 @@ pub data Review {
   discrepancy_count: Size,
 }
 
+// `has_published` says whether a file of published halts was given, even one with no halts in it.
 // `unknown_symbols` have published halts, but aren't on the tape.
 pub data Session {
   reviews: List<Review>,
   end: TapeEnd,
   tolerance: Tolerance,
+  has_published: Bool,
   unknown_symbols: List<Text>,
   reconciliation: Reconciliation,
 }
@@ -72,7 +74,8 @@ spec fn has_own_halts(
 // Whether each published halt is in its own instrument's comparison and no other's, or else has its
 // symbol named as unknown.
 pub spec fn Session.compares_with(self, published: List<PublishedHalt>?) -> Bool {
-  (every review in @reviews { has_own_halts(review, published, @end.time(), @tolerance) })
+  @has_published == (published is not none)
+    and (every review in @reviews { has_own_halts(review, published, @end.time(), @tolerance) })
     and every symbol: Text {
       @unknown_symbols.has(symbol)
         == (published is some(halts)
@@ -164,7 +167,14 @@ pub fn Replay.finish(
   unknown = unknown_symbols(published else [], @instruments)
   strays = halts_of(unknown, published else [])
   reconciled = reconcile(reviews, strays, end.time(), tolerance)
-  Session { reviews, end, tolerance, unknown_symbols: unknown, reconciliation: reconciled }
+  Session {
+    reviews,
+    end,
+    tolerance,
+    has_published: published is not none,
+    unknown_symbols: unknown,
+    reconciliation: reconciled,
+  }
 }
 
 fn unknown_symbols(published: [PublishedHalt], instruments: [Instrument]) -> List<Text> {

@@ -37,10 +37,9 @@ fn Overview.switch_rows(edit self, session: Session) {
 
 // Returns a row's place in its instrument's comparison when the user opens it.
 pub fn Overview.show(edit self, session: Session) -> Place? {
-  is_compared = session.reviews.first()?.comparison is not none
   ui.row(gap: 2, () => {
     ui.label("Session", style: ui.theme().focus)
-    if is_compared {
+    if session.has_published {
       ui.label(if @shows_all { "All rows" } else { "Discrepancies" }, style: Style { bold: true })
     }
   })
@@ -51,7 +50,7 @@ pub fn Overview.show(edit self, session: Session) -> Place? {
   var opened: Place? = none
   if @shown.is_empty() {
     ui.text(
-      if not is_compared {
+      if not session.has_published {
         none_published
       } else if @shows_all {
         "No halts were rebuilt or published."
@@ -64,7 +63,7 @@ pub fn Overview.show(edit self, session: Session) -> Place? {
     opened = @show_rows(session.reconciliation.rows)
   }
 
-  if is_compared
+  if session.has_published
       and ui.is_pressed(:char('a'), help: if @shows_all { "discrepancies" } else { "all" }) {
     @switch_rows(session)
   }

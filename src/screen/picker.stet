@@ -83,11 +83,7 @@ fn Picker.show_matches(edit self, session: Session) {
   query = @query()
 
   // The last column needs published halts.
-  shown = if session.reviews[@ranked[0]].comparison is none {
-    columns.size - 1
-  } else {
-    columns.size
-  }
+  shown = if session.has_published { columns.size } else { columns.size - 1 }
 
   @selected = ui.table_list(
     "instruments",
