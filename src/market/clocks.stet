@@ -30,7 +30,7 @@ pub spec fn halt_fits_a_clock(halt: PublishedHalt) -> Bool {
   fits_a_clock(halt.start) and (halt.end is not some(end) or fits_a_clock(end))
 }
 
-// Whether a halt's times count the same way as the tape's end, if it has one.
+// Whether a halt's times count the same way as the tape's end, unless the tape has no time.
 pub spec fn halt_is_on_clock_of(halt: PublishedHalt, tape_end: TapeEnd) -> Bool {
   tape_end is :no_time
     or (is_same_clock(halt.start, tape_end.time())

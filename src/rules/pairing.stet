@@ -45,8 +45,8 @@ fn may_pair(ours: RebuiltHalt, theirs: PublishedHalt, tape_end: Nanos) -> Bool {
 
 fn has_ended(end: Nanos?, now: Nanos) -> Bool { end is some(time) and time <= now }
 
-// The terms below are for the claims on `comparison.compare`. They share nothing with the code
-// above, so that a slip there can't change them too.
+// The terms below are for the claims on `comparison.compare`. They spell out their own
+// comparisons, so that a slip in the code above can't change them too.
 
 // Whether two halts could be the same one: both are for a limit, and they overlap.
 spec fn could_be_same(ours: RebuiltHalt, theirs: PublishedHalt, tape_end: Nanos) -> Bool {
