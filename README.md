@@ -1,10 +1,48 @@
 # Limit State Timeline Review
-A full-screen tool that replays a tape of price bands and quotes, rebuilds each instrument's limit and halt states, and compares them with the halts that the exchange published. A limit state becomes a halt after fifteen unresolved seconds. NOTES.md has the other rules.
+This program helps a market surveillance analyst to check an exchange's trading halts. It replays a recorded tape of price bands and quotes, and rebuilds when each instrument entered and left its limit states and halts. It then compares those halts with the ones that the exchange published, on a full screen or in a CSV report.
+
+- A **band** is the lower and the upper price that an instrument has to trade between.
+- A **limit state** begins when the best bid is at or above the upper price ("limit up"), or the best ask is at or below the lower one ("limit down"). It's resolved when that stops being true.
+- A **halt** is a stop in trading. A limit state that's unresolved for fifteen seconds becomes a halt at exactly that instant. The halt ends at the first quote that has a bid or an ask, five minutes or more later.
+
+An exchange also halts trading for other reasons, such as news, which no tape of bands and quotes can show. This page calls that a halt of another kind. NOTES.md has the finer rules.
+
+## Reviewing an instrument
+Build the program, and open the sample session. The first file is the tape. The second has the published halts, and you can leave it out.
 
     stet build
     tmp/main sample/tape.csv sample/halts.csv
 
-The second file is optional. Type `acme` and Enter, then `h` and `c`, or press Tab for the whole session.
+The program opens on a list of instruments. Type `acme` and press Enter to see ACME's timeline, and then press `h` to go to its first halt.
+
+    ACME  Acme Industries                     3 limit states, 2 halts  1 discrepancy
+    Limits    ·······▲········▲·····························▼·······················
+    Halts     ················██····························██······················
+    Published ················██····························██······················
+     09:30:00                 ^                                             16:00:00
+    State      Start              End                  Lasted Cause: bid / ask
+    Normal     09:30:00.041207113 10:14:09.530771020   44m 9s 99.99 / 100.01
+    Limit up   10:14:09.530771020 10:14:13.902114876   4.371s 105.00 / 105.04
+    Normal     10:14:13.902114876 11:02:41.250000318  48m 27s 104.81 / 104.93
+    Limit up   11:02:41.250000318 11:02:56.250000318      15s 105.00 / 105.10
+    Halted     11:02:56.250000318 11:07:56.481930227    5m 0s 105.00 / 105.10
+    Normal     11:07:56.481930227 13:47:12.004518930   2h 39m 107.95 / 108.05
+    Limit down 13:47:12.004518930 13:47:27.004518930      15s 102.55 / 102.60
+    Halted     13:47:27.004518930 13:52:27.310442187    5m 0s 102.55 / 102.60
+    Normal     13:52:27.310442187 open at tape's end   2h 7m+ 100.96 / 101.04
+
+    ╭ Halted, state 5 of 9 ────────────────────────────────────────────────────────╮
+    │ The limit state that this quote began was unresolved for 15 seconds.         │
+    │ Start  11:02:56.250000318 (39776250000318 ns)                                │
+    │ End    11:07:56.481930227, after 5m 0.231929909s                             │
+    │ Quote  11:02:41.250000318  bid 105.00, ask 105.10  (line 37)                 │
+    │ Band   09:30:00.000000000  95.00 to 105.00  (line 12)                        │
+    ╰──────────────────────────────────────────────────────────────────────────────╯
+    left previous  right next  h next halt  c compare  escape list  q quit
+
+ACME's first limit state was resolved in about four seconds, and its second became a halt. The panel gives the selected state's exact times, and the lines of the tape that caused it. Press `c` to compare ACME's halts with the published ones, and `q` to quit.
+
+The strip at the top shows the whole session: ▲ is limit up, ▼ limit down, █ a halt for a limit, ░ a halt of another kind, and ^ the selected row. Where both kinds of halt fall in a column, it shows █.
 
 | Where | Key | What it does |
 |-|-|-|
@@ -21,40 +59,71 @@ The second file is optional. Type `acme` and Enter, then `h` and `c`, or press T
 | | Enter | In the comparison, goes to that point in the timeline |
 | | Esc, `/`, `q` | Goes back to the list or the session page, starts a new search, quits |
 
-The strip at the top shows the whole session: ▲ is limit up, ▼ limit down, █ a halt for a limit, ░ a halt of another kind, and ^ the selected row. Where both kinds of halt fall in a column, it shows █.
-
 ## Reconciling a session
-    tmp/main --tolerance 1 sample/tape.csv sample/halts.csv
-    tmp/main --tolerance 1 --report sample/tape.csv sample/halts.csv > report.csv
+To check the halts of every instrument at once, press Tab in the list, which opens the session page. Or ask for a report, which needs no terminal:
 
-`--tolerance SECONDS` is how far a published start or end may be from the rebuilt one. It takes 0 to 10, with up to nine decimals and no sign or exponent, and the default is 0. Each row of the session counts as one of these:
+    tmp/main --tolerance 2 --report sample/tape.csv sample/halts.csv
 
-| Counts as | Verdicts |
-|-|-|
-| Agreed | Matches, Matches so far, Within tolerance |
-| A discrepancy | Start differs, End differs, Not published, Not rebuilt |
-| Unchecked | Already halted, Other kind, After the tape, Not on the tape |
+That prints a row for each halt, or pair of halts, and then the counts on standard error:
 
-"Already halted" is a rebuilt halt with no partner that's excused by a published halt of another kind, such as one for news. The exchange declares no limit halt then, since trading has stopped. The published halt has to be in force at the rebuilt start, and these rules are exact, whatever the tolerance:
+    symbol,verdict,rebuilt_start,rebuilt_end,published_start,published_end,start_gap,end_gap,reason,tape_line,published_line
+    ACME,Matches,11:02:56.250000318,11:07:56.481930227,11:02:56.250000318,11:07:56.481930227,0.000000000,0.000000000,LULD,37,2
+    DUNE,Not rebuilt,,,11:31:33.440019872,11:36:33.440019872,,,LULD,,3
+    BOLT,Not published,12:20:20.125000000,12:25:20.902311468,,,,,,43,
+    FERN,Other kind,,,13:15:00.000000000,14:30:00.000000000,,,T1,,4
+    ACME,Within tolerance,13:47:27.004518930,13:52:27.310442187,13:47:28.204518930,13:52:27.310442187,1.200000000,0.000000000,LULD,47,5
+    CRYO,Matches,14:05:15.000000000,14:10:15.208114300,14:05:15.000000000,14:10:15.208114300,0.000000000,0.000000000,LULD,50,6
+    CRYO,Matches,14:10:30.208114300,14:15:30.771002518,14:10:30.208114300,14:15:30.771002518,0.000000000,0.000000000,LULD,52,7
+    ECHO,Matches,15:57:55.381220945,,15:57:55.381220945,,0.000000000,,LULD,57,8
+    5 agreed, 2 discrepancies, 1 unchecked, tolerance 2s
+
+The exit code is 3, since there are two discrepancies. DUNE's published halt isn't borne out by the tape, and BOLT's halt was never published. ACME's second halt was published as starting 1.2 seconds late, which would be a third without the tolerance.
+
+`--tolerance SECONDS` says how far a published start or end may be from the rebuilt one, on the screen or in the report. It takes 0 to 10, with up to nine decimals and no sign or exponent, and the default is 0.
+
+### The verdicts
+A rebuilt halt and a published limit halt are a pair if they overlap, and each has the nearest start to the other. Each is then the other's partner. Every row has one of these verdicts.
+
+| Verdict | Counts as | What it means |
+|-|-|-|
+| Matches | Agreed | The pair have exactly the same start and end. |
+| Matches so far | Agreed | The pair have exactly the same start, and the rebuilt halt is still open when the tape ends, before the published end. |
+| Within tolerance | Agreed | The pair's times differ, but by no more than the tolerance. |
+| Start differs | A discrepancy | The pair's starts are more than the tolerance apart. |
+| End differs | A discrepancy | The pair's starts agree, to within the tolerance, but their ends don't. |
+| Not published | A discrepancy | The tape shows a halt that has no partner, and nothing excuses it. |
+| Not rebuilt | A discrepancy | The exchange published a limit halt that has no partner, though it starts by the tape's end. |
+| Already halted | Unchecked | The tape shows a halt that has no partner, but a halt of another kind excuses it. |
+| Other kind | Unchecked | The published halt wasn't for a limit, so the tape can't show it. |
+| After the tape | Unchecked | The published limit halt starts after the tape ends. |
+| Not on the tape | Unchecked | The tape has no instrument with the published halt's symbol, whatever its reason. |
+
+### When a halt is excused
+The exchange declares no limit halt while trading is already halted. So a published halt of another kind excuses a rebuilt halt with no partner, if it's in force at the rebuilt start and meets three conditions. They're exact, whatever the tolerance.
 - It began more than one second before the rebuilt halt did. Otherwise it may be the limit halt itself, under another name.
 - If its end is empty, it began at or after the start of the rebuilt halt's limit state.
 - If it has an end, that's at least five minutes after the rebuilt start, or is at or after the tape's end.
 
-If no halt can excuse the rebuilt one, that reads "Not published". Otherwise the two share a row. If one published halt excuses several rebuilt ones, it's listed only beside the first.
+The two halts then share a row. If one published halt excuses several rebuilt ones, it's listed only beside the first.
 
-`--report` needs no terminal. It prints every row as CSV, and then the counts, the tolerance and any warning that the tape may be cut off on standard error. Its columns are:
-- `symbol` and `verdict`.
-- `rebuilt_start`, `rebuilt_end`, `published_start` and `published_end`, each with its UTC date if it has one.
-- `start_gap` and `end_gap`, which are the published time less the rebuilt one, in seconds. Only a pair of limit halts has them.
-- `reason`, as it was published.
-- `tape_line`, which has the quote or band that began the halt's limit state, and `published_line`.
+### The report
+A cell is empty if the row has nothing for it.
+- The four times each have their UTC date if they're 24 hours or more.
+- `start_gap` and `end_gap` are the published time less the rebuilt one, in seconds. Only a pair has them.
+- `reason` is the published one.
+- `tape_line` is the line of the quote or band that began the halt's limit state, and `published_line` is the published halt's.
 
 So that the report is safe to open, a symbol or a reason that begins with `=`, `+`, `-` or `@` has an apostrophe put before it, and any control character in one, except a tab, is written as `?`. The gaps keep their minus signs.
 
-Whatever is missing is left empty. The exit code is 0 if all is well, 3 if there's a discrepancy or the tape may be cut off, 1 if a file is refused or a write fails, and 2 for a mistake in the command line, such as `--report` with no published halts. Unchecked rows don't affect it.
+| Exit code | What it means |
+|-|-|
+| 0 | No row is a discrepancy, and the tape has an `end` line. Unchecked rows don't affect this. |
+| 1 | A file was refused, or a write failed. |
+| 2 | The command line has a mistake, such as `--report` with no published halts. |
+| 3 | There's a discrepancy, or the tape may be cut off. A warning of that follows the counts. |
 
 ## The files
-Both are CSV in UTF-8, with a row on each line. Empty lines and lines that begin with # are skipped. Prices have up to four decimals. A damaged file is refused with its line number, and exit code 1. So is one whose last line has no line ending (LF or CR LF), since it may be cut off.
+Both files are CSV in UTF-8, with a row on each line. Empty lines and lines that begin with # are skipped. Prices have up to four decimals. A damaged file is refused with its line number, and exit code 1. So is one whose last line has no line ending (LF or CR LF), since it may be cut off.
 
 Times are whole nanoseconds. A time of 365 days (31536000000000000) or more counts from 1970, and one under 7 days (604800000000000) from midnight. One between them fits neither clock, and makes a damaged line in either file. A tape is refused at its first line whose time counts the other way from its first time. The published file is refused at its first row whose start or end counts the other way from the tape's end, whatever its symbol or reason. A tape with no time in it clashes with nothing.
 
@@ -72,7 +141,7 @@ A tape has four kinds of line:
 
 Each instrument's records have to be in time order. The tape is read once, before the screen opens, and only the states are kept.
 
-The published halts have a header, and may be in any order. `end` is empty if trading hadn't resumed. A reason means a halt for a limit if its first word, up to a space, is LULD or LUDP, in any case, as in `LULD Pause`. Any other is of another kind, which is shown, but is never paired.
+The published file has a header, and its halts may be in any order. `end` is empty if trading hadn't resumed. A reason means a halt for a limit if its first word, up to a space, is LULD or LUDP, in any case, as in `LULD Pause`. Any other is of another kind, which is shown, but is never paired.
 
     symbol,start,end,reason
     ACME,34216000000000,,LULD

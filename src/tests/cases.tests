@@ -1,6 +1,9 @@
 // Tapes and published halts, for the tests that go from the files to the screen or the report.
 import tape/published { halts_header }
 
+pub const sample_tape: Str = embed "../../sample/tape.csv"
+pub const sample_halts: Str = embed "../../sample/halts.csv"
+
 // ACME halts from 09:30:16.4 to 09:35:16.9, BOLT halts at 10:00:15 for good, and CALM has no
 // quotes.
 pub const day_records = """

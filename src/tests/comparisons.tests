@@ -3,15 +3,12 @@ import screen { screen_after }
 import tape/published { halts_header }
 import ../load { outcomes, session_of }
 import ../main { outline_of, report_of }
-import ./cases { acme_tape, quiet_after_limit }
+import ./cases { acme_tape, quiet_after_limit, sample_halts, sample_tape }
 
 with main
 
-const sample_tape: [u8] = embed "../../sample/tape.csv"
-const sample_halts: [u8] = embed "../../sample/halts.csv"
-
 test "the sample session has the outcomes that it was written to show" {
-  loaded = session_of(sample_tape.utf8_lossy(), sample_halts.utf8_lossy())
+  loaded = session_of(sample_tape, sample_halts)
   expect outcomes(loaded) == [
     "ACME matches",
     "ACME start_differs",
