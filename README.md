@@ -169,58 +169,50 @@ The screen needs a terminal, and room.
 
 Time and memory grow with the session. 40 million quotes took about 20 seconds and 53 MB, and 5 million states took 927 MB. Comparing one instrument's halts took 0.1 seconds for 2,000, but 5 seconds for 18,000. A search of 500,000 names takes about 0.3 seconds a letter.
 
-## What's proved
-The proofs cover files that are accepted, from when their lines have been split into rows until the results are handed to the screen or the report. They also cover one rule for the report's cells. Telling a published limit halt from one of another kind, by its reason, is only tested, and the rules for the comparison rely on it.
+## What's proved, and what's only tested
+A rule that's proved holds for every input, and one that's tested has been tried on some. The proofs cover files that are accepted, from when their lines have been split into rows until the results are handed to the screen or the report.
 
-From the files to the timelines:
-- No row is skipped. Each instrument's timeline is replayed from just the bands and quotes that name its symbol, in the tape's order, with their own times, prices and lines.
-- The tape ends at its latest time, and every timeline runs on to there. No tape can take a timeline backward in time.
-- The session says truly whether the tape has an `end` line, and whether it has any time in it.
-- All the tape's times fit a clock and count the same way, and no two instruments have the same symbol.
+### The brief's rules
+- It's proved that a limit state becomes a halt only after fifteen seconds with the limit unresolved, and that the halt begins at exactly that instant. No limit state lasts that long without becoming one.
+- It's proved that every rebuilt halt comes straight after a limit state.
+- It's proved that an instrument's states never overlap, and are ordered by start.
+- It's proved that each timeline is replayed from just its own instrument's bands and quotes, in the tape's order, with none skipped. That the order of review changes no timeline is only tested.
 
-In each timeline:
-- Every halt comes straight after a limit state, and begins exactly fifteen seconds after that did. No limit state lasts fifteen seconds without becoming a halt.
-- A limit state is at its limit after every record that falls in it, and normal trading is at neither limit. A limit state that doesn't halt ends only by leaving its limit.
-- A halt ends at the instrument's first quote that has a bid or an ask, five minutes or more after it began, and stays open only if there's no such quote.
-- States are ordered by start and never overlap.
+### Reading the files
+It's proved that each record keeps its own time, prices and line, that no two instruments have the same symbol, and that the session says truly whether the tape has an `end` line and any time in it. Every time fits a clock. The tape's times all count the same way, and so do the published ones, unless the tape has no time in it.
 
-In the comparison:
-- Every published start and end fits a clock. It counts the same way as the tape's end, unless the tape has no time in it.
-- Each of an instrument's halts, rebuilt or published, is in exactly one row of its comparison. No halt is made up, and the rows are in order of start.
-- A published symbol that the tape lacks is listed as unknown. Its halts aren't compared, so the rest of this list doesn't apply to them.
-- A rebuilt halt is only ever paired with a published limit halt that overlaps it and starts by the tape's end. One that agrees exactly is never passed over for one that doesn't.
-- A rebuilt halt that can be paired gets a partner, even during a halt of another kind, unless another rebuilt halt competes for one.
-- A pair with the same start and end reads "Matches". One with the same start reads "Matches so far" if the rebuilt halt is still open and the published end is after the tape's. No other row reads either.
-- A pair is a discrepancy if the published times are more than the tolerance from what the tape shows, and otherwise isn't. It reads "Start differs" when, and only when, its starts are that far apart.
-- A rebuilt halt with no partner reads "Already halted", and counts as unchecked, if a published halt of another kind for its symbol excuses it by the rules above. Otherwise it's a discrepancy.
-- Of several halts that can excuse it, it's given the one that began last, then the one that ends last, then the one on the earlier line.
-- A published halt that's alone in its row is a discrepancy if it's for a limit and starts by the tape's end, and otherwise isn't.
-- A tolerance never clears a halt with no partner, or a difference larger than itself. Raising it never turns a row into a discrepancy.
-- An instrument's counts of limit states and discrepancies agree with its timeline and its rows.
+Opening the files and splitting their lines into rows are only tested. So is that a sound file is accepted, and that one that's damaged, cut in the middle of a line or unreadable is refused. Which line is named is only tested too.
 
-In the session's rows:
-- Each row of each comparison is there exactly once, with its symbol and the same verdict. So is each published halt of a symbol that the tape lacks, as "Not on the tape". There are no others.
-- They're in order of start, and the counts of agreed rows, discrepancies and unchecked rows agree with them.
-- A report chooses exit code 0 only if it was written, no row is a discrepancy and the tape has an `end` line.
+### Timelines
+It's proved that every timeline runs forward to the tape's latest time. A limit state is at its limit after every record that falls in it, and ends only by halting or by leaving that limit. Normal trading is at neither limit. A halt ends at the first quote with a price after five minutes or more, and stays open only if there's none.
 
-In the report:
-- No symbol or reason that's handed to the CSV writer begins with `=`, `+`, `-` or `@`, or has a control character other than a tab. That the rest of it is kept, and how it's quoted, are only tested.
+That a crossed quote at both limits begins limit up is only tested. The whole rebuild is also tested against a plain version that ticks through each second.
 
-## What's only tested
-- Opening the files that the command line names, passing on each of their lines, and splitting those into rows, which leaves out comments and empty lines.
-- That a sound file is accepted, and that a damaged one is refused with its line, as is one that stops in the middle of a line, or can't be read to its end.
-- Which line is named when a time fits neither clock, the files count time differently, or a tape mixes the clocks.
-- That a crossed quote at both limits begins limit up. The whole rebuild is also tested against a plain version that ticks through each second.
-- Which halts are paired when there's a choice that no single exact match settles, and that the published file's order doesn't decide. The pairs are tested against a plain version, with and without halts of another kind.
-- That a published halt of another kind is listed beside the first rebuilt halt that it excuses.
-- That an excused halt hides no quote with a price from after the published end, on a tape that runs on past it.
-- That a row gets the right name, where that's "End differs", "Not published", "Not rebuilt", "Within tolerance", "Other kind" or "After the tape".
-- That "Not on the tape" counts as unchecked.
-- Reading the tolerance from the command line, and that it changes no pair.
-- The order of the session's rows that start at the same time.
-- The report's text, including `tape_line` and which gaps are empty, and that the program exits with the code that the report chose.
-- That the session page, the report and the comparison each show the verdict that they're given.
-- The search and the screen, including the warning that a tape may be cut off, the cause that the panel names, and that the order of review changes no timeline.
+### Comparing halts
+These rules are proved for each instrument on the tape. They rely on telling a published limit halt by its reason, which is only tested.
+- Each halt, rebuilt or published, is in exactly one row, and none is made up. The rows are in order of start, and the instrument's counts agree with its timeline and its rows.
+- A rebuilt halt is paired only with a published limit halt that overlaps it and starts by the tape's end. One that agrees exactly is never passed over for one that doesn't. A rebuilt halt that can be paired is, even during a halt of another kind, unless another rebuilt halt competes for a partner.
+- A row reads "Matches", "Matches so far" or "Start differs" just when the table of verdicts says so. A pair is a discrepancy just when a published time is more than the tolerance from what the tape shows.
+- A rebuilt halt with no partner reads "Already halted" if the rules above excuse it, and is otherwise a discrepancy. It's given the excuse that began last, then the one that ends last, then the one on the earlier line.
+- A published halt that's alone in its row is a discrepancy just when it's for a limit and starts by the tape's end.
+- A tolerance never clears a halt with no partner, or a difference larger than itself. Raising it never adds a discrepancy.
+
+Which halts are paired when no single exact match settles it is only tested, against a plain version, and so is that neither the published file's order nor the tolerance decides. That an excuse is listed beside the first halt that it excuses is only tested, as is that an excused halt hides no priced quote from after the published end, on a tape that runs on past it. So are the names "End differs", "Not published", "Not rebuilt", "Within tolerance", "Other kind" and "After the tape".
+
+### The session, the report and the screen
+It's proved that the session's rows are those of the comparisons, each once and with the same symbol and verdict, and one "Not on the tape" for each published halt of a symbol that the tape lacks. Those symbols are listed as unknown. The rows are in order of start, and the counts agree with them. A report chooses exit code 0 only if it was written, no row is a discrepancy and the tape has an `end` line. No symbol or reason that's handed to the CSV writer begins with `=`, `+`, `-` or `@`, or has a control character other than a tab.
+
+The rest is only tested. That includes reading the tolerance from the command line, the order of rows with the same start, and that "Not on the tape" counts as unchecked. It includes the report's text, with its quoting, gaps and tape lines, and that the program exits with the code that the report chose. It also includes the search and all that the screen shows, such as the verdicts, the causes and the warning that a tape may be cut off.
 
 ## The code
-src/tape reads lines, src/rules rebuilds and compares, and src/screen draws. src/market has the types that they share, and src/load.stet joins the first two to the files. src/report.stet writes the report. Each folder is a layer in package.stet, and the program can read only the files that it's given.
+Each of the first four folders is a layer in package.stet, and the program can read only the files that it's given.
+
+| Where | What it holds |
+|-|-|
+| src/market | The types that the layers share, and the rule for clocks. |
+| src/tape | The readers of the two files' lines. |
+| src/rules | The timeline, and the comparison with its pairing, excuses and verdicts. session.stet and reconciliation.stet apply them to a whole tape. |
+| src/screen | The list, the session page and an instrument's page. |
+| src | load.stet joins the readers and the rules to the files, report.stet writes the report, and main.stet reads the command line. |
+| src/tests | The tests that go from the files to the screen or the report, by subject. They run the program with src/main.fakes and src/load.fakes. A module's own tests are beside it. |
+| test | Scripts that run the built program. |
