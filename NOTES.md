@@ -40,14 +40,14 @@ There are none.
 - A halt's cause is the quote or the band that began its limit state. When a band causes a transition, the quote shown is the one that was standing.
 
 ### Pairs and their verdicts
-- A rebuilt and a published limit halt are paired if they overlap, and each has the nearest start to the other. Of published halts that are as near, one with the same end wins, then the latest to end, and then the first to start. The file's order decides only between two with the same times, where the earlier line wins. Of rebuilt halts that are as near, one with the same end wins, and then the earlier.
-- A published limit halt that's left over reads "Not rebuilt", even if it was published twice, or is from before the tape begins.
+- Of published halts that start as near to a rebuilt one, one with the same end wins, then the latest to end, and then the first to start. The file's order decides only between two with the same times, where the earlier line wins. Of rebuilt halts that are as near, one with the same end wins, and then the earlier.
+- A halt that's published twice has a second row, which is a discrepancy if it's for a limit and starts by the tape's end. So is a limit halt from before the tape begins.
 - The tolerance changes no timeline and no pairing. So the nearer of two published starts is paired even if only the other halt is within it. And a published start that's rounded up past the tape's end reads "After the tape", which leaves its rebuilt halt with no partner.
 - Ends agree if they're at most the tolerance apart. An open rebuilt halt agrees with an empty published end, or one that's after the tape's end once the tolerance is added. A rebuilt halt that ended never agrees with an empty end.
 
 ### Excused halts
 - A halt is in force from its start up to, but not including, its end.
-- Of several halts that can excuse a rebuilt one, it's the one that began last, then the one that ends last (an empty end is latest), then the one on the earlier line. One that can't is passed over, and the others keep their own rows.
+- In choosing among halts that can excuse a rebuilt one, an empty end is the latest. One that can't excuse is passed over, and those that aren't chosen keep their own rows.
 - When one published halt excuses several rebuilt ones, the later ones have no published halt in the tables or the report, though their panels give its times. They don't take another halt instead.
 
 ### The session's rows and the report

@@ -108,7 +108,7 @@ The two halts then share a row. If one published halt excuses several rebuilt on
 
 ### The report
 A cell is empty if the row has nothing for it.
-- The four times each have their UTC date if they're 24 hours or more.
+- A rebuilt or published start or end has its UTC date if it's 24 hours or more.
 - `start_gap` and `end_gap` are the published time less the rebuilt one, in seconds. Only a pair has them.
 - `reason` is the published one.
 - `tape_line` is the line of the quote or band that began the halt's limit state, and `published_line` is the published halt's.
@@ -150,7 +150,7 @@ The published file has a header, and its halts may be in any order. `end` is emp
 Exit code 0 doesn't mean that every halt was checked.
 - It can come with halts that are "Not on the tape" or "After the tape". So it can come with a symbol that's spelled `acme` in one file and `ACME` in the other, or with the next day's published file.
 - It can come with an instrument that has no band. That has no limit states and no rebuilt halts, and there's no warning.
-- A published file that's cut at a line's end can't be detected, so a halt that it has lost may never be missed.
+- A published file that's cut at a line's end can't be detected, so a halt that it has lost may go unnoticed.
 
 "Already halted" can be wrong either way.
 - A halt of another kind that begins in the last second of a limit state doesn't excuse the halt that follows. So a market-wide halt flags about one in fifteen of the instruments that it finds in a limit state.
@@ -193,11 +193,11 @@ These rules are proved for each instrument on the tape. They rely on telling a p
 - Each halt, rebuilt or published, is in exactly one row, and none is made up. The rows are in order of start, and the instrument's counts agree with its timeline and its rows.
 - A rebuilt halt is paired only with a published limit halt that overlaps it and starts by the tape's end. One that agrees exactly is never passed over for one that doesn't. A rebuilt halt that can be paired is, even during a halt of another kind, unless another rebuilt halt competes for a partner.
 - A row reads "Matches", "Matches so far" or "Start differs" just when the table of verdicts says so. A pair is a discrepancy just when a published time is more than the tolerance from what the tape shows.
-- A rebuilt halt with no partner reads "Already halted" if the rules above excuse it, and is otherwise a discrepancy. It's given the excuse that began last, then the one that ends last, then the one on the earlier line.
+- A rebuilt halt with no partner reads "Already halted" and counts as unchecked if the rules above excuse it, and is otherwise a discrepancy. It's given the excuse that began last, then the one that ends last, then the one on the earlier line.
 - A published halt that's alone in its row is a discrepancy just when it's for a limit and starts by the tape's end.
 - A tolerance never clears a halt with no partner, or a difference larger than itself. Raising it never adds a discrepancy.
 
-Which halts are paired when no single exact match settles it is only tested, against a plain version, and so is that neither the published file's order nor the tolerance decides. That an excuse is listed beside the first halt that it excuses is only tested, as is that an excused halt hides no priced quote from after the published end, on a tape that runs on past it. So are the names "End differs", "Not published", "Not rebuilt", "Within tolerance", "Other kind" and "After the tape".
+Which halts are paired when no single exact match settles it is only tested, against a plain version. So is that the tolerance changes no pair, and that the published file's order decides only between halts with the same times. That an excuse is listed beside the first halt that it excuses is only tested, as is that an excused halt hides no priced quote from after the published end, on a tape that runs on past it. So are the names "End differs", "Not published", "Not rebuilt", "Within tolerance", "Other kind" and "After the tape".
 
 ### The session, the report and the screen
 It's proved that the session's rows are those of the comparisons, each once and with the same symbol and verdict, and one "Not on the tape" for each published halt of a symbol that the tape lacks. Those symbols are listed as unknown. The rows are in order of start, and the counts agree with them. A report chooses exit code 0 only if it was written, no row is a discrepancy and the tape has an `end` line. No symbol or reason that's handed to the CSV writer begins with `=`, `+`, `-` or `@`, or has a control character other than a tab.
